@@ -15,6 +15,7 @@ pub type Refusal =
   | nothing_there
   | holds_others
   | no_doorway
+  | has_fresco
 
 pub type Plan {
   pub readonly pieces: Map<Spot, Piece> = Map(),

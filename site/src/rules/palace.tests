@@ -1,0 +1,58 @@
+import ./sketch { plan_from }
+
+fn work_for(edit palace: Palace, beats: Int) {
+  for _ in 0..beats { palace.apply(:work) }
+}
+
+test "painters take the brightest rooms first, three at a time" {
+  // From the west, these have 9, 7, 8, then the court, then 6.
+  var palace = Palace(plan_from("P H H . . . S"))
+  work_for(edit palace, 4)
+  expect palace.painters.keys() == [Spot(4, 0), Spot(6, 0), Spot(5, 0)]
+  work_for(edit palace, 9)
+  expect palace.frescoes.keys() == [Spot(4, 0)]
+  expect palace.painters.get(Spot(10, 0)) == 0
+}
+
+test "a room of five is painted, and a room of four isn't" {
+  var palace = Palace(plan_from("H H H . . ./H H H"))
+  work_for(edit palace, 60)
+  expect palace.frescoes.values().sorted() == [5, 6, 7, 8, 9]
+  expect not palace.frescoes.has(Spot(4, 0)) and palace.painters.is_empty()
+}
+
+test "rooms that tie are all painted, and wells never are" {
+  var palace = Palace(plan_from("H W H . . . H W H"))
+  work_for(edit palace, 60)
+  expect palace.frescoes.values() == [8, 8, 8, 8]
+}
+
+test "an empty site has nothing to paint" {
+  var palace = Palace(Plan())
+  work_for(edit palace, 3)
+  expect palace == Palace(Plan())
+}
+
+test "a painter leaves when the light fails, and starts afresh when it's back" {
+  var palace = Palace(plan_from(". . ./H"))
+  work_for(edit palace, 12)
+  palace.apply(:turn_doors(Spot(9, 0)))
+  work_for(edit palace, 12)
+  expect palace.painters.is_empty() and palace.frescoes.is_empty()
+  palace.apply(:turn_doors(Spot(9, 0)))
+  work_for(edit palace, 1)
+  expect palace.painters.get(Spot(10, 0)) == 0
+}
+
+test "a fresco outlasts rebuilding and darkness, and its room can't be removed" {
+  room = Spot(10, 0)
+  var palace = Palace(plan_from(". . ./H"))
+  work_for(edit palace, 13)
+  expect palace.apply(:take_down(room)) fails Refusal.has_fresco
+  expect palace.apply(:build(room, :well)) fails Refusal.has_fresco
+  palace.apply(:build(room, :storeroom))
+  palace.apply(:build(Spot(10, 1), :hall))
+  palace.apply(:turn_doors(Spot(9, 0)))
+  work_for(edit palace, 30)
+  expect palace.daylight.at(room) == 0 and palace.frescoes.get(room) == 9
+}
