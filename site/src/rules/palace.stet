@@ -1,10 +1,15 @@
-// A palace at work: the masons change its plan, and the painters follow the light.
+// A palace at work: the masons change its plan, and the painters and porters follow the light.
 import ./light { Brightness, Daylight, least_bright }
+import ./oil { Jars, after_porters, capacity }
 import ./plan { Piece, Plan, Refusal }
 import ./spot { Spot }
 
 pub const painter_count = 3
 pub const strokes_per_fresco = 12
+
+// The carpenters give a few sets of folding doors for nothing, and want oil in store for the rest.
+pub const free_door_sets = 2
+pub const jars_per_door_set = 6
 
 pub type Strokes = Int where 0 <= it < strokes_per_fresco
 
@@ -21,6 +26,7 @@ pub type Palace {
   pub readonly frescoes: Map<Spot, Brightness> = Map(),
   // The rooms that are being painted, and how far each painter has got.
   pub readonly painters: Map<Spot, Strokes> = Map(),
+  pub readonly jars: Jars = Map(),
 }
   // A fresco always has a wall to be on.
   claim every spot, _ in @frescoes { @daylight.plan.is_room(spot) }
@@ -29,6 +35,7 @@ pub type Palace {
   // Nobody works in poor light, or paints over a fresco.
   claim every spot, _ in @painters { is_bright_room(@daylight, spot) and not @frescoes.has(spot) }
   claim @painters.size <= painter_count
+  claim every spot, count in @jars { count <= capacity(@daylight.plan, spot) }
 
 fn is_bright_room(daylight: Daylight, spot: Spot) -> Bool {
   daylight.plan.is_room(spot) and daylight.at(spot) >= least_bright
@@ -38,14 +45,31 @@ pub fn Palace.new(take plan: Plan) -> Palace { Palace { daylight: Daylight(plan)
 
 pub fn Palace.plan(self) -> read Plan { @daylight.plan }
 
-pub spec fn keeps_frescoes(before: Palace, after: Palace) -> Bool {
+pub fn Palace.jar_count(self) -> Int { @jars.values().sum(count => Int(count)) }
+
+pub fn Palace.spare_door_sets(self) -> Int {
+  max(free_door_sets + @jar_count() / jars_per_door_set - @plan().doors.size, 0)
+}
+
+spec fn keeps_frescoes(before: Palace, after: Palace) -> Bool {
   every spot, fresco in before.frescoes { after.frescoes.get(spot) == fresco }
+}
+
+// No room that's left bare is brighter than one that a painter has just chosen.
+spec fn passes_over_no_brighter_room(before: Palace, after: Palace) -> Bool {
+  every chosen, _ in after.painters {
+    before.painters.has(chosen) or every other: Spot {
+      if after.is_bare(other) { after.daylight.at(other) <= after.daylight.at(chosen) }
+    }
+  }
 }
 
 // This is the only way for other files to change a palace.
 pub fn Palace.apply(edit self, change: Change) {
   claim keeps_frescoes(old self, self)
   claim if fails { identical(self, old self) }
+  claim passes_over_no_brighter_room(old self, self)
+  claim if change == :work { identical(@jars, after_porters(old @jars, old @daylight)) }
 
   var plan = copy @daylight.plan
   match change {
@@ -56,22 +80,33 @@ pub fn Palace.apply(edit self, change: Change) {
   }
 
   if @frescoes.any((spot, _) => not plan.is_room(spot)) { fail Refusal.has_fresco }
+  if plan.doors.size > @plan().doors.size and @spare_door_sets() == 0 { fail Refusal.no_doors_left }
 
   daylight = Daylight(plan)
   @painters.retain((spot, _) => is_bright_room(daylight, spot))
+  @jars.retain((spot, count) => count <= capacity(daylight.plan, spot))
   @daylight = daylight
 }
 
 fn Palace.work(edit self) {
   claim keeps_frescoes(old self, self)
+  claim passes_over_no_brighter_room(old self, self)
+  claim identical(@jars, after_porters(old @jars, old @daylight))
 
-  for spot in @painters.keys() { @add_stroke(spot) }
+  @jars = after_porters(@jars, @daylight)
+  @add_strokes()
   @send_painter()
 }
 
-fn Palace.add_stroke(edit self, spot: Spot) {
+fn Palace.add_strokes(edit self) {
   claim keeps_frescoes(old self, self)
+  claim every spot, _ in @painters { (old @painters).has(spot) }
+  claim identical(@jars, old @jars)
 
+  for spot in @painters.keys() { @add_stroke(spot) }
+}
+
+fn Palace.add_stroke(edit self, spot: Spot) {
   strokes = @painters.get(spot) else return
   if strokes + 1 < strokes_per_fresco {
     @painters[spot] = strokes + 1
@@ -89,14 +124,6 @@ fn Palace.is_bare(self, spot: Spot) -> Bool {
 // Sends one idle painter to the brightest bare room, if that's bright enough.
 fn Palace.send_painter(edit self) {
   spec before = old self
-  claim identical(self, Palace { ..before, painters: @painters })
-
-  // No bare room is brighter than the one that's chosen.
-  claim every chosen, _ in @painters {
-    before.painters.has(chosen) or every other: Spot {
-      if before.is_bare(other) { @daylight.at(other) <= @daylight.at(chosen) }
-    }
-  }
 
   // If a painter is idle and a bright room is bare, one is chosen.
   claim every spot: Spot {

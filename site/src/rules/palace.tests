@@ -56,3 +56,35 @@ test "a fresco outlasts rebuilding and darkness, and its room can't be removed" 
   work_for(edit palace, 30)
   expect palace.daylight.at(room) == 0 and palace.frescoes.get(room) == 9
 }
+
+test "dark rooms fill with jars, and empty again when light gets in" {
+  // The ground floor has 7, 0, 0, and then a hall of 4 under its own hatch.
+  var palace = Palace(plan_from(". . . H H H\n. . . H|H S H"))
+  work_for(edit palace, 20)
+  expect palace.jars.keys() == [Spot(11, 0), Spot(12, 0)] and palace.jars.values() == [3, 9]
+  palace.apply(:turn_doors(Spot(10, 0)))
+  work_for(edit palace, 2)
+  expect palace.jar_count() == 1 + 9
+  palace.apply(:build(Spot(12, 0), :well))
+  expect palace.jar_count() == 1
+}
+
+test "a room of two gets jars, and a room of three doesn't" {
+  var palace = Palace(plan_from("H H . . . . H\nS H . . . S H"))
+  work_for(edit palace, 5)
+  expect palace.daylight.at(Spot(5, 0)) == 3 and palace.daylight.at(Spot(11, 0)) == 2
+  expect palace.jars.keys() == [Spot(11, 0)]
+}
+
+test "six jars pay for a third set of doors" {
+  var palace = Palace(plan_from(". . . . . H\nH . . ./H|S"))
+  work_for(edit palace, 5)
+  expect palace.apply(:turn_doors(Spot(6, 0))) fails Refusal.no_doors_left
+  work_for(edit palace, 1)
+  palace.apply(:turn_doors(Spot(6, 0)))
+  expect palace.spare_door_sets() == 0
+
+  // Doors that are hung can always be shut, and then taken away to use elsewhere.
+  for _ in 0..2 { palace.apply(:turn_doors(Spot(6, 0))) }
+  expect palace.spare_door_sets() == 1
+}

@@ -16,6 +16,7 @@ pub type Refusal =
   | holds_others
   | no_doorway
   | has_fresco
+  | no_doors_left
 
 pub type Plan {
   pub readonly pieces: Map<Spot, Piece> = Map(),
