@@ -1,0 +1,29 @@
+// Puts the drawings together. The still picture is only painted again when something in it changes.
+import browser
+import extra/gestures { Placement }
+import ./landscape { draw_landscape }
+import ./pen { Pen }
+
+// A canvas's size in the screen's points, and where the drawing lies in it.
+pub data Frame { width: F64, height: F64, pixel_ratio: F64, camera: Placement }
+
+// Wipes a canvas, and returns a pen that works in the drawing's units.
+fn prepare(canvas: HTMLCanvasElement, frame: Frame) -> Pen {
+  (ratio, camera) = (frame.pixel_ratio, frame.camera)
+  width = (frame.width * ratio).round().to_int_clamped(1, 8192)
+  height = (frame.height * ratio).round().to_int_clamped(1, 8192)
+  if canvas.width != width { canvas.width = width }
+  if canvas.height != height { canvas.height = height }
+
+  pen = Pen.for_canvas(canvas)
+  pen.context.reset_transform()
+  pen.context.clear_rect(0, 0, width, height)
+  scale = camera.scale * ratio
+  pen.context.set_transform(scale, 0, 0, scale, camera.x * ratio, camera.y * ratio)
+  pen
+}
+
+pub fn paint_still(canvas: HTMLCanvasElement, frame: Frame) {
+  pen = prepare(canvas, frame)
+  draw_landscape(pen)
+}

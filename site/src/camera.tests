@@ -1,0 +1,24 @@
+import ./rules/spot { Column, all_spots }
+
+test "every cell that could be built next is in view" (columns: List<Column>) {
+  var plan = Plan()
+  for column in columns {
+    plan.build(
+      Spot(column, plan.pieces.count((spot, _) => spot.column == column)),
+      :hall,
+    ) catch _ {}
+  }
+
+  for column in 10..each(10, 12, 13, 15, 17) {
+    plan.build(Spot(column, 0), :hall) catch _ {}
+  }
+
+  (width, height) = each((1280.0, 500.0), (390.0, 420.0), (900.0, 200.0))
+  camera = fit(plan, width, height)
+  for spot in all_spots.filter(spot => not spot.is_sky() and plan.is_inside(spot.support())) {
+    left = camera.x + left_of(spot) * camera.scale
+    top = camera.y + top_of(spot) * camera.scale
+    expect left >= 0.0 and left + cell_width * camera.scale <= width
+    expect top >= 0.0 and top + cell_height * camera.scale <= height
+  }
+}

@@ -1,0 +1,38 @@
+// The canvas that the palace is drawn on.
+import browser
+import ./art/scene { Frame, paint_still }
+import ./camera { fit }
+import ./palaces
+
+var width = 1.0
+var height = 1.0
+var pixel_ratio = 1.0
+
+live camera = fit(palaces.palace.plan(), @width, @height)
+live frame = Frame { width: @width, height: @height, pixel_ratio: @pixel_ratio, camera: @camera }
+
+fn keep_painted(canvas: HTMLCanvasElement) {
+  var painted: Frame? = none
+  loop {
+    @width = max(F64(canvas.client_width), 1.0)
+    @height = max(F64(canvas.client_height), 1.0)
+    @pixel_ratio = min(window.device_pixel_ratio, 2.0)
+    if painted != @frame {
+      paint_still(canvas, @frame)
+      painted = @frame
+    }
+
+    _ = await Window.next_frame()
+  }
+}
+
+pub view Stage() {
+  <div class="stage">
+    <canvas
+      id="still"
+      role="img"
+      aria-label="The palace"
+      on.mount={await keep_painted(element)}
+    ></canvas>
+  </div>
+}
