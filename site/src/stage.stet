@@ -3,6 +3,7 @@ import browser
 import ./art/scene { Frame, paint_still }
 import ./camera { fit }
 import ./palaces
+import ./rules/palace { Palace }
 
 var width = 1.0
 var height = 1.0
@@ -12,14 +13,14 @@ live camera = fit(palaces.palace.plan(), @width, @height)
 live frame = Frame { width: @width, height: @height, pixel_ratio: @pixel_ratio, camera: @camera }
 
 fn keep_painted(canvas: HTMLCanvasElement) {
-  var painted: Frame? = none
+  var painted: (Frame, Palace)? = none
   loop {
     @width = max(F64(canvas.client_width), 1.0)
     @height = max(F64(canvas.client_height), 1.0)
     @pixel_ratio = min(window.device_pixel_ratio, 2.0)
-    if painted != @frame {
-      paint_still(canvas, @frame)
-      painted = @frame
+    if painted != (@frame, palaces.palace) {
+      paint_still(canvas, @frame, palaces.palace)
+      painted = (@frame, palaces.palace)
     }
 
     _ = await Window.next_frame()

@@ -20,23 +20,20 @@ pub fn draw_landscape(pen: Pen) {
 
 // The sun stands over the court, which is the one part of the sky that's never built over.
 fn draw_sun(pen: Pen) {
-  for ring in 1..=24 {
-    pen.disc("rgb(255 246 205 / 0.035)", 0, -385, 26.0 + 0.3 * F64(ring * ring))
-  }
-
+  pen.glow("255 248 215", 0, -385, 190)
   pen.disc("#fffbe6", 0, -385, 26)
 }
 
 fn draw_mountains(pen: Pen) {
   pen.fill(
     "#a9b7cb",
-    "M -130 -140 L -330 -215 -420 -228 -640 -345 -720 -322 -800 -372 -1010 -280 "
-      + "-1300 -330 -1900 -220 -2800 -380 {-far} -200 V -60 H -300 Z",
+    "M -170 -132 L -330 -215 -420 -228 -640 -345 -720 -322 -800 -372 -1010 -280 "
+      + "-1300 -330 -1900 -220 -2800 -380 {-far} -200 V -60 H -20 Z",
   )
   pen.fill(
     "#b4bfcd",
-    "M 210 -140 L 400 -200 520 -275 600 -258 700 -300 930 -235 1180 -340 "
-      + "1800 -230 2600 -360 {far} -200 V -60 H 400 Z",
+    "M 210 -126 L 400 -200 520 -275 600 -258 700 -300 930 -235 1180 -340 "
+      + "1800 -230 2600 -360 {far} -200 V -60 H 60 Z",
   )
   pen.fill(
     "#9aab8e",

@@ -44,6 +44,17 @@ pub fn Pen.blend(self, colors: [Str], from: (F64, F64), to: (F64, F64), path: St
   @context.fill(Path2D(path))
 }
 
+// A round light that fades toward its edge. `channels` is its red, green and blue.
+pub fn Pen.glow(self, channels: Str, x: F64, y: F64, radius: F64) {
+  gradient = @context.create_radial_gradient(x, y, 0, x, y, radius)
+  for (at, opacity) in [(0.0, 1.0), (0.3, 0.45), (1.0, 0.0)] {
+    gradient.add_color_stop(at, "rgb({channels} / {opacity})")
+  }
+
+  @context.fill_style = gradient
+  @context.fill_rect(x - radius, y - radius, 2.0 * radius, 2.0 * radius)
+}
+
 // Draws with the origin moved to (x, y). A `facing` of -1 mirrors the drawing.
 pub fn Pen.at(
   self,

@@ -1,6 +1,8 @@
 // Puts the drawings together. The still picture is only painted again when something in it changes.
 import browser
 import extra/gestures { Placement }
+import ../rules/palace { Palace }
+import ./cutaway { draw_palace }
 import ./landscape { draw_landscape }
 import ./pen { Pen }
 
@@ -23,7 +25,8 @@ fn prepare(canvas: HTMLCanvasElement, frame: Frame) -> Pen {
   pen
 }
 
-pub fn paint_still(canvas: HTMLCanvasElement, frame: Frame) {
+pub fn paint_still(canvas: HTMLCanvasElement, frame: Frame, palace: Palace) {
   pen = prepare(canvas, frame)
   draw_landscape(pen)
+  draw_palace(pen, palace)
 }

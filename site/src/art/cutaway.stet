@@ -1,0 +1,45 @@
+// The whole palace, cut open from west to east.
+import ../camera { cell_width, left_of, top_of }
+import ../rules/palace { Palace }
+import ../rules/plan { Piece, Plan }
+import ../rules/spot { Spot }
+import ./pen { Pen }
+import ./rooms { draw_column, draw_interior }
+import ./shading { draw_falling_light, draw_light }
+import ./walls { draw_ceiling, draw_parapet, draw_wall }
+
+pub fn in_cell(pen: Pen, spot: Spot, draw: fn()) { pen.at(left_of(spot), top_of(spot), draw) }
+
+// Walls overlap the rooms on both sides, and ceilings overlap walls, so each gets its own pass.
+pub fn draw_palace(pen: Pen, palace: Palace) {
+  plan = palace.plan()
+  for spot, piece in plan.pieces {
+    in_cell(pen, spot, () => draw_inside(pen, palace, spot, piece))
+  }
+
+  for spot, _ in plan.pieces { in_cell(pen, spot, () => draw_sides(pen, plan, spot)) }
+  for spot, _ in plan.pieces { in_cell(pen, spot, () => draw_top(pen, plan, spot)) }
+}
+
+fn draw_inside(pen: Pen, palace: Palace, spot: Spot, piece: Piece) {
+  draw_interior(pen, piece, spot)
+  if piece == :porch {
+    for x in [11.0, 109.0] { pen.at(x, 100, () => draw_column(pen)) }
+  }
+
+  draw_light(pen, palace.daylight, spot)
+}
+
+fn draw_sides(pen: Pen, plan: Plan, spot: Spot) {
+  // A wall between two pieces is drawn once, by the one to its west.
+  is_shared = spot.west() is some(west) and plan.pieces.has(west)
+  if not is_shared { draw_wall(pen, plan, spot, spot.west()) }
+  pen.at(cell_width, 0, () => draw_wall(pen, plan, spot, spot.east()))
+}
+
+fn draw_top(pen: Pen, plan: Plan, spot: Spot) {
+  above = spot.above() else return
+  if plan.is_room(spot) or plan.is_room(above) { draw_ceiling(pen, not plan.is_room(above)) }
+  if plan.pieces.has(above) { return }
+  if plan.is_room(spot) { draw_parapet(pen) } else { draw_falling_light(pen) }
+}
