@@ -19,7 +19,7 @@ pub fn fit(plan: Plan, width: F64, height: F64) -> Placement {
   spots = plan.pieces.keys()
   reach = spots.map(spot => (spot.column - column_count / 2).abs()).max() else 0
   top = spots.map(spot => Int(spot.story)).max() else 0
-  columns = if reach < 4 { 9 } else if reach < 6 { 13 } else { column_count }
+  columns = if reach < 4 { 9 } else if reach < 6 { 13 } else { column_count - 2 }
   stories = if top < 3 { 4 } else { story_count }
 
   across = width / ((F64(columns) + 0.4) * cell_width)

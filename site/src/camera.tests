@@ -9,13 +9,14 @@ test "every cell that could be built next is in view" (columns: List<Column>) {
     ) catch _ {}
   }
 
-  for column in 10..each(10, 12, 13, 15, 17) {
+  for column in 11..each(11, 13, 14, 16, 18) {
     plan.build(Spot(column, 0), :hall) catch _ {}
   }
 
   (width, height) = each((1280.0, 500.0), (390.0, 420.0), (900.0, 200.0))
   camera = fit(plan, width, height)
-  for spot in all_spots.filter(spot => not spot.is_sky() and plan.is_inside(spot.support())) {
+  for spot in all_spots {
+    if spot.is_sky() or spot.is_edge() or not plan.is_inside(spot.support()) { continue }
     left = camera.x + left_of(spot) * camera.scale
     top = camera.y + top_of(spot) * camera.scale
     expect left >= 0.0 and left + cell_width * camera.scale <= width

@@ -6,7 +6,7 @@ import ./spot { Column, all_spots }
 fn east_wing(sketch: Str, story: Int = 0) -> List<Int> {
   daylight = Daylight(plan_from(sketch))
   all_spots
-    .filter(spot => spot.story == story and spot.column > 9 and daylight.plan.pieces.has(spot))
+    .filter(spot => spot.story == story and spot.column > 10 and daylight.plan.pieces.has(spot))
     .map(spot => Int(daylight.at(spot)))
 }
 
@@ -33,6 +33,10 @@ test "only a porch takes light from outside the palace" {
   expect east_wing(". . . P P P H") == [9, 8, 7, 5]
 }
 
+test "a porch at the very end of a wing has daylight too" {
+  expect east_wing(". . . S S S S S S P").last() == 9
+}
+
 test "a well lights both sides, and loses one for each story of its shaft" {
   sketch = ". . . H H H W H\n. . . H H H W H\n. . . H H H W H"
   expect east_wing(sketch) == [6, 4, 6, 8, 6]
@@ -47,10 +51,10 @@ test "a room anywhere above a well puts it out, and nothing shines through it" {
 
 test "the best path needn't be the shortest" {
   daylight = Daylight(plan_from(". . . S/H/H/W"))
-  expect daylight.at(Spot(10, 0)) == 7
-  path = daylight.best_path(Spot(10, 0))
-  expect path.first() == Spot(13, 6)
-  expect path[6..] == [Spot(13, 0), Spot(12, 0), Spot(11, 0), Spot(10, 0)]
+  expect daylight.at(Spot(11, 0)) == 7
+  path = daylight.best_path(Spot(11, 0))
+  expect path.first() == Spot(14, 6)
+  expect path[6..] == [Spot(14, 0), Spot(13, 0), Spot(12, 0), Spot(11, 0)]
 }
 
 // A slow model, which walks every path from the sky and keeps the best that reaches each cell.
@@ -73,7 +77,7 @@ test "brightness matches a walk of every path" (additions: List<(Column, Piece, 
   }
 
   var best = Map<Spot, Int>()
-  for column in 0..17 { walk(plan, Spot(column, 6), 10, edit best) }
+  for column in 0..19 { walk(plan, Spot(column, 6), 10, edit best) }
   daylight = Daylight(plan)
   expect all_spots.all(spot => daylight.at(spot) == (best.get(spot) else 0))
 }

@@ -8,17 +8,17 @@ test "painters take the brightest rooms first, three at a time" {
   // From the west, these have 9, 7, 8, then the court, then 6.
   var palace = Palace(plan_from("P H H . . . S"))
   work_for(edit palace, 4)
-  expect palace.painters.keys() == [Spot(4, 0), Spot(6, 0), Spot(5, 0)]
+  expect palace.painters.keys() == [Spot(5, 0), Spot(7, 0), Spot(6, 0)]
   work_for(edit palace, 9)
-  expect palace.frescoes.keys() == [Spot(4, 0)]
-  expect palace.painters.get(Spot(10, 0)) == 0
+  expect palace.frescoes.keys() == [Spot(5, 0)]
+  expect palace.painters.get(Spot(11, 0)) == 0
 }
 
 test "a room of five is painted, and a room of four isn't" {
   var palace = Palace(plan_from("H H H . . ./H H H"))
   work_for(edit palace, 60)
   expect palace.frescoes.values().sorted() == [5, 6, 7, 8, 9]
-  expect not palace.frescoes.has(Spot(4, 0)) and palace.painters.is_empty()
+  expect not palace.frescoes.has(Spot(5, 0)) and palace.painters.is_empty()
 }
 
 test "rooms that tie are all painted, and wells never are" {
@@ -36,23 +36,23 @@ test "an empty site has nothing to paint" {
 test "a painter leaves when the light fails, and starts afresh when it's back" {
   var palace = Palace(plan_from(". . ./H"))
   work_for(edit palace, 12)
-  palace.apply(:turn_doors(Spot(9, 0)))
+  palace.apply(:turn_doors(Spot(10, 0)))
   work_for(edit palace, 12)
   expect palace.painters.is_empty() and palace.frescoes.is_empty()
-  palace.apply(:turn_doors(Spot(9, 0)))
+  palace.apply(:turn_doors(Spot(10, 0)))
   work_for(edit palace, 1)
-  expect palace.painters.get(Spot(10, 0)) == 0
+  expect palace.painters.get(Spot(11, 0)) == 0
 }
 
 test "a fresco outlasts rebuilding and darkness, and its room can't be removed" {
-  room = Spot(10, 0)
+  room = Spot(11, 0)
   var palace = Palace(plan_from(". . ./H"))
   work_for(edit palace, 13)
   expect palace.apply(:take_down(room)) fails Refusal.has_fresco
   expect palace.apply(:build(room, :well)) fails Refusal.has_fresco
   palace.apply(:build(room, :storeroom))
-  palace.apply(:build(Spot(10, 1), :hall))
-  palace.apply(:turn_doors(Spot(9, 0)))
+  palace.apply(:build(Spot(11, 1), :hall))
+  palace.apply(:turn_doors(Spot(10, 0)))
   work_for(edit palace, 30)
   expect palace.daylight.at(room) == 0 and palace.frescoes.get(room) == 9
 }
@@ -61,30 +61,30 @@ test "dark rooms fill with jars, and empty again when light gets in" {
   // The ground floor has 7, 0, 0, and then a hall of 4 under its own hatch.
   var palace = Palace(plan_from(". . . H H H\n. . . H|H S H"))
   work_for(edit palace, 20)
-  expect palace.jars.keys() == [Spot(11, 0), Spot(12, 0)] and palace.jars.values() == [3, 9]
-  palace.apply(:turn_doors(Spot(10, 0)))
+  expect palace.jars.keys() == [Spot(12, 0), Spot(13, 0)] and palace.jars.values() == [3, 9]
+  palace.apply(:turn_doors(Spot(11, 0)))
   work_for(edit palace, 2)
   expect palace.jar_count() == 1 + 9
-  palace.apply(:build(Spot(12, 0), :well))
+  palace.apply(:build(Spot(13, 0), :well))
   expect palace.jar_count() == 1
 }
 
 test "a room of two gets jars, and a room of three doesn't" {
   var palace = Palace(plan_from("H H . . . . H\nS H . . . S H"))
   work_for(edit palace, 5)
-  expect palace.daylight.at(Spot(5, 0)) == 3 and palace.daylight.at(Spot(11, 0)) == 2
-  expect palace.jars.keys() == [Spot(11, 0)]
+  expect palace.daylight.at(Spot(6, 0)) == 3 and palace.daylight.at(Spot(12, 0)) == 2
+  expect palace.jars.keys() == [Spot(12, 0)]
 }
 
 test "six jars pay for a third set of doors" {
   var palace = Palace(plan_from(". . . . . H\nH . . ./H|S"))
   work_for(edit palace, 5)
-  expect palace.apply(:turn_doors(Spot(6, 0))) fails Refusal.no_doors_left
+  expect palace.apply(:turn_doors(Spot(7, 0))) fails Refusal.no_doors_left
   work_for(edit palace, 1)
-  palace.apply(:turn_doors(Spot(6, 0)))
+  palace.apply(:turn_doors(Spot(7, 0)))
   expect palace.spare_door_sets() == 0
 
   // Doors that are hung can always be shut, and then taken away to use elsewhere.
-  for _ in 0..2 { palace.apply(:turn_doors(Spot(6, 0))) }
+  for _ in 0..2 { palace.apply(:turn_doors(Spot(7, 0))) }
   expect palace.spare_door_sets() == 1
 }

@@ -9,6 +9,7 @@ pub type Doors = open | shut
 pub type Refusal =
   | over_court
   | too_high
+  | too_far
   | unsupported
   | too_heavy
   | already_built
@@ -23,8 +24,10 @@ pub type Plan {
   // Each set of doors is filed under the cell to its west.
   pub readonly doors: Map<Spot, Doors> = Map(),
 }
-  // The court and the sky stay open.
-  claim every spot, _ in @pieces { not spot.is_over_court() and not spot.is_sky() }
+  // The court, the sky and the edges stay open.
+  claim every spot, _ in @pieces {
+    not (spot.is_over_court() or spot.is_sky() or spot.is_edge())
+  }
   // Nothing floats, and nothing is cut off from the court.
   claim every spot, _ in @pieces { spot.support().is_court() or @pieces.has(spot.support()) }
 
@@ -52,6 +55,7 @@ pub fn Plan.build(edit self, spot: Spot, piece: Piece) {
 
   if spot.is_over_court() { fail Refusal.over_court }
   if spot.is_sky() { fail Refusal.too_high }
+  if spot.is_edge() { fail Refusal.too_far }
   if not @is_inside(spot.support()) { fail Refusal.unsupported }
   if @pieces.get(spot) == piece { fail Refusal.already_built }
   if @overloads_a_porch(spot, piece) { fail Refusal.too_heavy }

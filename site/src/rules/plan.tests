@@ -2,60 +2,62 @@ import ./sketch { plan_from }
 
 test "the palace grows outward from the court, and upward" {
   var plan = Plan()
-  expect plan.build(Spot(11, 0), :hall) fails Refusal.unsupported
-  expect plan.build(Spot(10, 1), :hall) fails Refusal.unsupported
-  for spot in [Spot(10, 0), Spot(11, 0), Spot(10, 1), Spot(6, 0), Spot(5, 0)] {
+  expect plan.build(Spot(12, 0), :hall) fails Refusal.unsupported
+  expect plan.build(Spot(11, 1), :hall) fails Refusal.unsupported
+  for spot in [Spot(11, 0), Spot(12, 0), Spot(11, 1), Spot(7, 0), Spot(6, 0)] {
     plan.build(spot, :hall)
   }
 
   expect plan == plan_from(". . . . . H\nH H . . . H H")
 }
 
-test "the court and the sky can't be built on" {
+test "the court, the sky and the edges can't be built on" {
   var plan = Plan()
-  expect plan.build(Spot(7, 0), :hall) fails Refusal.over_court
-  expect plan.build(Spot(9, 1), :porch) fails Refusal.over_court
-  for story in 0..6 { plan.build(Spot(10, story), :hall) }
-  expect plan.build(Spot(10, 6), :hall) fails Refusal.too_high
+  expect plan.build(Spot(8, 0), :hall) fails Refusal.over_court
+  expect plan.build(Spot(10, 1), :porch) fails Refusal.over_court
+  for story in 0..6 { plan.build(Spot(11, story), :hall) }
+  expect plan.build(Spot(11, 6), :hall) fails Refusal.too_high
+  for column in 12..18 { plan.build(Spot(column, 0), :hall) }
+  expect plan.build(Spot(18, 0), :hall) fails Refusal.too_far
 }
 
 test "a porch carries only another porch, whichever was built first" {
   var plan = plan_from(". . . . H\n. . . P H")
-  expect plan.build(Spot(10, 1), :hall) fails Refusal.too_heavy
-  expect plan.build(Spot(11, 0), :porch) fails Refusal.too_heavy
-  plan.build(Spot(10, 1), :porch)
-  expect plan.build(Spot(10, 1), :well) fails Refusal.too_heavy
+  expect plan.build(Spot(11, 1), :hall) fails Refusal.too_heavy
+  expect plan.build(Spot(12, 0), :porch) fails Refusal.too_heavy
+  plan.build(Spot(11, 1), :porch)
+  expect plan.build(Spot(11, 1), :well) fails Refusal.too_heavy
 }
 
 test "a piece can be rebuilt as another, even under a story" {
   var plan = plan_from(". . . H\n. . . H")
-  expect plan.build(Spot(10, 0), :hall) fails Refusal.already_built
-  plan.build(Spot(10, 0), :storeroom)
+  expect plan.build(Spot(11, 0), :hall) fails Refusal.already_built
+  plan.build(Spot(11, 0), :storeroom)
   expect plan == plan_from(". . . H\n. . . S")
 }
 
 test "a wing comes down from its top and its outer end" {
   var plan = plan_from(". . . . H\n. . . H H")
+  expect plan.take_down(Spot(12, 0)) fails Refusal.holds_others
   expect plan.take_down(Spot(11, 0)) fails Refusal.holds_others
-  expect plan.take_down(Spot(10, 0)) fails Refusal.holds_others
-  expect plan.take_down(Spot(10, 1)) fails Refusal.nothing_there
-  for spot in [Spot(11, 1), Spot(11, 0), Spot(10, 0)] { plan.take_down(spot) }
+  expect plan.take_down(Spot(11, 1)) fails Refusal.nothing_there
+  for spot in [Spot(12, 1), Spot(12, 0), Spot(11, 0)] { plan.take_down(spot) }
   expect plan == Plan()
 }
 
 test "doors are hung, then shut, then taken away" {
   var plan = plan_from(". . . H H")
   for sketch in [". . . H/H", ". . . H|H", ". . . H H"] {
-    plan.turn_doors(Spot(10, 0))
+    plan.turn_doors(Spot(11, 0))
     expect plan == plan_from(sketch)
   }
 }
 
 test "doors need a doorway, and go when it does" {
   var plan = plan_from(". . ./H W/H")
-  expect plan.turn_doors(Spot(each(6, 8, 12, 16), 0)) fails Refusal.no_doorway
-  plan.take_down(Spot(12, 0))
-  expect plan.doors.keys() == [Spot(9, 0)]
-  plan.build(Spot(10, 0), :well)
+  expect plan.turn_doors(Spot(each(7, 9, 13, 18), 0)) fails Refusal.no_doorway
+  plan.take_down(Spot(13, 0))
+  expect plan.doors.keys() == [Spot(10, 0)]
+  plan.build(Spot(11, 0), :well)
   expect plan.doors.is_empty()
 }

@@ -1,11 +1,12 @@
 // The palace is seen from the side, as a grid of cells. A Spot names one of them.
 
-pub const column_count = 17
+// The outermost columns are always open air, so that a porch at the end of a wing has daylight.
+pub const column_count = 19
 pub const story_count = 6
 
 // The court takes the middle three columns.
-pub const court_west = 7
-pub const court_east = 9
+pub const court_west = 8
+pub const court_east = 10
 
 // Above the highest story there's one more row, which is the sky itself.
 pub const spot_count = column_count * (story_count + 1)
@@ -41,6 +42,7 @@ pub fn Spot.east(self) -> Spot? { Spot.find(@column + 1, @story) }
 pub fn Spot.above(self) -> Spot? { Spot.find(@column, @story + 1) }
 
 pub fn Spot.is_sky(self) -> Bool { @story == story_count }
+pub fn Spot.is_edge(self) -> Bool { @column == 0 or @column == column_count - 1 }
 pub fn Spot.is_over_court(self) -> Bool { court_west <= @column <= court_east }
 pub fn Spot.is_court(self) -> Bool { @is_over_court() and @story == 0 }
 
