@@ -1,8 +1,10 @@
 // The whole palace, cut open from west to east.
 import ../camera { cell_width, left_of, top_of }
-import ../rules/palace { Palace }
+import ../rules/palace { Palace, strokes_per_fresco }
 import ../rules/plan { Piece, Plan }
 import ../rules/spot { Spot }
+import ./frescoes { draw_fresco }
+import ./jars { draw_jars }
 import ./pen { Pen }
 import ./rooms { draw_column, draw_interior }
 import ./shading { draw_falling_light, draw_light }
@@ -23,11 +25,19 @@ pub fn draw_palace(pen: Pen, palace: Palace) {
 
 fn draw_inside(pen: Pen, palace: Palace, spot: Spot, piece: Piece) {
   draw_interior(pen, piece, spot)
+  if palace.frescoes.get(spot) is some(brightness) { draw_fresco(pen, spot, brightness) }
+  if palace.painters.get(spot) is some(strokes) {
+    draw_fresco(pen, spot, palace.daylight.at(spot), share: F64(strokes) / F64(strokes_per_fresco))
+  }
+
   if piece == :porch {
     for x in [11.0, 109.0] { pen.at(x, 100, () => draw_column(pen)) }
   }
 
   draw_light(pen, palace.daylight, spot)
+
+  // The jars go over the shadow, or they could hardly be seen.
+  draw_jars(pen, palace.jars.get(spot) else 0)
 }
 
 fn draw_sides(pen: Pen, plan: Plan, spot: Spot) {
