@@ -2,3 +2,12 @@
 import ./rules/knossos { knossos }
 
 pub var palace = knossos()
+
+const beat = 500ms
+
+task keep_working {
+  loop {
+    await sleep(beat)
+    @palace.apply(:work)
+  }
+}

@@ -1,9 +1,12 @@
-// The canvas that the palace is drawn on.
+// The two canvases: a still picture of the palace, and a clear one over it for whatever moves.
 import browser
-import ./art/scene { Frame, paint_still }
+import ./art/scene { Frame, paint_moving, paint_still }
 import ./camera { fit }
 import ./palaces
 import ./rules/palace { Palace }
+
+// For someone who has asked for less motion, time stands still in the middle of a leap.
+const frozen_seconds = 2.45
 
 var width = 1.0
 var height = 1.0
@@ -27,6 +30,19 @@ fn keep_painted(canvas: HTMLCanvasElement) {
   }
 }
 
+fn animate(canvas: HTMLCanvasElement) {
+  loop {
+    now = await Window.next_frame()
+    is_calm = Window.matches_media("(prefers-reduced-motion: reduce)")
+    paint_moving(
+      canvas,
+      @frame,
+      palaces.palace,
+      if is_calm { frozen_seconds } else { now / 1000.0 },
+    )
+  }
+}
+
 pub view Stage() {
   <div class="stage">
     <canvas
@@ -35,5 +51,6 @@ pub view Stage() {
       aria-label="The palace"
       on.mount={await keep_painted(element)}
     ></canvas>
+    <canvas id="moving" aria-hidden="true" on.mount={await animate(element)}></canvas>
   </div>
 }

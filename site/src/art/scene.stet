@@ -2,8 +2,10 @@
 import browser
 import extra/gestures { Placement }
 import ../rules/palace { Palace }
+import ./court { draw_court }
 import ./cutaway { draw_palace }
 import ./landscape { draw_landscape }
+import ./life { draw_life }
 import ./pen { Pen }
 
 // A canvas's size in the screen's points, and where the drawing lies in it.
@@ -28,5 +30,11 @@ fn prepare(canvas: HTMLCanvasElement, frame: Frame) -> Pen {
 pub fn paint_still(canvas: HTMLCanvasElement, frame: Frame, palace: Palace) {
   pen = prepare(canvas, frame)
   draw_landscape(pen)
+  draw_court(pen)
   draw_palace(pen, palace)
+}
+
+pub fn paint_moving(canvas: HTMLCanvasElement, frame: Frame, palace: Palace, seconds: F64) {
+  pen = prepare(canvas, frame)
+  draw_life(pen, palace, seconds)
 }
