@@ -46,3 +46,17 @@ h1 {
   width: 100%;
   height: 100%;
 }
+
+.tally {
+  display: flex;
+  gap: 1rem;
+  margin: 0 0.75rem 0 0;
+  padding: 0;
+  list-style: none;
+  font-family: var(--font-heading);
+  font-size: 1.1rem;
+  font-variant-numeric: tabular-nums;
+  white-space: nowrap;
+}
+
+.tally li { margin: 0 }

@@ -7,3 +7,14 @@ test "the canvas has sky at the top, and earth at the bottom" with test_tabs {
   earth = tab.color_at(css("#still"), 20, tab.bounding_box(css("#still")).height - 3.0)
   expect sky.b > sky.r and earth.r > earth.b
 }
+
+test "a new palace starts empty, and the old one is still there after a reload" with test_tabs {
+  tab = open_tab("/")
+  tab.click("Knossos")
+  tab.click("Found a new palace")
+  tab.reload()
+  expect tab.texts(css(".tally li")) == ["0 rooms", "0 frescoes", "0 jars"]
+  tab.click("Phaistos")
+  tab.click("Knossos")
+  expect tab.texts(css(".tally li")) == ["43 rooms", "27 frescoes", "63 jars"]
+}

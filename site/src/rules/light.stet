@@ -61,6 +61,12 @@ pub type Daylight { pub readonly plan: Plan, levels: Levels }
     @levels[index] == best_offer(@plan, @levels, Spot.from_index(index))
   }
 
+// Only the plan is saved, and the light is worked out again when that's read.
+pub Daylight is StandIn {
+  fn stand_in(self) -> Plan { copy @plan }
+  fn from_stand_in(take plan: Plan) -> Daylight? { Daylight(plan) }
+}
+
 // Starts in the dark, and lets the light spread a cell at a time until nothing gets brighter.
 pub fn Daylight.new(take plan: Plan) -> Daylight {
   claim identical(result.plan, plan)

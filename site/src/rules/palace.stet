@@ -1,4 +1,5 @@
 // A palace at work: the masons change its plan, and the painters and porters follow the light.
+import json { Json }
 import ./light { Brightness, Daylight, least_bright }
 import ./oil { Jars, after_porters, capacity }
 import ./plan { Piece, Plan, Refusal }
@@ -37,6 +38,8 @@ pub type Palace {
   claim @painters.size <= painter_count
   claim every spot, count in @jars { count <= capacity(@daylight.plan, spot) }
 
+pub Palace is Json
+
 fn is_bright_room(daylight: Daylight, spot: Spot) -> Bool {
   daylight.plan.is_room(spot) and daylight.at(spot) >= least_bright
 }
@@ -51,7 +54,7 @@ pub fn Palace.spare_door_sets(self) -> Int {
   max(free_door_sets + @jar_count() / jars_per_door_set - @plan().doors.size, 0)
 }
 
-spec fn keeps_frescoes(before: Palace, after: Palace) -> Bool {
+pub spec fn keeps_frescoes(before: Palace, after: Palace) -> Bool {
   every spot, fresco in before.frescoes { after.frescoes.get(spot) == fresco }
 }
 
@@ -86,6 +89,12 @@ pub fn Palace.apply(edit self, change: Change) {
   @painters.retain((spot, _) => is_bright_room(daylight, spot))
   @jars.retain((spot, count) => count <= capacity(daylight.plan, spot))
   @daylight = daylight
+}
+
+pub fn Palace.after(self, change: Change) -> Palace {
+  var changed = copy self
+  changed.apply(change)
+  changed
 }
 
 fn Palace.work(edit self) {

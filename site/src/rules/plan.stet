@@ -1,4 +1,5 @@
 // What stands where, and what the masons will agree to build or take down.
+import json { Json }
 import ./spot { Spot }
 
 pub type Piece = hall | storeroom | porch | well
@@ -31,12 +32,16 @@ pub type Plan {
   // Nothing floats, and nothing is cut off from the court.
   claim every spot, _ in @pieces { spot.support().is_court() or @pieces.has(spot.support()) }
 
+pub Plan is Json
+
 pub fn Plan.new() -> Plan { Plan {} }
 
 // A room has a roof. Every other cell is open, whether it's a light well, the court or the air.
 pub fn Plan.is_room(self, spot: Spot) -> Bool {
   @pieces.get(spot) is some(:hall | :storeroom | :porch)
 }
+
+pub fn Plan.rooms(self) -> List<Spot> { @pieces.keys().filter(spot => @is_room(spot)) }
 
 pub fn Plan.is_inside(self, spot: Spot) -> Bool { spot.is_court() or @pieces.has(spot) }
 

@@ -1,0 +1,36 @@
+// The bar along the top of the page.
+import icons { Icon }
+import widgets/menus
+import ./palaces
+import ./rules/island { palace_name }
+
+pub view Masthead() {
+  <header>
+    <h1>"Palace of Light Wells"</h1>
+    <Tally/>
+    <PalaceMenu/>
+  </header>
+}
+
+view Tally() {
+  <ul class="tally">
+    <li>{palaces.palace.plan().rooms().size.with_noun("room", "rooms")}</li>
+    <li>{palaces.palace.frescoes.size.with_noun("fresco", "frescoes")}</li>
+    <li>{palaces.palace.jar_count().with_noun("jar", "jars")}</li>
+  </ul>
+}
+
+view PalaceMenu() {
+  <menus.Menu>
+    view label() {
+      {palaces.name}
+      <Icon name={icons.chevron_down}/>
+    }
+    for index in 0..palaces.count {
+      <menus.RadioItem checked={index == palaces.shown} on.click={palaces.visit(index)}>
+        {palace_name(index)}
+      </menus.RadioItem>
+    }
+    <menus.MenuItem on.click={palaces.found_palace()}>"Found a new palace"</menus.MenuItem>
+  </menus.Menu>
+}
