@@ -3,6 +3,7 @@
 import extra/gestures { Placement }
 import ./rules/plan { Plan }
 import ./rules/spot { Spot, column_count, story_count }
+import ./tools { Aim }
 
 pub const cell_width = 120.0
 pub const cell_height = 100.0
@@ -12,6 +13,15 @@ const ground_depth = 56.0
 
 pub fn left_of(spot: Spot) -> F64 { (F64(spot.column) - half_columns) * cell_width }
 pub fn top_of(spot: Spot) -> F64 { -F64(spot.story + 1) * cell_height }
+
+// What's under a point of the screen.
+pub fn aim_at(camera: Placement, screen_x: F64, screen_y: F64) -> Aim? {
+  (x, y) = camera.point_under(screen_x, screen_y)
+  column = try (x / cell_width + half_columns).floor().to_int()
+  story = try (-y / cell_height).floor().to_int()
+  spot = try Spot.find(column, story)
+  Aim { spot, leans_west: x < left_of(spot) + cell_width / 2.0 }
+}
 
 // Shows the whole palace, and the cells that could be built next. It widens by several cells at a
 // time, so that it seldom moves under someone who's building.

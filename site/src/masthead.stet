@@ -1,6 +1,7 @@
 // The bar along the top of the page.
 import icons { Icon }
 import widgets/menus
+import ./builder
 import ./palaces
 import ./rules/island { palace_name }
 
@@ -31,6 +32,6 @@ view PalaceMenu() {
         {palace_name(index)}
       </menus.RadioItem>
     }
-    <menus.MenuItem on.click={palaces.found_palace()}>"Found a new palace"</menus.MenuItem>
+    <menus.MenuItem on.click={builder.begin_new_palace()}>"Found a new palace"</menus.MenuItem>
   </menus.Menu>
 }

@@ -25,6 +25,7 @@ pub fn found_palace() { @saved.change(island => island.found_palace()) }
 task keep_working {
   loop {
     await sleep(beat)
-    if Window.is_visible() and @palace.after(:work) != @palace { apply(:work) }
+    if not Window.is_visible() or not @palace.has_work() { continue }
+    apply(:work) catch _ { panic("work is never refused") }
   }
 }

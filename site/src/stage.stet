@@ -1,7 +1,9 @@
 // The two canvases: a still picture of the palace, and a clear one over it for whatever moves.
 import browser
+import extra/gestures
 import ./art/scene { Frame, paint_moving, paint_still }
-import ./camera { fit }
+import ./builder
+import ./camera { aim_at, fit }
 import ./palaces
 import ./rules/palace { Palace }
 
@@ -11,6 +13,7 @@ const frozen_seconds = 2.45
 var width = 1.0
 var height = 1.0
 var pixel_ratio = 1.0
+var pointers = gestures.Pointers()
 
 live camera = fit(palaces.palace.plan(), @width, @height)
 live frame = Frame { width: @width, height: @height, pixel_ratio: @pixel_ratio, camera: @camera }
@@ -43,6 +46,17 @@ fn animate(canvas: HTMLCanvasElement) {
   }
 }
 
+fn move_pointer(event: PointerEvent) {
+  _ = @pointers.move(event)
+  builder.take_aim(aim_at(@camera, event.x, event.y))
+}
+
+fn lift_pointer(event: PointerEvent) {
+  if not @pointers.lift(event) { return }
+  builder.take_aim(aim_at(@camera, event.x, event.y))
+  builder.use_tool()
+}
+
 pub view Stage() {
   <div class="stage">
     <canvas
@@ -51,6 +65,15 @@ pub view Stage() {
       aria-label="The palace"
       on.mount={await keep_painted(element)}
     ></canvas>
-    <canvas id="moving" aria-hidden="true" on.mount={await animate(element)}></canvas>
+    <canvas
+      id="moving"
+      aria-hidden="true"
+      on.mount={await animate(element)}
+      on.pointerdown={if event.button == 0 { @pointers.press(event) }}
+      on.pointermove={move_pointer(event)}
+      on.pointerup={lift_pointer(event)}
+      on.pointercancel={@pointers.cancel(event)}
+      on.pointerleave={if not event.touch { builder.take_aim(none) }}
+    ></canvas>
   </div>
 }

@@ -3,7 +3,7 @@ import math { pi, tau }
 import ./figures { backbend, draw_acrobat, draw_bull, draw_head, reaching, tanned }
 import ./pen { Pen }
 import ./pigments { blue, deep_red, lime, mortar, ochre, red, stone }
-import ./rooms { draw_column }
+import ./rooms { draw_columns }
 import ./walls { draw_ceiling, draw_parapet }
 
 const seconds_per_run = 5.0
@@ -14,7 +14,7 @@ pub fn draw_court(pen: Pen) {
   pen.block(stone, -44, -86, 88, 30)
   pen.at(-36, -146, size: 0.6, () => {
     pen.block(blue, 0, 0, 120, 100)
-    for x in [11.0, 109.0] { pen.at(x, 100, () => draw_column(pen)) }
+    draw_columns(pen)
     pen.stroke(ochre, 3, "M 60 98 V 30")
     pen.fill(ochre, "M 60 46 L 40 32 Q 32 46 40 60 L 80 32 Q 88 46 80 60 Z")
     draw_ceiling(pen, false)

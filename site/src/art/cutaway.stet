@@ -6,7 +6,7 @@ import ../rules/spot { Spot }
 import ./frescoes { draw_fresco }
 import ./jars { draw_jars }
 import ./pen { Pen }
-import ./rooms { draw_column, draw_interior }
+import ./rooms { draw_columns, draw_interior }
 import ./shading { draw_falling_light, draw_light }
 import ./walls { draw_ceiling, draw_parapet, draw_wall }
 
@@ -30,9 +30,7 @@ fn draw_inside(pen: Pen, palace: Palace, spot: Spot, piece: Piece) {
     draw_fresco(pen, spot, palace.daylight.at(spot), share: F64(strokes) / F64(strokes_per_fresco))
   }
 
-  if piece == :porch {
-    for x in [11.0, 109.0] { pen.at(x, 100, () => draw_column(pen)) }
-  }
+  if piece == :porch { draw_columns(pen) }
 
   draw_light(pen, palace.daylight, spot)
 

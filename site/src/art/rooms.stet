@@ -61,8 +61,12 @@ pub fn draw_lily(pen: Pen, petals: Str) {
   }
 }
 
+pub fn draw_columns(pen: Pen) {
+  for x in [11.0, 109.0] { pen.at(x, 100, () => draw_column(pen)) }
+}
+
 // A Minoan column is wider at the top than at the foot, which is the origin.
-pub fn draw_column(pen: Pen) {
+fn draw_column(pen: Pen) {
   pen.fill(red, "M -3.6 -3 L -6 -72 H 6 L 3.6 -3 Z")
   pen.fill(deep_red, "M 1.6 -3 L 3 -72 H 6 L 3.6 -3 Z")
   pen.stroke(soot, 8, "M -6 -79 H 6")

@@ -49,7 +49,7 @@ fn draw_doorway(pen: Pen, lintel: F64) {
   pen.block(timber, -8, lintel - 4.0, 16, 5)
 }
 
-fn draw_open_doors(pen: Pen) {
+pub fn draw_open_doors(pen: Pen) {
   draw_doorway(pen, 24)
   for side in [-1.0, 1.0] {
     pen.at(0, 0, facing: side, () => {

@@ -97,6 +97,12 @@ pub fn Palace.after(self, change: Change) -> Palace {
   changed
 }
 
+pub fn Palace.has_work(self) -> Bool {
+  var later = copy self
+  later.work()
+  later != self
+}
+
 fn Palace.work(edit self) {
   claim keeps_frescoes(old self, self)
   claim passes_over_no_brighter_room(old self, self)

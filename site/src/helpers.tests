@@ -1,0 +1,51 @@
+// Steps that the page tests share.
+import test_tabs { BrowserTab, TestColor, css, open_tab, wait }
+import ./camera { fit }
+import ./rules/sketch { plan_from }
+
+pub const stage = css("#moving")
+pub const frame = 250ms
+
+pub fn open_page() -> BrowserTab {
+  tab = open_tab("/")
+  tab.set_frame_rate(4)
+  wait(frame)
+  tab
+}
+
+pub fn open_empty_court() -> BrowserTab {
+  tab = open_page()
+  tab.click("Knossos")
+  tab.click("Found a new palace")
+  wait(frame)
+  tab
+}
+
+// Where a point of a cell is on the screen, for a palace within two cells of the court and three
+// stories high. `east` counts from the court's east side, so 0 is the cell beside it.
+pub fn place(tab: BrowserTab, east: Int, story: Int, x: F64 = 70.0, y: F64 = 50.0) -> (F64, F64) {
+  box = tab.bounding_box(stage)
+  camera = fit(plan_from(". . ."), box.width, box.height)
+  (across, down) = (180.0 + F64(east * 120) + x, F64(-100 - story * 100) + y)
+  (camera.x + across * camera.scale, camera.y + down * camera.scale)
+}
+
+pub fn point(tab: BrowserTab, east: Int, story: Int, x: F64 = 70.0) {
+  (left, top) = place(tab, east, story, x: x)
+  tab.point_at(stage, left, top)
+}
+
+pub fn use(tab: BrowserTab, tool: Str, east: Int, story: Int, x: F64 = 70.0) {
+  tab.click(tool)
+  point(tab, east, story, x: x)
+  tab.pointer_down()
+  tab.pointer_up()
+}
+
+pub fn color(tab: BrowserTab, canvas: Str, east: Int, story: Int, x: F64, y: F64) -> TestColor {
+  (left, top) = place(tab, east, story, x: x, y: y)
+  tab.color_at(css(canvas), left, top)
+}
+
+pub fn tally(tab: BrowserTab) -> Text { tab.texts(css(".tally li")).join(", ") }
+pub fn readout(tab: BrowserTab) -> List<Text> { tab.texts(css(".readout > *")) }

@@ -1,0 +1,53 @@
+// The bar along the bottom of the page: the tools, and a few words on what they're aimed at.
+import browser
+import icons { Icon }
+import ./art/emblems { paint_emblem }
+import ./builder
+import ./palaces
+import ./tools { Tool }
+import ./words { refusal_reason, tool_hint }
+
+pub view Workbench() {
+  <footer class="workbench">
+    <div class="tools" role="group" aria-label="Tools">
+      for tool in Tool.all { <ToolButton tool={tool}/> }
+    </div>
+    <Readout/>
+  </footer>
+}
+
+view ToolButton(tool: Tool) {
+  <button
+    class="plain tool"
+    aria-label={tool.label}
+    aria-pressed={tool == builder.tool}
+    on.click={builder.choose(tool)}
+  >
+    match tool {
+      :look => <span class="emblem"><Icon name={icons.eye}/></span>
+      :take_down => <span class="emblem"><Icon name={icons.pickaxe}/></span>
+      else => <canvas
+        class="emblem"
+        width="120"
+        height="100"
+        aria-hidden="true"
+        on.mount={paint_emblem(element, tool.piece)}
+      ></canvas>
+    }
+    {tool.label}
+    if tool == :doors {
+      <small class="spare">"{palaces.palace.spare_door_sets()} left"</small>
+    }
+  </button>
+}
+
+view Readout() {
+  <div class="readout" role="status">
+    <h2>{builder.tool.label}</h2>
+    if builder.prospect is :refused(refusal) {
+      <p class="refusal">{refusal_reason(refusal)}</p>
+    } else {
+      <p>{tool_hint(builder.tool)}</p>
+    }
+  </div>
+}
