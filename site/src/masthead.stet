@@ -2,6 +2,7 @@
 import icons { Icon }
 import widgets/menus
 import ./builder
+import ./guides
 import ./palaces
 import ./rules/island { palace_name }
 
@@ -10,6 +11,15 @@ pub view Masthead() {
     <h1>"Palace of Light Wells"</h1>
     <Tally/>
     <PalaceMenu/>
+    <button
+      class="ghost"
+      aria-label="Light map"
+      aria-pressed={guides.shows_light_map}
+      on.click={guides.toggle_light_map()}
+    >
+      <Icon name={icons.sun}/>
+      <span class="wide-only">"Light map"</span>
+    </button>
   </header>
 }
 

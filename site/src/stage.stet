@@ -1,9 +1,11 @@
 // The two canvases: a still picture of the palace, and a clear one over it for whatever moves.
 import browser
 import extra/gestures
-import ./art/scene { Frame, paint_moving, paint_still }
+import ./art/life { draw_life }
+import ./art/scene { Frame, paint_still, prepare }
 import ./builder
 import ./camera { aim_at, fit }
+import ./guides { draw_guides }
 import ./palaces
 import ./rules/palace { Palace }
 
@@ -37,12 +39,10 @@ fn animate(canvas: HTMLCanvasElement) {
   loop {
     now = await Window.next_frame()
     is_calm = Window.matches_media("(prefers-reduced-motion: reduce)")
-    paint_moving(
-      canvas,
-      @frame,
-      palaces.palace,
-      if is_calm { frozen_seconds } else { now / 1000.0 },
-    )
+    seconds = if is_calm { frozen_seconds } else { now / 1000.0 }
+    pen = prepare(canvas, @frame)
+    draw_life(pen, palaces.palace, seconds)
+    draw_guides(pen, seconds)
   }
 }
 

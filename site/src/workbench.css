@@ -66,3 +66,4 @@
 .readout h2 { margin: 0.2rem 0; font-size: 1.15rem }
 .readout p { margin: 0; font-size: 0.9rem }
 .refusal { color: var(--red); font-weight: 600 }
+.readout small { font-size: 0.9rem; font-style: italic; font-weight: normal }

@@ -4,6 +4,7 @@ import icons { Icon }
 import ./art/emblems { paint_emblem }
 import ./builder
 import ./palaces
+import ./reading { fate, headline, route }
 import ./tools { Tool }
 import ./words { refusal_reason, tool_hint }
 
@@ -43,10 +44,18 @@ view ToolButton(tool: Tool) {
 
 view Readout() {
   <div class="readout" role="status">
-    <h2>{builder.tool.label}</h2>
     if builder.prospect is :refused(refusal) {
+      <h2>"Not here"</h2>
       <p class="refusal">{refusal_reason(refusal)}</p>
+    } else if builder.aim is some(aim) and builder.foreseen.plan().is_inside(aim.spot) {
+      <h2>
+        {headline(builder.foreseen.daylight, aim.spot)}
+        if builder.prospect is :changed(_) { <small>" if you click"</small> }
+      </h2>
+      <p>{route(builder.foreseen.daylight, aim.spot)}</p>
+      <p class="muted">{fate(builder.foreseen, aim.spot)}</p>
     } else {
+      <h2>{builder.tool.label}</h2>
       <p>{tool_hint(builder.tool)}</p>
     }
   </div>

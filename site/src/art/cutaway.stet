@@ -1,4 +1,5 @@
 // The whole palace, cut open from west to east.
+import browser
 import ../camera { cell_width, left_of, top_of }
 import ../rules/palace { Palace, strokes_per_fresco }
 import ../rules/plan { Piece, Plan }
@@ -21,6 +22,16 @@ pub fn draw_palace(pen: Pen, palace: Palace) {
 
   for spot, _ in plan.pieces { in_cell(pen, spot, () => draw_sides(pen, plan, spot)) }
   for spot, _ in plan.pieces { in_cell(pen, spot, () => draw_top(pen, plan, spot)) }
+}
+
+// A piece that hasn't been built yet, as it would look in this palace.
+pub fn draw_ghost(pen: Pen, palace: Palace, spot: Spot, piece: Piece) {
+  in_cell(pen, spot, () => {
+    pen.context.global_alpha = 0.8
+    draw_inside(pen, palace, spot, piece)
+    draw_sides(pen, palace.plan(), spot)
+    draw_top(pen, palace.plan(), spot)
+  })
 }
 
 fn draw_inside(pen: Pen, palace: Palace, spot: Spot, piece: Piece) {

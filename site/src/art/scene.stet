@@ -5,14 +5,13 @@ import ../rules/palace { Palace }
 import ./court { draw_court }
 import ./cutaway { draw_palace }
 import ./landscape { draw_landscape }
-import ./life { draw_life }
 import ./pen { Pen }
 
 // A canvas's size in the screen's points, and where the drawing lies in it.
 pub data Frame { width: F64, height: F64, pixel_ratio: F64, camera: Placement }
 
 // Wipes a canvas, and returns a pen that works in the drawing's units.
-fn prepare(canvas: HTMLCanvasElement, frame: Frame) -> Pen {
+pub fn prepare(canvas: HTMLCanvasElement, frame: Frame) -> Pen {
   (ratio, camera) = (frame.pixel_ratio, frame.camera)
   width = (frame.width * ratio).round().to_int_clamped(1, 8192)
   height = (frame.height * ratio).round().to_int_clamped(1, 8192)
@@ -32,9 +31,4 @@ pub fn paint_still(canvas: HTMLCanvasElement, frame: Frame, palace: Palace) {
   draw_landscape(pen)
   draw_court(pen)
   draw_palace(pen, palace)
-}
-
-pub fn paint_moving(canvas: HTMLCanvasElement, frame: Frame, palace: Palace, seconds: F64) {
-  pen = prepare(canvas, frame)
-  draw_life(pen, palace, seconds)
 }

@@ -58,14 +58,20 @@ pub fn Plan.build(edit self, spot: Spot, piece: Piece) {
     other == spot or @pieces.get(other) == (old @pieces).get(other)
   }
 
-  if spot.is_over_court() { fail Refusal.over_court }
-  if spot.is_sky() { fail Refusal.too_high }
-  if spot.is_edge() { fail Refusal.too_far }
-  if not @is_inside(spot.support()) { fail Refusal.unsupported }
-  if @pieces.get(spot) == piece { fail Refusal.already_built }
-  if @overloads_a_porch(spot, piece) { fail Refusal.too_heavy }
+  if @objection(spot, piece) is some(refusal) { fail refusal }
   @pieces[spot] = piece
   @drop_loose_doors()
+}
+
+// Why the masons won't build this, if they won't.
+pub fn Plan.objection(self, spot: Spot, piece: Piece) -> Refusal? {
+  if spot.is_over_court() { return :over_court }
+  if spot.is_sky() { return :too_high }
+  if spot.is_edge() { return :too_far }
+  if not @is_inside(spot.support()) { return :unsupported }
+  if @pieces.get(spot) == piece { return :already_built }
+  if @overloads_a_porch(spot, piece) { return :too_heavy }
+  none
 }
 
 // A porch's columns can carry another porch, but nothing heavier.
