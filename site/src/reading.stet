@@ -1,6 +1,6 @@
 // Puts a cell's light into words: how much it has, how that gets there, and what comes of it.
-import ./art/frescoes { motif_for }
 import ./rules/light { Daylight, Passage, band_of, full_daylight, passage }
+import ./rules/motifs { motif_for }
 import ./rules/oil { capacity }
 import ./rules/palace { Palace }
 import ./rules/plan { Piece }

@@ -1,24 +1,11 @@
-// The painters' work. The better the light, the grander the scene that they attempt.
+// The four scenes that the painters know.
 import ../rules/light { Brightness }
+import ../rules/motifs { motif_for }
 import ../rules/spot { Spot }
 import ./figures { backbend, draw_acrobat, draw_bull, draw_dolphin, reaching, tanned }
 import ./pen { Pen, rectangle }
 import ./pigments { blue, deep_red, lime, ochre, red, soot }
 import ./rooms { draw_lily }
-
-pub table Motif | title: Str {
-  tumblers      | "tumblers among lilies"
-  dolphins      | "a leaper with dolphins"
-  somersault    | "a somersault"
-  bull_leap     | "the bull-leapers"
-}
-
-pub table motif_for(brightness: Brightness) -> Motif {
-  0..=5 => :tumblers
-  6     => :dolphins
-  7     => :somersault
-  else  => :bull_leap
-}
 
 // Draws on a cell's back wall. `share` is how much of the fresco is done, from the west.
 pub fn draw_fresco(pen: Pen, spot: Spot, brightness: Brightness, share: F64 = 1.0) {

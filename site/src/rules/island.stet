@@ -1,6 +1,7 @@
 // All of a player's palaces. Starting afresh founds another, since clearing one would erase its
 // frescoes.
 import json { Json }
+import ./commissions { Commission }
 import ./knossos { knossos }
 import ./palace { Change, Palace, keeps_frescoes }
 import ./plan { Plan }
@@ -9,7 +10,12 @@ const names = [
   "Knossos", "Phaistos", "Malia", "Zakros", "Gournia", "Kydonia", "Archanes", "Galatas",
 ]
 
-pub type Island { pub readonly palaces: List<Palace>, pub readonly shown: Size }
+pub type Island {
+  pub readonly palaces: List<Palace>,
+  pub readonly shown: Size,
+  // A commission that a palace has once met stays earned, whatever is built later.
+  earned: Set<(Size, Commission)> = Set(),
+}
   claim @shown < @palaces.size
 
 pub Island is Json
@@ -30,7 +36,15 @@ spec fn keeps_all_frescoes(before: Island, after: Island) -> Bool {
 pub fn Island.apply(edit self, index: Size, change: Change) {
   claim keeps_all_frescoes(old self, self)
 
-  if index < @palaces.size { @palaces[index].apply(change) }
+  if index >= @palaces.size { return }
+  @palaces[index].apply(change)
+  for commission in Commission.all {
+    if commission.progress(@palaces[index]) >= commission.goal { @earned.add((index, commission)) }
+  }
+}
+
+pub fn Island.has_earned(self, index: Size, commission: Commission) -> Bool {
+  @earned.has((index, commission))
 }
 
 pub fn Island.visit(edit self, index: Size) {

@@ -1,0 +1,72 @@
+import ./island { Island }
+import ./palace { Change }
+import ./plan { Piece }
+import ./sketch { plan_from }
+
+fn settled(sketch: Str) -> Palace {
+  var palace = Palace(plan_from(sketch))
+  while palace.has_work() { palace.apply(:work) }
+  palace
+}
+
+test "progress is counted as each request says" {
+  // From the west, the light is 9, 4, 4, 4, 10, 8 upstairs, and 8, 8, 6, 2, 9, 7, 5, 4 below.
+  palace = settled("P . . . H H H|W H\nP . . ./H H S|W H H H")
+  expect Commission.all.map(commission => commission.progress(palace))
+    == [7, 9, 2, 3, 2, 4, 0, 2, 9, 2, 7, 8]
+}
+
+test "an empty court has made no progress" {
+  expect Commission.all.all(commission => commission.progress(settled(". . .")) == 0)
+}
+
+fn play(edit island: Island, changes: [Change]) {
+  for change in changes { island.apply(1, change) }
+  while island.palaces[1].has_work() { island.apply(1, :work) }
+}
+
+fn raise(edit island: Island, column: Int, piece: Piece, stories: Int) {
+  for story in 0..stories {
+    island.apply(1, :build(Spot(column, story), piece)) catch :already_built {}
+  }
+}
+
+fn shut_up_dim_rooms(edit island: Island) {
+  for room in island.palaces[1].plan().rooms() {
+    daylight = copy island.palaces[1].daylight
+    source = daylight.source(room) else continue
+    if band_of(daylight.at(room)) != :dim or source.story != room.story { continue }
+    west = if source.column < room.column { source } else { room }
+    if not daylight.plan.has_doorway(west) { continue }
+    while island.palaces[1].plan().doors.get(west) != :shut {
+      play(edit island, [:turn_doors(west)])
+    }
+  }
+}
+
+test "one palace can earn every commission, by moves that a player can make" {
+  set_time_limit(120s)
+  var island = Island()
+  island.found_palace()
+
+  // The west wing has storerooms to pay for doors, and a deep well.
+  for at, piece in [Piece.porch, :storeroom, :storeroom, :storeroom, :porch, :well, :porch] {
+    raise(edit island, 7 - at, piece, 5)
+  }
+
+  play(edit island, [])
+
+  // The east wing begins as a long vista, which is then buried under six stories.
+  for column in 11..=15 { raise(edit island, column, :hall, 1) }
+  play(edit island, List.filled_by(5, at => Change.turn_doors(Spot(10 + at, 0))))
+  for column in 11..=17 { raise(edit island, column, :hall, 6) }
+  for column in 4..=6 { raise(edit island, column, :storeroom, 6) }
+  for story in reverse 0..6 {
+    play(edit island, [:build(Spot(11, story), :porch), :build(Spot(17, story), :porch)])
+  }
+
+  shut_up_dim_rooms(edit island)
+
+  expect Commission.all.filter(commission => not island.has_earned(1, commission)) == []
+  expect Commission.long_vista.progress(island.palaces[1]) < 5
+}
