@@ -4,7 +4,10 @@
 
 :root {
   --plaster: #f8eed8;
-  --edge: #d9c398;
+  --gold: #f0c25a;
+  --secondary: #eadab4;
+  --accent: #ecdcb8;
+  --popover: #fffaee;
   --red: #a8351f;
   --soot: #2b211f;
   --radius: 6px;
@@ -60,3 +63,5 @@ h1 {
 }
 
 .tally li { margin: 0 }
+
+.toasts { --toasts-inset: 7.5rem 1rem auto auto }

@@ -1,4 +1,7 @@
 // Palace of Light Wells: build a Cretan palace, and watch it map its own daylight.
+import icons { Icon }
+import widgets/toasts
+import ./herald { Herald }
 import ./masthead { Masthead }
 import ./stage { Stage }
 import ./workbench { Workbench }
@@ -6,7 +9,11 @@ import ./workbench { Workbench }
 view Page() {
   <main class="light">
     <Masthead/>
+    <Herald/>
     <Stage/>
     <Workbench/>
+    <toasts.ToastList>
+      view icon(_) { <Icon name={icons.sailboat}/> }
+    </toasts.ToastList>
   </main>
 }

@@ -1,5 +1,7 @@
 // The player's palaces, which are kept in the browser, and the clock that their workers keep.
 import storage
+import widgets/toasts
+import ./rules/commissions { Commission }
 import ./rules/island { Island, palace_name }
 import ./rules/palace { Change }
 
@@ -11,11 +13,17 @@ pub live count = @saved.value.palaces.size
 pub live shown = @saved.value.shown
 pub live name = palace_name(@shown)
 pub live palace = @saved.value.palaces[@shown]
+pub live earned = Commission.all.filter(commission => @saved.value.has_earned(@shown, commission))
 
 // The change is made to the newest save, so it can't undo what another tab has done.
 pub fn apply(change: Change) {
-  index = @shown
+  (index, earned_before) = (@shown, copy @earned)
   @saved.change(island => island.apply(index, change))
+  for commission in @earned {
+    if not earned_before.has(commission) {
+      toasts.show("{commission.title} is earned. A ship sails in.")
+    }
+  }
 }
 
 pub fn visit(index: Size) { @saved.change(island => island.visit(index)) }

@@ -2,12 +2,11 @@
 import browser
 import extra/gestures
 import ./art/life { draw_life }
-import ./art/scene { Frame, paint_still, prepare }
+import ./art/scene { Frame, Still, paint_still, prepare }
 import ./builder
 import ./camera { aim_at, fit }
 import ./guides { draw_guides }
 import ./palaces
-import ./rules/palace { Palace }
 
 // For someone who has asked for less motion, time stands still in the middle of a leap.
 const frozen_seconds = 2.45
@@ -19,16 +18,17 @@ var pointers = gestures.Pointers()
 
 live camera = fit(palaces.palace.plan(), @width, @height)
 live frame = Frame { width: @width, height: @height, pixel_ratio: @pixel_ratio, camera: @camera }
+live still = Still { frame: @frame, palace: palaces.palace, ship_count: palaces.earned.size }
 
 fn keep_painted(canvas: HTMLCanvasElement) {
-  var painted: (Frame, Palace)? = none
+  var painted: Still? = none
   loop {
     @width = max(F64(canvas.client_width), 1.0)
     @height = max(F64(canvas.client_height), 1.0)
     @pixel_ratio = min(window.device_pixel_ratio, 2.0)
-    if painted != (@frame, palaces.palace) {
-      paint_still(canvas, @frame, palaces.palace)
-      painted = (@frame, palaces.palace)
+    if painted != @still {
+      paint_still(canvas, @still)
+      painted = @still
     }
 
     _ = await Window.next_frame()

@@ -11,9 +11,9 @@ const seconds_per_run = 5.0
 // A shrine stands at the back of the court, with steps full of onlookers to each side.
 pub fn draw_court(pen: Pen) {
   for side in [-1.0, 1.0] { pen.at(0, 0, facing: side, () => draw_stand(pen)) }
-  pen.block(stone, -44, -86, 88, 30)
-  pen.at(-36, -146, size: 0.6, () => {
-    pen.block(blue, 0, 0, 120, 100)
+  pen.block(stone, -44, -118, 88, 30)
+  pen.at(-36, -178, size: 0.6, () => {
+    pen.block(lime, 0, 0, 120, 100)
     draw_columns(pen)
     pen.stroke(ochre, 3, "M 60 98 V 30")
     pen.fill(ochre, "M 60 46 L 40 32 Q 32 46 40 60 L 80 32 Q 88 46 80 60 Z")
@@ -21,15 +21,15 @@ pub fn draw_court(pen: Pen) {
     draw_parapet(pen)
   })
 
-  pen.block("#f5e8c6", -180, -62, 360, 62)
-  pen.block(red, -180, -62, 360, 4)
+  pen.block("#f5e8c6", -180, -94, 360, 94)
+  pen.block(red, -180, -94, 360, 4)
   pen.block("#e9cf94", -180, -12, 360, 12)
 }
 
 fn draw_stand(pen: Pen) {
   robes = [blue, red, ochre, deep_red, lime]
   for row in reverse 0..2 {
-    y = -62.0 - F64(row) * 14.0
+    y = -94.0 - F64(row) * 14.0
     pen.block(stone, 40, y, 140, 14)
     pen.block(mortar, 40, y, 140, 1.2)
     for seat in 0..9 {
@@ -60,7 +60,7 @@ fn draw_charge(pen: Pen, progress: F64) {
 
 fn draw_vault(pen: Pen, flight: F64) {
   x = 24.0 - 48.0 * flight
-  y = -22.0 - 62.0 * (flight * pi).sin().abs().sqrt()
+  y = -22.0 - 50.0 * (flight * pi).sin().abs().sqrt()
   if 0.15 < flight < 0.85 {
     pen.at(x, y, size: 1.1, turn: pi - flight * tau, () => draw_acrobat(pen, backbend, tanned))
   } else {

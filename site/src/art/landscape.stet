@@ -5,7 +5,7 @@ import ./pigments { blue, lime, mortar, ochre, red, stone }
 
 // The landscape reaches this far from the court each way, which is beyond any screen's edge.
 const far = 9000.0
-pub const horizon = -150.0
+const horizon = -240.0
 
 pub fn draw_landscape(pen: Pen) {
   sky = ["#3f8fc4", "#86bfe0", "#cfe5e6", "#fdeac0"]
@@ -67,7 +67,7 @@ fn draw_cypress(pen: Pen) {
   pen.fill("#38553f", "M 0 -112 C 12 -80 19 -20 6 -7 H 0 C 7 -30 4 -80 0 -112")
 }
 
-pub fn draw_olive(pen: Pen) {
+fn draw_olive(pen: Pen) {
   pen.stroke("#6b5238", 5, "M 0 -2 Q 5 -14 -1 -22 L -10 -36 M 0 -22 L 11 -36")
   for (x, y) in [(-18.0, -40.0), (17.0, -41.0), (0.0, -44.0)] { pen.disc("#71895a", x, y, 14) }
   for (x, y) in [(-10.0, -52.0), (8.0, -54.0)] { pen.disc("#8ba16d", x, y, 12) }

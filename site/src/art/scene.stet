@@ -6,6 +6,7 @@ import ./court { draw_court }
 import ./cutaway { draw_palace }
 import ./landscape { draw_landscape }
 import ./pen { Pen }
+import ./ships { draw_ships }
 
 // A canvas's size in the screen's points, and where the drawing lies in it.
 pub data Frame { width: F64, height: F64, pixel_ratio: F64, camera: Placement }
@@ -26,9 +27,13 @@ pub fn prepare(canvas: HTMLCanvasElement, frame: Frame) -> Pen {
   pen
 }
 
-pub fn paint_still(canvas: HTMLCanvasElement, frame: Frame, palace: Palace) {
-  pen = prepare(canvas, frame)
+// All that the still picture depends on.
+pub data Still { frame: Frame, palace: Palace, ship_count: Int }
+
+pub fn paint_still(canvas: HTMLCanvasElement, still: Still) {
+  pen = prepare(canvas, still.frame)
   draw_landscape(pen)
+  draw_ships(pen, still.ship_count)
   draw_court(pen)
-  draw_palace(pen, palace)
+  draw_palace(pen, still.palace)
 }

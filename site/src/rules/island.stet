@@ -20,7 +20,11 @@ pub type Island {
 
 pub Island is Json
 
-pub fn Island.new() -> Island { Island { palaces: [knossos()], shown: 0 } }
+pub fn Island.new() -> Island {
+  var island = Island { palaces: [knossos()], shown: 0 }
+  island.award_commissions(0)
+  island
+}
 
 pub fn palace_name(index: Size) -> Text {
   (name, round) = (names[index % names.size], index / names.size)
@@ -38,6 +42,10 @@ pub fn Island.apply(edit self, index: Size, change: Change) {
 
   if index >= @palaces.size { return }
   @palaces[index].apply(change)
+  @award_commissions(index)
+}
+
+fn Island.award_commissions(edit self, index: Size) {
   for commission in Commission.all {
     if commission.progress(@palaces[index]) >= commission.goal { @earned.add((index, commission)) }
   }

@@ -1,0 +1,28 @@
+import test_tabs { css, wait }
+import ./helpers { color, frame, open_page, tally, use }
+
+test "a newcomer founds a palace, and its first fresco brings a ship" with test_tabs {
+  set_time_limit(120s)
+  tab = open_page()
+  tab.click("Build your own")
+  wait(frame)
+  expect tab.texts(css(".herald strong, .progress")) == ["First Light.", "0 of 1"]
+  sea = color(tab, "#still", -1, 1, 13, 33)
+
+  use(tab, "Hall", 0, 0)
+  wait(7s)
+  sail = color(tab, "#still", -1, 1, 13, 33)
+  expect sea.b > sea.r and sail.r > sail.b
+  expect tab.is_visible("First Light is earned. A ship sails in.")
+
+  tab.reload()
+  expect tab.texts(css(".herald strong, .progress")) == ["Oil for the Winter.", "0 of 9"]
+  tab.click("1 of 12 ships")
+  expect tab.texts(css("dialog .progress"))[..6]
+    == ["Earned", "0 of 9", "1 of 3", "0 of 4", "0 of 4", "1 of 4"]
+  tab.click("Close")
+
+  tab.click("Phaistos")
+  tab.click("Found a new palace")
+  expect tab.is_visible("0 of 12 ships") and tally(tab) == "0 rooms, 0 frescoes, 0 jars"
+}
