@@ -48,6 +48,7 @@ h1 {
   inset: 0;
   width: 100%;
   height: 100%;
+  touch-action: none;
 }
 
 .tally {

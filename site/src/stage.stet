@@ -1,31 +1,30 @@
 // The two canvases: a still picture of the palace, and a clear one over it for whatever moves.
 import browser
 import extra/gestures
+import extra/zoomable/buttons
 import ./art/life { draw_life }
 import ./art/scene { Frame, Still, paint_still, prepare }
 import ./builder
-import ./camera { aim_at, fit }
+import ./camera { aim_at }
 import ./guides { draw_guides }
 import ./palaces
+import ./viewport
 
 // For someone who has asked for less motion, time stands still in the middle of a leap.
 const frozen_seconds = 2.45
 
-var width = 1.0
-var height = 1.0
-var pixel_ratio = 1.0
 var pointers = gestures.Pointers()
 
-live camera = fit(palaces.palace.plan(), @width, @height)
-live frame = Frame { width: @width, height: @height, pixel_ratio: @pixel_ratio, camera: @camera }
-live still = Still { frame: @frame, palace: palaces.palace, ship_count: palaces.earned.size }
+live still = Still {
+  frame: viewport.frame,
+  palace: palaces.palace,
+  ship_count: palaces.earned.size,
+}
 
 fn keep_painted(canvas: HTMLCanvasElement) {
   var painted: Still? = none
   loop {
-    @width = max(F64(canvas.client_width), 1.0)
-    @height = max(F64(canvas.client_height), 1.0)
-    @pixel_ratio = min(window.device_pixel_ratio, 2.0)
+    viewport.resize(canvas.client_width, canvas.client_height, window.device_pixel_ratio)
     if painted != @still {
       paint_still(canvas, @still)
       painted = @still
@@ -40,20 +39,20 @@ fn animate(canvas: HTMLCanvasElement) {
     now = await Window.next_frame()
     is_calm = Window.matches_media("(prefers-reduced-motion: reduce)")
     seconds = if is_calm { frozen_seconds } else { now / 1000.0 }
-    pen = prepare(canvas, @frame)
+    pen = prepare(canvas, viewport.frame)
     draw_life(pen, palaces.palace, seconds)
     draw_guides(pen, seconds)
   }
 }
 
 fn move_pointer(event: PointerEvent) {
-  _ = @pointers.move(event)
-  builder.take_aim(aim_at(@camera, event.x, event.y))
+  if @pointers.move(event) is some(motion) { viewport.follow(motion) }
+  builder.take_aim(aim_at(viewport.placement, event.x, event.y))
 }
 
 fn lift_pointer(event: PointerEvent) {
   if not @pointers.lift(event) { return }
-  builder.take_aim(aim_at(@camera, event.x, event.y))
+  builder.take_aim(aim_at(viewport.placement, event.x, event.y))
   builder.use_tool()
 }
 
@@ -74,6 +73,12 @@ pub view Stage() {
       on.pointerup={lift_pointer(event)}
       on.pointercancel={@pointers.cancel(event)}
       on.pointerleave={if not event.touch { builder.take_aim(none) }}
+      on.wheel.prevent={viewport.follow(gestures.wheel(event, always_zooms: true))}
     ></canvas>
+    <buttons.Buttons
+      can_zoom_in={viewport.can_zoom_in}
+      can_zoom_out={viewport.can_zoom_out}
+      on.zoom={viewport.zoom_by(value)}
+    />
   </div>
 }
