@@ -51,6 +51,8 @@ h1 {
   touch-action: none;
 }
 
+#moving { outline-offset: -3px }
+
 .tally {
   display: flex;
   gap: 1rem;

@@ -2,12 +2,13 @@
 import icons { Icon }
 import widgets/toasts
 import ./herald { Herald }
+import ./keys
 import ./masthead { Masthead }
 import ./stage { Stage }
 import ./workbench { Workbench }
 
 view Page() {
-  <main class="light">
+  <main class="light" on.keydown={keys.press(event)}>
     <Masthead/>
     <Herald/>
     <Stage/>

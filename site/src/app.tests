@@ -18,3 +18,12 @@ test "a new palace starts empty, and the old one is still there after a reload" 
   tab.click("Knossos")
   expect tab.texts(css(".tally li")) == ["43 rooms", "27 frescoes", "63 jars"]
 }
+
+test "the rules list what each passage takes" with test_tabs {
+  tab = open_tab("/")
+  tab.click("Rules")
+  expect tab.texts(css(".losses b")) == ["−1", "−1", "−1", "−2", "−4", "−6"]
+  expect tab.is_visible("−2 A plain doorway")
+  tab.press("escape")
+  expect not tab.is_visible("−2 A plain doorway")
+}

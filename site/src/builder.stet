@@ -56,4 +56,7 @@ pub fn use_tool() {
 pub fn begin_new_palace() {
   palaces.found_palace()
   choose(:hall)
+
+  // If the focus stayed on the menu's button, the arrows would open that again.
+  Window.focus("moving")
 }

@@ -3,10 +3,13 @@ import icons { Icon }
 import widgets/menus
 import ./builder
 import ./guides
+import ./help { Help }
 import ./palaces
 import ./rules/island { palace_name }
 
 pub view Masthead() {
+  var shows_help = false
+
   <header>
     <h1>"Palace of Light Wells"</h1>
     <Tally/>
@@ -20,7 +23,12 @@ pub view Masthead() {
       <Icon name={icons.sun}/>
       <span class="wide-only">"Light map"</span>
     </button>
+    <button class="ghost" aria-label="Rules" on.click={@shows_help = true}>
+      <Icon name={icons.scroll_text}/>
+      <span class="wide-only">"Rules"</span>
+    </button>
   </header>
+  if @shows_help { <Help on.close={@shows_help = false}/> }
 }
 
 view Tally() {

@@ -3,7 +3,7 @@ import browser
 import extra/gestures
 import extra/zoomable/buttons
 import ./art/life { draw_life }
-import ./art/scene { Frame, Still, paint_still, prepare }
+import ./art/scene { Still, paint_still, prepare }
 import ./builder
 import ./camera { aim_at }
 import ./guides { draw_guides }
@@ -58,15 +58,14 @@ fn lift_pointer(event: PointerEvent) {
 
 pub view Stage() {
   <div class="stage">
-    <canvas
-      id="still"
-      role="img"
-      aria-label="The palace"
-      on.mount={await keep_painted(element)}
-    ></canvas>
+    <canvas id="still" aria-hidden="true" on.mount={await keep_painted(element)}></canvas>
     <canvas
       id="moving"
-      aria-hidden="true"
+      role="application"
+      aria-label="{palaces.name}, cut away. Aim with the arrows, and use the tool with Enter."
+      tabindex="0"
+      on.keydown.enter.prevent={if not event.repeat { builder.use_tool() }}
+      on.keydown.space.prevent={if not event.repeat { builder.use_tool() }}
       on.mount={await animate(element)}
       on.pointerdown={if event.button == 0 { @pointers.press(event) }}
       on.pointermove={move_pointer(event)}

@@ -48,10 +48,21 @@ pub fn zoom_by(factor: F64) {
   follow(Motion { x: @width / 2.0, y: min(@placement.y, @height), scale: factor })
 }
 
-pub fn center_on(spot: Spot) {
+// Where a cell's middle is in the whole picture, from 0 to 1 each way.
+fn middle_of(spot: Spot) -> (F64, F64) {
   x = @overview.x + (left_of(spot) + cell_width / 2.0) * @overview.scale
   y = @overview.y + (top_of(spot) + cell_height / 2.0) * @overview.scale
-  @closeup = Zoom(scale: @closeup.scale, x: x / @width, y: y / @height)
+  (x / @width, y / @height)
+}
+
+pub fn can_show(spot: Spot) -> Bool {
+  (x, y) = middle_of(spot)
+  0.0 <= x <= 1.0 and y >= 0.0
+}
+
+pub fn center_on(spot: Spot) {
+  (x, y) = middle_of(spot)
+  @closeup = Zoom(scale: @closeup.scale, x: x, y: y)
 }
 
 task show_each_palace_whole {

@@ -1,0 +1,51 @@
+// The whole palace can be built from the keyboard.
+import widgets/shortcuts { Command, Listener }
+import ./builder
+import ./guides
+import ./rules/spot { Spot, court_east }
+import ./tools { Aim, Tool }
+import ./viewport
+
+pub type Action = choose(Tool) | step(east: Int, up: Int) | zoom_in | zoom_out | light_map
+
+const other_commands: List<Command<Action>> = [
+  Command { id: :step(-1, 0), label: "Aim west", keys: "left" },
+  Command { id: :step(1, 0), label: "Aim east", keys: "right" },
+  Command { id: :step(0, 1), label: "Aim higher", keys: "up" },
+  Command { id: :step(0, -1), label: "Aim lower", keys: "down" },
+  Command { id: :zoom_in, label: "Zoom in", keys: "plus" },
+  Command { id: :zoom_out, label: "Zoom out", keys: "-" },
+  Command { id: :light_map, label: "Light map", keys: "m" },
+]
+
+pub const commands: List<Command<Action>> = Tool.all.map(tool_command) + other_commands
+
+var listener = Listener()
+
+fn tool_command(tool: Tool) -> Command<Action> {
+  Command { id: :choose(tool), label: tool.label, keys: "{Int(tool) + 1}" }
+}
+
+pub fn press(event: KeyEvent) {
+  command = @listener.press(event, commands) else return
+  match command {
+    :choose(tool) => builder.choose(tool)
+    :step(east, up) => step(east, up)
+    :zoom_in => viewport.zoom_by(2)
+    :zoom_out => viewport.zoom_by(0.5)
+    :light_map => guides.toggle_light_map()
+  }
+}
+
+// The first step starts beside the court. The picture takes the focus, so that Enter goes to it.
+fn step(east: Int, up: Int) {
+  Window.focus("moving")
+  spot = match builder.aim {
+    some(aim) => Spot.find(aim.spot.column + east, aim.spot.story + up) else return
+    none => Spot(court_east + 1, 0)
+  }
+
+  if spot.is_sky() or spot.is_edge() or not viewport.can_show(spot) { return }
+  builder.take_aim(Aim { spot })
+  viewport.center_on(spot)
+}

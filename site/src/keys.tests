@@ -1,0 +1,38 @@
+import test_tabs { BrowserTab, wait }
+import ./helpers { open_empty_court, open_page, readout, tally }
+
+with test_tabs
+
+fn press_all(tab: BrowserTab, names: Str) {
+  for name in names.words() { tab.press(name) }
+}
+
+test "a wing can be built, and its doors hung, without a pointer" {
+  set_time_limit(120s)
+  tab = open_empty_court()
+  press_all(tab, "right enter right enter right space")
+  expect readout(tab)[0] == "Hall: light 4, dim"
+  press_all(tab, "6 enter")
+  expect readout(tab)[..2]
+    == ["Hall: light 5, bright", "Sky 10 → 2 doorways (−4) → folding doors (−1)"]
+  expect tab.is_visible("The Inner Room is earned. A ship sails in.")
+}
+
+test "the aim stops at the edges of the picture" {
+  set_time_limit(120s)
+  tab = open_empty_court()
+  press_all(tab, "up up up up up up up down down down down enter")
+  expect tally(tab) == "1 room, 0 frescoes, 0 jars"
+}
+
+test "two tabs build one palace, and neither loses the other's work" {
+  set_time_limit(120s)
+  first = open_empty_court()
+  second = open_page()
+  press_all(first, "right")
+  press_all(second, "4 left left left left left")
+  for tab in [first, second] { tab.press("enter") }
+  wait(8s)
+  second.reload()
+  for tab in [first, second] { expect tally(tab) == "2 rooms, 2 frescoes, 0 jars" }
+}
