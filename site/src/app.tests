@@ -1,4 +1,4 @@
-import test_tabs { css, open_tab, wait }
+import test_tabs { becomes_true, css, open_tab, wait }
 
 test "the canvas has sky at the top, and earth at the bottom" with test_tabs {
   tab = open_tab("/")
@@ -26,4 +26,17 @@ test "the rules list what each passage takes" with test_tabs {
   expect tab.is_visible("−2 A plain doorway")
   tab.press("escape")
   expect not tab.is_visible("−2 A plain doorway")
+}
+
+test "the palace can be saved as a large picture" with test_tabs {
+  set_time_limit(120s)
+  tab = open_tab("/")
+  tab.set_frame_rate(4)
+  tab.click("Save a picture")
+  expect becomes_true(10s, () => tab.downloads().size == 1)
+  picture = tab.downloads()[0]
+  expect picture.name == "Knossos.png"
+
+  // A PNG file gives its width and height at these offsets.
+  expect picture.body.be32(16) == 2400 and picture.body.be32(20) == 1100
 }

@@ -5,6 +5,7 @@ import ./builder
 import ./guides
 import ./help { Help }
 import ./palaces
+import ./portrait
 import ./rules/island { palace_name }
 
 pub view Masthead() {
@@ -22,6 +23,10 @@ pub view Masthead() {
     >
       <Icon name={icons.sun}/>
       <span class="wide-only">"Light map"</span>
+    </button>
+    <button class="ghost" aria-label="Save a picture" on.click={portrait.download()}>
+      <Icon name={icons.image_down}/>
+      <span class="wide-only">"Save a picture"</span>
     </button>
     <button class="ghost" aria-label="Rules" on.click={@shows_help = true}>
       <Icon name={icons.scroll_text}/>

@@ -2,6 +2,7 @@
 import browser
 import extra/gestures
 import extra/zoomable/buttons
+import ./art/court { mid_leap_seconds }
 import ./art/life { draw_life }
 import ./art/scene { Still, paint_still, prepare }
 import ./builder
@@ -9,9 +10,6 @@ import ./camera { aim_at }
 import ./guides { draw_guides }
 import ./palaces
 import ./viewport
-
-// For someone who has asked for less motion, time stands still in the middle of a leap.
-const frozen_seconds = 2.45
 
 var pointers = gestures.Pointers()
 
@@ -37,8 +35,10 @@ fn keep_painted(canvas: HTMLCanvasElement) {
 fn animate(canvas: HTMLCanvasElement) {
   loop {
     now = await Window.next_frame()
+
+    // For someone who has asked for less motion, time stands still.
     is_calm = Window.matches_media("(prefers-reduced-motion: reduce)")
-    seconds = if is_calm { frozen_seconds } else { now / 1000.0 }
+    seconds = if is_calm { mid_leap_seconds } else { now / 1000.0 }
     pen = prepare(canvas, viewport.frame)
     draw_life(pen, palaces.palace, seconds)
     draw_guides(pen, seconds)

@@ -7,6 +7,7 @@ import ./rooms { draw_columns }
 import ./walls { draw_ceiling, draw_parapet }
 
 const seconds_per_run = 5.0
+pub const mid_leap_seconds = 2.45
 
 // A shrine stands at the back of the court, with steps full of onlookers to each side.
 pub fn draw_court(pen: Pen) {
