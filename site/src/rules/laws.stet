@@ -1,5 +1,5 @@
 // The brief's rules about light, proved for every plan. None of this is built into the page.
-import ./light { Daylight, light_along, passage }
+import ./light { Daylight, full_daylight, light_along, passage }
 import ./plan { Plan }
 import ./spot { Spot, story_count }
 
@@ -48,4 +48,18 @@ pub proof fn capped_wells_light_nothing(daylight: Daylight, well: Spot, other: S
   claim daylight.source(other) != well
 
   wells_need_open_sky(daylight, well)
+}
+
+// A piece that's added upstairs never brightens a lower story, or any open cell.
+pub proof fn new_stories_only_shade(before: Daylight, after: Daylight, added: Spot, spot: Spot) {
+  require not before.plan.pieces.has(added) and identical(after.plan.doors, before.plan.doors)
+  require every other: Spot {
+    other == added or after.plan.pieces.get(other) == before.plan.pieces.get(other)
+  }
+
+  require spot.story < added.story or not after.plan.is_room(spot)
+  claim after.at(spot) <= before.at(spot)
+  decreases (story_count - spot.story, full_daylight - after.at(spot))
+
+  if after.source(spot) is some(source) { new_stories_only_shade(before, after, added, source) }
 }
