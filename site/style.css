@@ -5,9 +5,9 @@
 :root {
   --plaster: #f8eed8;
   --gold: #f0c25a;
-  --secondary: #eadab4;
-  --accent: #ecdcb8;
-  --popover: #fffaee;
+  --secondary: light-dark(#efe1bf, #332b27);
+  --accent: light-dark(#efe1bf, #332b27);
+  --popover: light-dark(#fffaee, #241e1b);
   --red: #a8351f;
   --soot: #2b211f;
   --radius: 6px;
@@ -68,3 +68,11 @@ h1 {
 .tally li { margin: 0 }
 
 .toasts { --toasts-inset: 7.5rem 1rem auto auto }
+
+/* On a phone, the title shares a line with the menu, and the tally with the other buttons. */
+@media (max-width: 40rem) {
+  main > header { display: grid; grid-template-columns: 1fr repeat(3, auto); gap: 0; padding-block: 0.4rem 0.1rem }
+  main > header > .palace-menu { grid-area: 1 / 2 / 2 / 5 }
+  h1 { font-size: 1.2rem }
+  .tally { gap: 0.6rem; margin: 0; font-size: 0.9rem }
+}

@@ -45,7 +45,7 @@ view Tally() {
 }
 
 view PalaceMenu() {
-  <menus.Menu>
+  <menus.Menu class="palace-menu">
     view label() {
       {palaces.name}
       <Icon name={icons.chevron_down}/>

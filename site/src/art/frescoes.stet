@@ -55,13 +55,11 @@ fn draw_dolphins(pen: Pen) {
 fn draw_somersault(pen: Pen) {
   draw_ground(pen, "#3f7d6e")
   pen.fill(ochre, "M -48 22 q 12 -6 24 0 t 24 0 t 24 0 t 24 0 V 29 H -48 Z")
-  for step in [-1.0, 0.0, 1.0] {
-    pen.at(step * 31.0, step * step * 14.0 - 11.0, size: 0.85, turn: step * 1.5, () => {
-      draw_acrobat(pen, backbend, lime)
-    })
+  pen.at(0, -9, size: 1.15, turn: 0.35, () => draw_acrobat(pen, backbend, lime))
+  pen.at(0, 24, size: 0.6, () => draw_lily(pen, ochre))
+  for side in [-1.0, 1.0] {
+    pen.at(side * -37.0, 4, size: 0.85, facing: side, () => draw_acrobat(pen, reaching, "#f0b27a"))
   }
-
-  pen.at(0, 24, size: 0.7, () => draw_lily(pen, ochre))
 }
 
 fn draw_bull_leap(pen: Pen, is_gilded: Bool = false) {

@@ -8,9 +8,10 @@ const far = 9000.0
 const horizon = -240.0
 
 pub fn draw_landscape(pen: Pen) {
-  sky = ["#3f8fc4", "#86bfe0", "#cfe5e6", "#fdeac0"]
-  pen.blend(sky, (0.0, -950.0), (0.0, horizon), rectangle(-far, -far, 2.0 * far, far))
+  sky = ["#3f8fc4", "#4a98ca", "#5ca5d2", "#78b7dc", "#9ccbe4", "#c8e2e6", "#fdeac0"]
+  pen.blend(sky, (0.0, -900.0), (0.0, horizon), rectangle(-far, -far, 2.0 * far, far))
   draw_sun(pen)
+  draw_clouds(pen)
   sea = rectangle(-far, horizon, 2.0 * far, -horizon)
   pen.blend(["#2c76a3", "#63b9c2"], (0.0, horizon), (0.0, -60.0), sea)
   draw_mountains(pen)
@@ -24,27 +25,42 @@ fn draw_sun(pen: Pen) {
   pen.disc("#fffbe6", 0, -385, 26)
 }
 
+fn draw_clouds(pen: Pen) {
+  var rng = random.new(11)
+  puff = "M -90 0 Q -80 -20 -52 -16 Q -38 -46 -4 -32 Q 24 -48 42 -20 Q 78 -24 92 0 Z"
+  for step in 0..22 {
+    side = if step % 2 == 0 { 1.0 } else { -1.0 }
+    x = side * (260.0 + rng.float() * (200.0 + F64(step) * 70.0))
+    pen.at(x, -370.0 - F64(step) * 55.0, size: 0.7 + rng.float() * 0.6, facing: side, () => {
+      pen.blend(
+        ["rgb(255 255 255 / 0.8)", "rgb(255 255 255 / 0.15)"],
+        (0.0, -40.0),
+        (0.0, 0.0),
+        puff,
+      )
+    })
+  }
+}
+
+// Each range has its skyline from the bay outward, and then the slopes that are in shadow.
+const west_range =
+  "M -20 -60 L -330 -215 -420 -252 -640 -345 -720 -322 -800 -372 -1010 -280 -1300 -330"
+
+const west_shadows = "M -420 -252 L -470 -190 -440 -120 H -700 L -560 -230 Z M -800 -372 L -850 -270 -800 -140 H -1200 L -1010 -280 Z"
+const east_range = "M 60 -60 L 400 -200 520 -285 600 -258 700 -310 930 -255 1180 -340 1500 -280"
+const east_shadows = "M 520 -285 L 540 -210 490 -120 H 720 L 600 -258 Z M 700 -310 L 750 -230 730 -140 H 1050 L 930 -255 Z"
+
+const far_hills =
+  "L -1500 -150 Q -1000 -250 -620 -180 T -110 -84 H 150 Q 420 -190 760 -176 T 1500 -190"
+
+const near_hills = "L -1400 -70 Q -900 -140 -480 -78 T 100 -56 T 800 -96 T 1500 -70"
+
 fn draw_mountains(pen: Pen) {
-  pen.fill(
-    "#a9b7cb",
-    "M -170 -132 L -330 -215 -420 -228 -640 -345 -720 -322 -800 -372 -1010 -280 "
-      + "-1300 -330 -1900 -220 -2800 -380 {-far} -200 V -60 H -20 Z",
-  )
-  pen.fill(
-    "#b4bfcd",
-    "M 210 -126 L 400 -200 520 -275 600 -258 700 -300 930 -235 1180 -340 "
-      + "1800 -230 2600 -360 {far} -200 V -60 H 60 Z",
-  )
-  pen.fill(
-    "#9aab8e",
-    "M {-far} -160 L -1500 -150 Q -1000 -250 -620 -180 T -110 -84 Q 20 -74 150 -86 "
-      + "Q 420 -190 760 -176 T 1500 -190 L {far} -150 V 0 H {-far} Z",
-  )
-  pen.fill(
-    "#bdb877",
-    "M {-far} -80 L -1400 -70 Q -900 -140 -480 -78 T 100 -56 T 800 -96 T 1500 -70 "
-      + "L {far} -80 V 0 H {-far} Z",
-  )
+  pen.fill("#aebbcd", "{west_range} -1900 -260 -2800 -380 {-far} -250 V -60 Z")
+  pen.fill("#b4bfcd", "{east_range} 2600 -360 {far} -250 V -60 Z")
+  for shadows in [west_shadows, east_shadows] { pen.fill("#9caac2", shadows) }
+  pen.fill("#9aab8e", "M {-far} -160 {far_hills} L {far} -150 V 0 H {-far} Z")
+  pen.fill("#bdb877", "M {-far} -80 {near_hills} L {far} -80 V 0 H {-far} Z")
 }
 
 fn draw_groves(pen: Pen) {
