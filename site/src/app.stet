@@ -14,7 +14,9 @@ view Page() {
     <Stage/>
     <Workbench/>
     <toasts.ToastList>
-      view icon(_) { <Icon name={icons.sailboat}/> }
+      view icon(kind) {
+        <Icon name={if kind == :error { icons.triangle_alert } else { icons.sailboat }}/>
+      }
     </toasts.ToastList>
   </main>
 }

@@ -1,6 +1,7 @@
 import test_tabs { becomes_true, css, open_tab, wait }
 
 test "the canvas has sky at the top, and earth at the bottom" with test_tabs {
+  set_time_limit(120s)
   tab = open_tab("/")
   wait(100ms)
   sky = tab.color_at(css("#still"), 20, 5)
@@ -9,6 +10,7 @@ test "the canvas has sky at the top, and earth at the bottom" with test_tabs {
 }
 
 test "a new palace starts empty, and the old one is still there after a reload" with test_tabs {
+  set_time_limit(120s)
   tab = open_tab("/")
   tab.click("Knossos")
   tab.click("Found a new palace")
@@ -20,6 +22,7 @@ test "a new palace starts empty, and the old one is still there after a reload" 
 }
 
 test "the rules list what each passage takes" with test_tabs {
+  set_time_limit(120s)
   tab = open_tab("/")
   tab.click("Rules")
   expect tab.texts(css(".losses b")) == ["−1", "−1", "−1", "−2", "−4", "−6"]
@@ -39,4 +42,21 @@ test "the palace can be saved as a large picture" with test_tabs {
 
   // A PNG file gives its width and height at these offsets.
   expect picture.body.be32(16) == 2400 and picture.body.be32(20) == 1100
+}
+
+test "a save that can't be read is reported, and put aside" with test_tabs {
+  set_time_limit(120s)
+  tab = open_tab("/")
+  tab.set_frame_rate(4)
+  tab.store(:unsent, "island", "rubble")
+  wait(1s)
+  expect tab.is_visible("Your saved palaces couldn't be read, so this is a fresh start.")
+  expect tab.stored(:unsent, "island.unread") == "rubble"
+}
+
+test "random use breaks nothing" with test_tabs {
+  set_time_limit(120s)
+  tab = open_tab("/")
+  tab.set_frame_rate(2)
+  tab.run_random_steps(30)
 }

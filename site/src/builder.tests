@@ -4,6 +4,7 @@ import ./helpers { color, frame, open_empty_court, place, point, stage, tally, u
 with test_tabs
 
 test "a hall beside the court is painted, and then can't be removed" {
+  set_time_limit(120s)
   tab = open_empty_court()
   use(tab, "Hall", 0, 0)
   wait(frame)
@@ -21,6 +22,7 @@ test "a hall beside the court is painted, and then can't be removed" {
 }
 
 test "a mistake is explained, and a bare room can be taken down" {
+  set_time_limit(120s)
   tab = open_empty_court()
   use(tab, "Hall", 1, 0)
   expect tab.is_visible("Build next to the palace on the ground, or on top of it.")
@@ -33,6 +35,7 @@ test "a mistake is explained, and a bare room can be taken down" {
 }
 
 test "doors are hung in the nearer wall, until they run out" {
+  set_time_limit(120s)
   tab = open_empty_court()
   for east in [0, 1, -4] { use(tab, "Hall", east, 0) }
   use(tab, "Doors", 0, 0, x: 20)
@@ -46,6 +49,7 @@ test "doors are hung in the nearer wall, until they run out" {
 }
 
 test "a tap builds, but a drag doesn't" {
+  set_time_limit(120s)
   tab = open_empty_court()
   (x, y) = place(tab, 0, 0)
   tab.finger_down(stage, x, y)

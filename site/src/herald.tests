@@ -26,3 +26,15 @@ test "a newcomer founds a palace, and its first fresco brings a ship" with test_
   tab.click("Found a new palace")
   expect tab.is_visible("0 of 12 ships") and tally(tab) == "0 rooms, 0 frescoes, 0 jars"
 }
+
+test "once every commission is earned, the queen says so" with test_tabs {
+  set_time_limit(120s)
+  tab = open_page()
+  tab.click("Build your own")
+  saved = tab.stored(:unsent, "island") else panic("nothing was saved")
+  earned = Commission.all.map(commission => `[1,"` + commission.name + `"],`).join("")
+  tab.store(:unsent, "island", saved.replace(`"earned":[`, `"earned":[` + earned))
+  wait(frame)
+  expect tab.texts(css(".herald strong, .herald button"))
+    == ["The whole fleet is in.", "12 of 12 ships"]
+}

@@ -37,3 +37,13 @@ task keep_working {
     apply(:work) catch _ { panic("work is never refused") }
   }
 }
+
+task report_unreadable_save {
+  run while @saved.is_unreadable
+
+  toasts.show(
+    "Your saved palaces couldn't be read, so this is a fresh start.",
+    kind: :error,
+    duration: 0s,
+  )
+}
