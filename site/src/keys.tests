@@ -1,5 +1,5 @@
 import test_tabs { BrowserTab, wait }
-import ./helpers { open_empty_court, open_page, readout, tally }
+import ./helpers { open_empty_court, open_page, point, readout, tally }
 
 with test_tabs
 
@@ -23,6 +23,14 @@ test "the aim stops at the edges of the picture" {
   tab = open_empty_court()
   press_all(tab, "up up up up up up up down down down down enter")
   expect tally(tab) == "1 room, 0 frescoes, 0 jars"
+}
+
+test "aiming by key leaves a picture that isn't zoomed where it was" {
+  set_time_limit(120s)
+  tab = open_empty_court()
+  press_all(tab, "right enter 1")
+  point(tab, 0, 0)
+  expect readout(tab)[0] == "Hall: light 8, bright"
 }
 
 test "two tabs build one palace, and neither loses the other's work" {

@@ -60,9 +60,12 @@ pub fn can_show(spot: Spot) -> Bool {
   0.0 <= x <= 1.0 and y >= 0.0
 }
 
+// Moves a cell toward the middle, as far as the picture's edges allow.
 pub fn center_on(spot: Spot) {
   (x, y) = middle_of(spot)
-  @closeup = Zoom(scale: @closeup.scale, x: x, y: y)
+  dx = (@closeup.x - x) * @width * @closeup.scale
+  dy = (@closeup.y - y) * @height * @closeup.scale
+  follow(Motion { x: @width / 2.0, y: @height / 2.0, dx, dy })
 }
 
 task show_each_palace_whole {
