@@ -60,3 +60,21 @@ test "a tap builds, but a drag doesn't" {
   tab.pointer_up()
   expect tally(tab) == "1 room, 0 frescoes, 0 jars"
 }
+
+test "a fresco is still drawn behind shut doors and a full shelf of jars" {
+  set_time_limit(120s)
+  tab = open_empty_court()
+  use(tab, "Hall", 0, 0)
+  wait(7s)
+  for tool in ["Storeroom", "Doors", "Doors"] { use(tab, tool, 0, 0) }
+  use(tab, "Hall", 0, 1)
+  wait(5s)
+  expect tally(tab) == "2 rooms, 1 fresco, 9 jars"
+
+  // The bull-leapers' pale blue is (37, 37, 63) under the deepest shadow, give or take rounding.
+  wall = color(tab, "#still", 0, 0, 60, 24)
+  expect (wall.r - 37).abs() <= 2 and (wall.g - 37).abs() <= 2 and (wall.b - 63).abs() <= 2
+  door = color(tab, "#still", 0, 0, 2, 50)
+  expect (door.r, door.g, door.b) == (31, 88, 120)
+  expect color(tab, "#still", 0, 0, 47, 49).r > 130
+}
