@@ -5,8 +5,8 @@
 :root {
   --plaster: #f8eed8;
   --gold: #f0c25a;
-  --secondary: light-dark(#efe1bf, #332b27);
-  --accent: light-dark(#efe1bf, #332b27);
+  --secondary: light-dark(#f3e6c6, #332b27);
+  --accent: light-dark(#f3e6c6, #332b27);
   --popover: light-dark(#fffaee, #241e1b);
   --red: #a8351f;
   --soot: #2b211f;
@@ -29,6 +29,8 @@ main > header {
   gap: 0.25rem 0.5rem;
   padding: 0.5rem 1rem;
 }
+
+main > header > [aria-pressed="true"] { background: var(--gold) }
 
 h1 {
   margin: 0 auto 0 0;
