@@ -5,8 +5,8 @@
 :root {
   --plaster: #f8eed8;
   --gold: #f0c25a;
-  --secondary: light-dark(#f3e6c6, #332b27);
-  --accent: light-dark(#f3e6c6, #332b27);
+  --secondary: light-dark(#f5e8c8, #332b27);
+  --accent: light-dark(#f5e8c8, #332b27);
   --popover: light-dark(#fffaee, #241e1b);
   --red: #a8351f;
   --soot: #2b211f;
