@@ -20,6 +20,56 @@ test "an empty court has made no progress" {
   expect Commission.all.all(commission => commission.progress(settled(". . .")) == 0)
 }
 
+// A sketch of an east wing, or the same wing in the west. Its lines have to be equally long.
+fn in_either_wing(sketch: Str) -> Palace {
+  flipped = sketch.lines().map(line => line.bytes.reversed().utf8_lossy()).join("\n")
+  Palace(plan_from(each(sketch, flipped)))
+}
+
+// The brightness of each room, outward from the court and then upward.
+fn room_lights(palace: Palace) -> List<Int> {
+  palace.plan().rooms().map(room => Int(palace.daylight.at(room)))
+}
+
+test "a room counts as lit by a well, though the court lights it just as much" {
+  palace = settled("H W H . . . H W H")
+  expect room_lights(palace) == [8, 8, 8, 8]
+  expect Commission.well_rooms.progress(palace) == 4
+}
+
+test "a deep well counts, though the court is just as deep" {
+  palace = in_either_wing(". . . P W\n".repeat(5))
+  expect room_lights(palace) == [5, 6, 7, 8, 9]
+  expect Commission.deep_well.progress(palace) == 5
+  expect Commission.well_rooms.progress(palace) == 5
+}
+
+test "one room can count for its depth by one path, and for its well by another" {
+  palace = in_either_wing(". . ./H/H H H W")
+  expect room_lights(palace) == [9, 8, 6, 8]
+  expect Commission.inner_room.progress(palace) == 3
+  expect Commission.well_rooms.progress(palace) == 2
+}
+
+test "a vista is the longer of two paths that tie" {
+  palace = in_either_wing(". . . H P P P P P P")
+  expect room_lights(palace) == [8, 6, 5, 6, 7, 8, 9]
+  expect Commission.long_vista.progress(palace) == 5
+}
+
+test "a well that brings less than a room's brightness counts for nothing" {
+  palace = in_either_wing(". . ./H W H")
+  expect room_lights(palace) == [9, 8]
+  expect Commission.well_rooms.progress(palace) == 1
+}
+
+test "a room between two wells counts once, and their depths aren't added" {
+  palace = in_either_wing(". . . W H W")
+  expect room_lights(palace) == [8]
+  expect Commission.well_rooms.progress(palace) == 1
+  expect Commission.deep_well.progress(palace) == 1
+}
+
 fn play(edit island: Island, changes: [Change]) {
   for change in changes { island.apply(1, change) }
   while island.palaces[1].has_work() { island.apply(1, :work) }
