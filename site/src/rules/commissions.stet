@@ -2,6 +2,7 @@
 import ./light { band_of }
 import ./motifs { motif_for }
 import ./palace { Palace }
+import ./paths { Counted, a_best_path_has }
 import ./spot { Spot, court_east, court_west }
 
 pub table Commission | title: Str            | goal: Int {
@@ -34,7 +35,26 @@ pub table request(commission: Commission) -> Str {
   :labyrinth     => "Have 70 rooms that hold either oil, or a fresco in bright light."
 }
 
+// Whether this is the most that any best path to a bright room has, or 0 if there's no such room.
+spec fn is_the_most(palace: Palace, counted: Counted, most: Int) -> Bool {
+  most >= 0 and every least: Int {
+    is_reached = any room in bright_rooms(palace) {
+      a_best_path_has(palace.daylight, counted, room, least)
+    }
+
+    if least > 0 { is_reached == (most >= least) }
+  }
+}
+
 pub fn Commission.progress(self, palace: Palace) -> Int {
+  // Where several paths tie for a room's best, whichever serves the player best is credited.
+  claim if self is :inner_room | :long_vista { is_the_most(palace, :rooms, result) }
+  claim if self == :deep_well { is_the_most(palace, :well_stories, result) }
+  claim if self == :well_rooms {
+    result == bright_rooms(palace)
+      .count(room => a_best_path_has(palace.daylight, :well_stories, room, 1))
+  }
+
   match self {
     :first_light => palace.frescoes.size
     :oil_store | :magazines => palace.jar_count()

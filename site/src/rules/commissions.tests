@@ -1,6 +1,8 @@
+import random
 import ./island { Island }
+import ./light { passage }
 import ./palace { Change }
-import ./plan { Piece }
+import ./plan { Piece, Plan }
 import ./sketch { plan_from }
 
 fn settled(sketch: Str) -> Palace {
@@ -68,6 +70,80 @@ test "a room between two wells counts once, and their depths aren't added" {
   expect room_lights(palace) == [8]
   expect Commission.well_rooms.progress(palace) == 1
   expect Commission.deep_well.progress(palace) == 1
+}
+
+// Most of these are moves that the masons accept, so that a few hundred make a large palace.
+fn random_change(edit rng: random.Rng, plan: Plan) -> Change {
+  column = 1 + rng.below(17)
+  height = plan.pieces.count((spot, _) => spot.column == column)
+  spot = Spot(column, rng.below(height + 1))
+  match rng.below(10) {
+    0..=5 => :build(spot, Piece.all[rng.below(4)])
+    6 | 7 => :turn_doors(spot)
+    8 => :take_down(spot)
+    else => :work
+  }
+}
+
+fn mirrored(change: Change) -> Change {
+  match change {
+    :build(spot, piece) => :build(Spot(18 - spot.column, spot.story), piece)
+    :take_down(spot) => :take_down(Spot(18 - spot.column, spot.story))
+    :turn_doors(west) => :turn_doors(Spot(17 - west.column, west.story))
+    :work => :work
+  }
+}
+
+test "a game and its mirror image make the same progress on every commission" (seed: u32) {
+  set_time_limit(120s)
+  var rng = random.new(seed), palace = Palace(Plan()), image = Palace(Plan())
+  for _ in 0..300 {
+    change = random_change(edit rng, palace.plan())
+    palace.apply(change) catch _ { continue }
+    image.apply(mirrored(change))
+    expect Commission.all.map(commission => commission.progress(palace))
+      == Commission.all.map(commission => commission.progress(image))
+  }
+}
+
+// A slow model, which lists every path from the sky that's still bright, and what it has passed.
+data Walk { end: Spot, light: Int, rooms: Int = 0, wells: Int = 0 }
+
+fn walk_on(plan: Plan, walk: Walk, edit walks: List<Walk>) {
+  if walk.light < 5 { return }
+  if plan.is_room(walk.end) { walks.push(walk) }
+  for (east, up) in [(-1, 0), (1, 0), (0, -1), (0, 1)] {
+    end = Spot.find(walk.end.column + east, walk.end.story + up) else continue
+    way = passage(plan, walk.end, end) else continue
+    rooms = walk.rooms + Int(plan.is_room(end))
+    wells = walk.wells + Int(plan.pieces.get(end) == :well)
+    walk_on(plan, Walk { end, light: walk.light - way.loss, rooms, wells }, edit walks)
+  }
+}
+
+fn best_walks(plan: Plan) -> List<Walk> {
+  var walks = List<Walk>()
+  for column in 0..19 {
+    walk_on(plan, Walk { end: Spot(column, 6), light: 10 }, edit walks)
+  }
+
+  walks.filter(walk => walks.all(other => other.end != walk.end or other.light <= walk.light))
+}
+
+test "the commissions about paths match a walk of every path" (seed: u32) {
+  set_time_limit(120s)
+  var rng = random.new(seed), palace = Palace(Plan())
+  for _ in 0..300 {
+    palace.apply(random_change(edit rng, palace.plan())) catch _ { continue }
+    walks = best_walks(palace.plan())
+    most_rooms = walks.map(walk => walk.rooms).max() else 0
+    most_wells = walks.map(walk => walk.wells).max() else 0
+    well_rooms = Set.of(walks.filter(walk => walk.wells > 0).map(walk => walk.end))
+    expect Commission.inner_room.progress(palace) == most_rooms
+    expect Commission.long_vista.progress(palace) == most_rooms
+    expect Commission.deep_well.progress(palace) == most_wells
+    expect Commission.well_rooms.progress(palace) == well_rooms.size
+  }
 }
 
 fn play(edit island: Island, changes: [Change]) {
