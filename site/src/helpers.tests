@@ -42,6 +42,10 @@ pub fn use(tab: BrowserTab, tool: Str, east: Int, story: Int, x: F64 = 70.0) {
   tab.pointer_up()
 }
 
+pub fn press_all(tab: BrowserTab, names: Str) {
+  for name in names.words() { tab.press(name) }
+}
+
 pub fn color(tab: BrowserTab, canvas: Str, east: Int, story: Int, x: F64, y: F64) -> TestColor {
   (left, top) = place(tab, east, story, x: x, y: y)
   tab.color_at(css(canvas), left, top)

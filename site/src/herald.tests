@@ -1,5 +1,5 @@
 import test_tabs { css, wait }
-import ./helpers { color, frame, open_page, tally, use }
+import ./helpers { color, frame, open_empty_court, open_page, press_all, tally, use }
 
 test "a newcomer founds a palace, and its first fresco brings a ship" with test_tabs {
   set_time_limit(120s)
@@ -25,6 +25,21 @@ test "a newcomer founds a palace, and its first fresco brings a ship" with test_
   tab.click("Phaistos")
   tab.click("Found a new palace")
   expect tab.is_visible("0 of 12 ships") and tally(tab) == "0 rooms, 0 frescoes, 0 jars"
+}
+
+test "a well counts on both sides of the court, and the list explains ties" with test_tabs {
+  set_time_limit(120s)
+  tab = open_empty_court()
+  press_all(tab, "right enter right 5 enter right 2 enter")
+  press_all(tab, "left left left left left left enter left 5 enter")
+  tab.click(css(".herald button"))
+  expect tab.texts(css("dialog .progress"))[3] == "3 of 4"
+  expect tab.has_text(css("dialog"), "the queen credits whichever serves you best")
+  expect tab.has_text(css("dialog"), "less than the room's brightness counts for nothing")
+  tab.click("Close")
+
+  press_all(tab, "left 2 enter")
+  expect tab.is_visible("A Piece of the Sky is earned. A ship sails in.")
 }
 
 test "once every commission is earned, the queen says so" with test_tabs {

@@ -1,11 +1,7 @@
-import test_tabs { BrowserTab, wait }
-import ./helpers { open_empty_court, open_page, point, readout, tally }
+import test_tabs { wait }
+import ./helpers { open_empty_court, open_page, point, press_all, readout, tally }
 
 with test_tabs
-
-fn press_all(tab: BrowserTab, names: Str) {
-  for name in names.words() { tab.press(name) }
-}
 
 test "a wing can be built, and its doors hung, without a pointer" {
   set_time_limit(120s)

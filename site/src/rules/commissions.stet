@@ -2,7 +2,7 @@
 import ./light { band_of }
 import ./motifs { motif_for }
 import ./palace { Palace }
-import ./paths { Counted, a_best_path_has }
+import ./paths { Counted, a_best_path_has, most_along }
 import ./spot { Spot, court_east, court_west }
 
 pub table Commission | title: Str            | goal: Int {
@@ -58,10 +58,10 @@ pub fn Commission.progress(self, palace: Palace) -> Int {
   match self {
     :first_light => palace.frescoes.size
     :oil_store | :magazines => palace.jar_count()
-    :inner_room | :long_vista =>
-      bright_rooms(palace).map(room => rooms_deep(palace, room)).max() else 0
-    :well_rooms => bright_rooms(palace).count(room => well_depth(palace, room) > 0)
-    :deep_well => bright_rooms(palace).map(room => well_depth(palace, room)).max() else 0
+    :inner_room | :long_vista => most_to_a_bright_room(palace, :rooms)
+    :well_rooms =>
+      bright_rooms(palace).count(room => most_along(palace.daylight, :well_stories, room) > 0)
+    :deep_well => most_to_a_bright_room(palace, :well_stories)
     :grandstand =>
       palace.plan().pieces.count((spot, piece) => piece == :porch and faces_court(spot))
     :every_motif => Set.of(palace.frescoes.values().map(motif_for)).size
@@ -82,12 +82,8 @@ fn shows_fresco(palace: Palace, room: Spot) -> Bool {
   palace.frescoes.has(room) and is_bright(palace, room)
 }
 
-fn rooms_deep(palace: Palace, room: Spot) -> Int {
-  palace.daylight.best_path(room).count(spot => palace.plan().is_room(spot))
-}
-
-fn well_depth(palace: Palace, room: Spot) -> Int {
-  palace.daylight.best_path(room).count(spot => palace.plan().pieces.get(spot) == :well)
+fn most_to_a_bright_room(palace: Palace, counted: Counted) -> Int {
+  bright_rooms(palace).map(room => most_along(palace.daylight, counted, room)).max() else 0
 }
 
 fn faces_court(spot: Spot) -> Bool {

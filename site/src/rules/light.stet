@@ -105,7 +105,7 @@ pub fn Daylight.at(self, spot: Spot) -> Brightness {
   @levels[spot.index()]
 }
 
-// The neighbor that this cell's light comes from. The sky has none, and nor does a black cell.
+// A neighbor that this cell's light comes from. The sky has none, and nor does a black cell.
 pub fn Daylight.source(self, spot: Spot) -> Spot? {
   claim (result is none) == (spot.is_sky() or @at(spot) == 0)
   claim if result is some(from) {
@@ -131,7 +131,8 @@ pub spec fn light_along(plan: Plan, path: [Spot]) -> Int {
   max(light_along(plan, path[..path.size - 1]) - way.loss, 0)
 }
 
-// The cells that the light passes on its way here, from the sky down.
+// The cells that the light passes on its way here, from the sky down. Where paths tie, this is just
+// one of them, which will do for showing. A rule has to take in them all, as paths.stet does.
 pub fn Daylight.best_path(self, spot: Spot) -> List<Spot> {
   claim result.last() == spot
   claim light_along(@plan, result) == @at(spot)
