@@ -1,4 +1,4 @@
-import test_tabs { css, wait }
+import test_tabs { BrowserTab, css, wait }
 import ./helpers { color, frame, open_empty_court, open_page, press_all, tally, use }
 
 test "a newcomer founds a palace, and its first fresco brings a ship" with test_tabs {
@@ -52,4 +52,38 @@ test "once every commission is earned, the queen says so" with test_tabs {
   wait(frame)
   expect tab.texts(css(".herald strong, .herald button"))
     == ["The whole fleet is in.", "12 of 12 ships"]
+}
+
+// An earlier page saved this. Phaistos is on show, with a hall, a well and a hall in each wing. Its
+// four frescoes are finished, and it meets A Piece of the Sky, but has only earned First Light.
+const owed_a_ship: [u8] = embed "samples/owed_a_ship.json"
+
+fn open_save(saved: Str) -> BrowserTab {
+  tab = open_page()
+  tab.store(:unsent, "island", saved)
+  expect tab.stored(:unsent, "island") == saved
+  tab.reload()
+  wait(1s)
+  tab
+}
+
+test "a saved palace gets the ship that it's owed, and nothing else changes" with test_tabs {
+  set_time_limit(120s)
+  saved = owed_a_ship.trim().utf8_lossy()
+  tab = open_save(saved)
+  expect tab.is_visible("2 of 12 ships") and tally(tab) == "4 rooms, 4 frescoes, 0 jars"
+  expect tab.is_visible("A Piece of the Sky is earned. A ship sails in.")
+  expect tab.stored(:unsent, "island")
+    == saved.replace(`[1,"first_light"]`, `[1,"first_light"],[1,"well_rooms"]`)
+}
+
+test "a palace that isn't on show gets its ship when it's visited, in every tab" with test_tabs {
+  set_time_limit(120s)
+  first = open_save(owed_a_ship.utf8_lossy().replace(`"shown":1`, `"shown":0`))
+  second = open_page()
+  expect first.is_visible("5 of 12 ships")
+  first.click("Knossos")
+  first.click("Phaistos")
+  wait(1s)
+  for tab in [first, second] { expect tab.is_visible("2 of 12 ships") }
 }

@@ -14,6 +14,7 @@ pub live shown = @saved.value.shown
 pub live name = palace_name(@shown)
 pub live palace = @saved.value.palaces[@shown]
 pub live earned = Commission.all.filter(commission => @saved.value.has_earned(@shown, commission))
+live is_owed_a_ship = @saved.value.owes_a_ship(@shown)
 
 // The change is made to the newest save, so it can't undo what another tab has done.
 pub fn apply(change: Change) {
@@ -29,11 +30,13 @@ pub fn apply(change: Change) {
 pub fn visit(index: Size) { @saved.change(island => island.visit(index)) }
 pub fn found_palace() { @saved.change(island => island.found_palace()) }
 
-// Nobody works while the page is hidden, and nothing is saved while there's no work.
+// Nobody works while the page is hidden, and nothing is saved while there's nothing to do.
+// A ship that's owed waits for the next beat. After a crash, the newest save only comes back a
+// moment after the page opens, so saving at once could write over it.
 task keep_working {
   loop {
     await sleep(beat)
-    if not Window.is_visible() or not @palace.has_work() { continue }
+    if not Window.is_visible() or not (@palace.has_work() or @is_owed_a_ship) { continue }
     apply(:work) catch _ { panic("work is never refused") }
   }
 }

@@ -72,6 +72,8 @@ pub fn Commission.progress(self, palace: Palace) -> Int {
   }
 }
 
+pub fn Commission.is_met(self, palace: Palace) -> Bool { @progress(palace) >= @goal }
+
 fn is_bright(palace: Palace, room: Spot) -> Bool { band_of(palace.daylight.at(room)) == :bright }
 
 fn bright_rooms(palace: Palace) -> List<Spot> {

@@ -37,17 +37,32 @@ spec fn keeps_all_frescoes(before: Island, after: Island) -> Bool {
   }
 }
 
+spec fn keeps_all_ships(before: Island, after: Island) -> Bool {
+  every ship in before.earned { after.earned.has(ship) }
+}
+
 pub fn Island.apply(edit self, index: Size, change: Change) {
   claim keeps_all_frescoes(old self, self)
+  claim keeps_all_ships(old self, self)
+  // A ship comes for just what the palace met before the change, or meets after it.
+  claim if index < @palaces.size {
+    every commission: Commission {
+      was_due = old @has_earned(index, commission) or commission.is_met(old @palaces[index])
+      @has_earned(index, commission) == (was_due or commission.is_met(@palaces[index]))
+    }
+  }
 
   if index >= @palaces.size { return }
+
+  // A quick move mustn't cost a saved palace a ship that it's owed.
+  @award_commissions(index)
   @palaces[index].apply(change)
   @award_commissions(index)
 }
 
 fn Island.award_commissions(edit self, index: Size) {
   for commission in Commission.all {
-    if commission.progress(@palaces[index]) >= commission.goal { @earned.add((index, commission)) }
+    if commission.is_met(@palaces[index]) { @earned.add((index, commission)) }
   }
 }
 
@@ -55,8 +70,16 @@ pub fn Island.has_earned(self, index: Size, commission: Commission) -> Bool {
   @earned.has((index, commission))
 }
 
+// A palace that was saved under other rules can meet a commission that it hasn't earned.
+pub fn Island.owes_a_ship(self, index: Size) -> Bool {
+  Commission.all.any(commission => {
+    not @has_earned(index, commission) and commission.is_met(@palaces[index])
+  })
+}
+
 pub fn Island.visit(edit self, index: Size) {
   claim keeps_all_frescoes(old self, self)
+  claim keeps_all_ships(old self, self)
 
   if index < @palaces.size { @shown = index }
 }
@@ -64,6 +87,7 @@ pub fn Island.visit(edit self, index: Size) {
 // Goes to an empty court, and only adds one if there's none.
 pub fn Island.found_palace(edit self) {
   claim keeps_all_frescoes(old self, self)
+  claim keeps_all_ships(old self, self)
   claim @palaces[@shown].plan().pieces.is_empty()
 
   if @palaces.find_where(palace => palace.plan().pieces.is_empty()) is some(index) {

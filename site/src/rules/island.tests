@@ -28,3 +28,16 @@ test "a save that breaks a rule isn't read" {
   expect saved.contains(good)
   expect json.try_decode<Island>(saved.replace(good, bad)) is none
 }
+
+const owed_a_ship: [u8] = embed "../samples/owed_a_ship.json"
+
+test "a ship that's owed comes even if the first move spoils its commission, and it stays" {
+  var island = json.decode<Island>(owed_a_ship.utf8_lossy())
+  expect island.owes_a_ship(1) and not island.owes_a_ship(0)
+  island.apply(1, :build(Spot(12, 1), :hall))
+  expect Commission.well_rooms.progress(island.palaces[1]) == 2
+  reloaded = json.decode<Island>(json.encode(island))
+  expect Commission.all.filter(commission => reloaded.has_earned(1, commission))
+    == [:first_light, :well_rooms]
+  expect not reloaded.owes_a_ship(1)
+}
