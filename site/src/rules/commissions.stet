@@ -5,6 +5,8 @@ import ./palace { Palace }
 import ./paths { Counted, a_best_path_has, most_along }
 import ./spot { Spot, court_east, court_west }
 
+part mirror
+
 pub table Commission | title: Str            | goal: Int {
   first_light        | "First Light"         | 1
   oil_store          | "Oil for the Winter"  | 9

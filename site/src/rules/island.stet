@@ -44,6 +44,7 @@ spec fn keeps_all_ships(before: Island, after: Island) -> Bool {
 pub fn Island.apply(edit self, index: Size, change: Change) {
   claim keeps_all_frescoes(old self, self)
   claim keeps_all_ships(old self, self)
+
   // A ship comes for just what the palace met before the change, or meets after it.
   claim if index < @palaces.size {
     every commission: Commission {
