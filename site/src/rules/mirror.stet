@@ -29,16 +29,6 @@ spec fn is_mirrored(palace: Palace, image: Palace) -> Bool {
 proof fn plans_mirror_back(plan: Plan, image: Plan) {
   require is_mirrored_plan(plan, image)
   claim is_mirrored_plan(image, plan)
-
-  prove every spot: Spot { plan.pieces.get(opposite(spot)) == image.pieces.get(spot) } by {
-    prove opposite(opposite(spot)) == spot
-  }
-
-  prove every west: Spot {
-    if west.east() is some(east) { plan.doors.get(opposite(east)) == image.doors.get(west) }
-  } by {
-    prove if west.east() is some(east) { opposite(east).east() == opposite(west) }
-  }
 }
 
 proof fn passages_match(plan: Plan, image: Plan, from: Spot, to: Spot) {
@@ -61,8 +51,10 @@ proof fn light_matches(daylight: Daylight, image: Daylight, spot: Spot) {
   require is_mirrored_plan(daylight.plan, image.plan)
   claim image.at(opposite(spot)) == daylight.at(spot)
 
-  plans_mirror_back(daylight.plan, image.plan)
   image_is_as_bright(daylight, image, spot)
+
+  // A plan is the image of its own image, so it's no darker either.
+  plans_mirror_back(daylight.plan, image.plan)
   image_is_as_bright(image, daylight, opposite(spot))
 }
 
@@ -101,7 +93,6 @@ proof fn sums_match(
   decreases spots.size
 
   if spots.last() is some(last) and images.find(opposite(last)) is some(at) {
-    sum_without(images, at, image_worth)
     sums_match(spots[..spots.size - 1], worth, images.without(at), image_worth)
   }
 }
@@ -269,8 +260,6 @@ pub proof fn mirror_images_make_the_same_progress(
   require is_mirrored(palace, image)
   claim commission.progress(image) == commission.progress(palace)
 
-  plans_mirror_back(palace.plan(), image.plan())
-  prove every spot: Spot { opposite(opposite(spot)) == spot }
   image_has_as_much(commission, palace, image)
   image_has_as_much(commission, image, palace)
 }
