@@ -63,7 +63,7 @@ pub fn Island.apply(edit self, index: Size, change: Change) {
 
 fn Island.award_commissions(edit self, index: Size) {
   for commission in Commission.all {
-    if commission.is_met(@palaces[index]) { @earned.add((index, commission)) }
+    if @owes(index, commission) { @earned.add((index, commission)) }
   }
 }
 
@@ -73,9 +73,11 @@ pub fn Island.has_earned(self, index: Size, commission: Commission) -> Bool {
 
 // A palace that was saved under other rules can meet a commission that it hasn't earned.
 pub fn Island.owes_a_ship(self, index: Size) -> Bool {
-  Commission.all.any(commission => {
-    not @has_earned(index, commission) and commission.is_met(@palaces[index])
-  })
+  Commission.all.any(commission => @owes(index, commission))
+}
+
+fn Island.owes(self, index: Size, commission: Commission) -> Bool {
+  not @has_earned(index, commission) and commission.is_met(@palaces[index])
 }
 
 pub fn Island.visit(edit self, index: Size) {
