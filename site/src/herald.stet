@@ -45,8 +45,9 @@ view CommissionList(on.close) {
   <Tablet title="The queen's commissions" on.close={on.close()}>
     <p>"Meet them in any order. Each one brings a ship to the bay."</p>
     <p>
-      "Where several paths tie for a room's best light, the queen credits whichever serves you best. "
-      "A path that brings less than the room's brightness counts for nothing."
+      "Where several paths tie for a room's best light, the queen credits whichever serves you "
+      "best: one through a well, down the most stories of well, or through the most rooms. A room "
+      "counts once, and a path that brings less than the room's brightness counts for nothing."
     </p>
     <ul class="list">
       for commission in Commission.all {

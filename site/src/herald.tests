@@ -35,6 +35,7 @@ test "a well counts on both sides of the court, and the list explains ties" with
   tab.click(css(".herald button"))
   expect tab.texts(css("dialog .progress"))[3] == "3 of 4"
   expect tab.has_text(css("dialog"), "the queen credits whichever serves you best")
+  expect tab.has_text(css("dialog"), "down the most stories of well, or through the most rooms")
   expect tab.has_text(css("dialog"), "less than the room's brightness counts for nothing")
   tab.click("Close")
 
