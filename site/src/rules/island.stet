@@ -62,9 +62,14 @@ pub fn Island.apply(edit self, index: Size, change: Change) {
 }
 
 fn Island.award_commissions(edit self, index: Size) {
-  for commission in Commission.all {
-    if @owes(index, commission) { @earned.add((index, commission)) }
+  require index < @palaces.size
+  claim keeps_all_ships(old self, self)
+  claim every commission: Commission {
+    @has_earned(index, commission)
+      == (old @has_earned(index, commission) or commission.is_met(@palaces[index]))
   }
+
+  @earned.extend(@owed(index).map(commission => (index, commission)))
 }
 
 pub fn Island.has_earned(self, index: Size, commission: Commission) -> Bool {
@@ -72,12 +77,12 @@ pub fn Island.has_earned(self, index: Size, commission: Commission) -> Bool {
 }
 
 // A palace that was saved under other rules can meet a commission that it hasn't earned.
-pub fn Island.owes_a_ship(self, index: Size) -> Bool {
-  Commission.all.any(commission => @owes(index, commission))
-}
+pub fn Island.owes_a_ship(self, index: Size) -> Bool { not @owed(index).is_empty() }
 
-fn Island.owes(self, index: Size, commission: Commission) -> Bool {
-  not @has_earned(index, commission) and commission.is_met(@palaces[index])
+fn Island.owed(self, index: Size) -> List<Commission> {
+  Commission.all.filter(commission => {
+    not @has_earned(index, commission) and commission.is_met(@palaces[index])
+  })
 }
 
 pub fn Island.visit(edit self, index: Size) {
