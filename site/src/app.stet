@@ -4,8 +4,13 @@ import widgets/toasts
 import ./herald { Herald }
 import ./keys
 import ./masthead { Masthead }
+import ./rules/rulebook
 import ./stage { Stage }
 import ./workbench { Workbench }
+
+// The rulebook can only judge the code while the code doesn't lean on it.
+claim never uses rulebook.loss
+claim never uses rulebook.is_room
 
 view Page() {
   <main class="light" on.keydown={keys.press(event)}>

@@ -1,8 +1,8 @@
 import random
 import ./island { Island }
-import ./light { passage }
 import ./palace { Change }
 import ./plan { Piece, Plan }
+import ./rulebook
 import ./sketch { plan_from }
 
 fn settled(sketch: Str) -> Palace {
@@ -111,13 +111,13 @@ data Walk { end: Spot, light: Int, rooms: Int = 0, wells: Int = 0 }
 
 fn walk_on(plan: Plan, walk: Walk, edit walks: List<Walk>) {
   if walk.light < 5 { return }
-  if plan.is_room(walk.end) { walks.push(walk) }
+  if rulebook.is_room(plan.pieces, walk.end) { walks.push(walk) }
   for (east, up) in [(-1, 0), (1, 0), (0, -1), (0, 1)] {
     end = Spot.find(walk.end.column + east, walk.end.story + up) else continue
-    way = passage(plan, walk.end, end) else continue
-    rooms = walk.rooms + Int(plan.is_room(end))
+    loss = rulebook.loss(plan.pieces, plan.doors, walk.end, end) else continue
+    rooms = walk.rooms + Int(rulebook.is_room(plan.pieces, end))
     wells = walk.wells + Int(plan.pieces.get(end) == :well)
-    walk_on(plan, Walk { end, light: walk.light - way.loss, rooms, wells }, edit walks)
+    walk_on(plan, Walk { end, light: walk.light - loss, rooms, wells }, edit walks)
   }
 }
 

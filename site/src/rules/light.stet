@@ -1,5 +1,6 @@
 // How daylight finds its way through a plan. laws.stet proves that this keeps the brief's rules.
 import ./plan { Plan }
+import ./rulebook
 import ./spot { Spot, spot_count }
 
 pub const full_daylight = 10
@@ -10,6 +11,9 @@ pub type Brightness = Int where 0 <= it <= full_daylight
 pub type Band = dark | dim | bright
 
 pub fn band_of(brightness: Brightness) -> Band {
+  claim (result == :bright) == (brightness >= 5)
+  claim (result == :dark) == (brightness <= 2)
+
   if brightness >= least_bright { :bright } else if brightness > most_dark { :dim } else { :dark }
 }
 
@@ -26,6 +30,11 @@ pub table Passage | loss: Brightness {
 
 // Light falls straight down or goes sideways into a room. Returns none if it can't take this step.
 pub fn passage(plan: Plan, from: Spot, to: Spot) -> Passage? {
+  claim match rulebook.loss(plan.pieces, plan.doors, from, to) {
+    some(loss) => result is some(way) and way.loss == loss
+    none => result is none
+  }
+
   if to.above() == from { return way_down(plan, from, to) }
   if to.west() == from { return way_across(plan, from, to, from) }
   if to.east() == from { return way_across(plan, from, to, to) }
@@ -123,12 +132,9 @@ pub fn Daylight.source(self, spot: Spot) -> Spot? {
 // every one of its steps.
 pub spec fn light_along(plan: Plan, path: [Spot]) -> Int {
   end = path.last() else return 0
-  if path.size == 1 {
-    return if end.is_sky() { full_daylight } else { 0 }
-  }
-
-  way = passage(plan, path[path.size - 2], end) else return 0
-  max(light_along(plan, path[..path.size - 1]) - way.loss, 0)
+  if path.size == 1 { return rulebook.own_light(end) }
+  loss = rulebook.loss(plan.pieces, plan.doors, path[path.size - 2], end) else return 0
+  max(light_along(plan, path[..path.size - 1]) - loss, 0)
 }
 
 // The cells that the light passes on its way here, from the sky down. Where paths tie, this is just

@@ -57,12 +57,39 @@ test "the best path needn't be the shortest" {
   expect path[6..] == [Spot(14, 0), Spot(13, 0), Spot(12, 0), Spot(11, 0)]
 }
 
+// Some passages lose the same, so only this tells them apart. The trace shows their names.
+test "each pair of neighbors is joined by the passage that the rules name" {
+  (sketch, eastward, westward): (Str, Passage?, Passage?) = each(
+    ("H H", :doorway, :doorway),
+    ("H S", :narrow_door, :narrow_door),
+    ("H P", :doorway, :doorway),
+    ("H W", none, :doorway),
+    ("H .", none, none),
+    ("S S", :narrow_door, :narrow_door),
+    ("S P", :narrow_door, :narrow_door),
+    ("S W", none, :narrow_door),
+    ("S .", none, none),
+    ("P P", :columns, :columns),
+    ("P W", none, :columns),
+    ("P .", none, :columns),
+    ("W W", none, none),
+    ("P/P", :folding_doors, :folding_doors),
+    ("S/W", none, :folding_doors),
+    ("P|P", none, none),
+  )
+
+  plan = plan_from(". . . {sketch}")
+  expect passage(plan, Spot(11, 0), Spot(12, 0)) == eastward
+  expect passage(plan, Spot(12, 0), Spot(11, 0)) == westward
+}
+
 // A slow model, which walks every path from the sky and keeps the best that reaches each cell.
 fn walk(plan: Plan, spot: Spot, left: Int, edit best: Map<Spot, Int>) {
   if left <= 0 { return }
   best[spot] = max(best.get(spot) else 0, left)
   for next in all_spots {
-    if passage(plan, spot, next) is some(way) { walk(plan, next, left - way.loss, edit best) }
+    loss = rulebook.loss(plan.pieces, plan.doors, spot, next) else continue
+    walk(plan, next, left - loss, edit best)
   }
 }
 

@@ -31,6 +31,13 @@ proof fn plans_mirror_back(plan: Plan, image: Plan) {
   claim is_mirrored_plan(image, plan)
 }
 
+// The proofs that use this can do without it, but only by a long search.
+proof fn rooms_match(plan: Plan, image: Plan) {
+  require is_mirrored_plan(plan, image)
+  claim plan.rooms().all_distinct(spot => spot)
+  claim every room in plan.rooms() { image.rooms().has(opposite(room)) }
+}
+
 proof fn passages_match(plan: Plan, image: Plan, from: Spot, to: Spot) {
   require is_mirrored_plan(plan, image)
   claim passage(image, opposite(from), opposite(to)) == passage(plan, from, to)
@@ -120,6 +127,7 @@ proof fn bright_rooms_match(palace: Palace, image: Palace, counted: Counted) {
       and most_along(image.daylight, counted, opposite(room))
         >= most_along(palace.daylight, counted, room)
   } by {
+    rooms_match(palace.plan(), image.plan())
     light_matches(palace.daylight, image.daylight, room)
     paths_match(palace.daylight, image.daylight, counted, room)
   }
@@ -223,6 +231,7 @@ proof fn rooms_in_use_match(palace: Palace, image: Palace) {
   claim keeps_up(:labyrinth, palace, image)
 
   all_light_matches(palace, image)
+  rooms_match(palace.plan(), image.plan())
   counts_match(
     palace.plan().rooms(),
     room => shows_fresco(palace, room),

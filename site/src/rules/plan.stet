@@ -1,5 +1,6 @@
 // What stands where, and what the masons will agree to build or take down.
 import json { Json }
+import ./rulebook
 import ./spot { Spot }
 
 pub type Piece = hall | storeroom | porch | well
@@ -38,6 +39,8 @@ pub fn Plan.new() -> Plan { Plan {} }
 
 // A room has a roof. Every other cell is open, whether it's a light well, the court or the air.
 pub fn Plan.is_room(self, spot: Spot) -> Bool {
+  claim result == rulebook.is_room(@pieces, spot)
+
   @pieces.get(spot) is some(:hall | :storeroom | :porch)
 }
 
