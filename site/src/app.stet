@@ -8,9 +8,10 @@ import ./rules/rulebook
 import ./stage { Stage }
 import ./workbench { Workbench }
 
-// The rulebook can only judge the code while the code doesn't lean on it.
+// The rulebook can only judge the code while the code doesn't lean on it. The exception is for
+// Plan's claim about doors, which is tested whenever a save is read.
 claim never uses rulebook.loss
-claim never uses rulebook.is_room
+claim never uses rulebook.is_room except [rulebook.has_doorway]
 
 view Page() {
   <main class="light" on.keydown={keys.press(event)}>

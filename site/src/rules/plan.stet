@@ -4,6 +4,7 @@ import ./rulebook
 import ./spot { Spot }
 
 pub type Piece = hall | storeroom | porch | well
+pub type Pieces = Map<Spot, Piece>
 
 // Folding doors are either folded open or shut.
 pub type Doors = open | shut
@@ -22,7 +23,7 @@ pub type Refusal =
   | no_doors_left
 
 pub type Plan {
-  pub readonly pieces: Map<Spot, Piece> = Map(),
+  pub readonly pieces: Pieces = Map(),
   // Each set of doors is filed under the cell to its west.
   pub readonly doors: Map<Spot, Doors> = Map(),
 }
@@ -32,6 +33,12 @@ pub type Plan {
   }
   // Nothing floats, and nothing is cut off from the court.
   claim every spot, _ in @pieces { spot.support().is_court() or @pieces.has(spot.support()) }
+  // A porch carries only another porch.
+  claim every spot, piece in @pieces {
+    piece == :porch or not rulebook.stands_on_a_porch(@pieces, spot)
+  }
+  // Doors hang only in doorways. Open ones in an outer wall would let light through it.
+  claim every west, _ in @doors { rulebook.has_doorway(@pieces, west) }
 
 pub Plan is Json
 
@@ -41,17 +48,28 @@ pub fn Plan.new() -> Plan { Plan {} }
 pub fn Plan.is_room(self, spot: Spot) -> Bool {
   claim result == rulebook.is_room(@pieces, spot)
 
-  @pieces.get(spot) is some(:hall | :storeroom | :porch)
+  has_room(@pieces, spot)
+}
+
+fn has_room(pieces: Pieces, spot: Spot) -> Bool {
+  pieces.get(spot) is some(:hall | :storeroom | :porch)
 }
 
 pub fn Plan.rooms(self) -> List<Spot> { @pieces.keys().filter(spot => @is_room(spot)) }
 
-pub fn Plan.is_inside(self, spot: Spot) -> Bool { spot.is_court() or @pieces.has(spot) }
+pub fn Plan.is_inside(self, spot: Spot) -> Bool { encloses(@pieces, spot) }
+
+fn encloses(pieces: Pieces, spot: Spot) -> Bool { spot.is_court() or pieces.has(spot) }
 
 // Whether the east wall of this cell has a doorway. Outer walls have none.
-pub fn Plan.has_doorway(self, west: Spot) -> Bool {
+pub fn Plan.has_doorway(self, west: Spot) -> Bool { makes_doorway(@pieces, west) }
+
+fn makes_doorway(pieces: Pieces, west: Spot) -> Bool {
+  claim result == rulebook.has_doorway(pieces, west)
+
   east = west.east() else return false
-  @is_inside(west) and @is_inside(east) and (@is_room(west) or @is_room(east))
+  is_inner_wall = encloses(pieces, west) and encloses(pieces, east)
+  is_inner_wall and (has_room(pieces, west) or has_room(pieces, east))
 }
 
 // Builds a piece in an empty cell, or in place of another piece.
@@ -63,7 +81,7 @@ pub fn Plan.build(edit self, spot: Spot, piece: Piece) {
 
   if @objection(spot, piece) is some(refusal) { fail refusal }
   @pieces[spot] = piece
-  @drop_loose_doors()
+  drop_loose_doors(edit @doors, @pieces)
 }
 
 // Why the masons won't build this, if they won't.
@@ -96,7 +114,7 @@ pub fn Plan.take_down(edit self, spot: Spot) {
   if not @pieces.has(spot) { fail Refusal.nothing_there }
   if @pieces.any((other, _) => other.support() == spot) { fail Refusal.holds_others }
   @pieces.swap_remove(spot)
-  @drop_loose_doors()
+  drop_loose_doors(edit @doors, @pieces)
 }
 
 // Hangs open doors in a plain doorway, shuts open ones, and takes shut ones away.
@@ -111,9 +129,7 @@ pub fn Plan.turn_doors(edit self, west: Spot) {
   }
 }
 
-fn Plan.drop_loose_doors(edit self) {
-  claim identical(@pieces, old @pieces)
-
-  loose = @doors.keys().filter(west => not @has_doorway(west))
-  @doors.retain((west, _) => not loose.has(west))
+// This can't take the whole plan, whose claim about doors only holds again once it's done.
+fn drop_loose_doors(edit doors: Map<Spot, Doors>, pieces: Pieces) {
+  doors.retain((west, _) => makes_doorway(pieces, west))
 }

@@ -61,3 +61,11 @@ test "doors need a doorway, and go when it does" {
   plan.build(Spot(11, 0), :well)
   expect plan.doors.is_empty()
 }
+
+test "a saved plan isn't read if it has doors in no doorway, or a load on a porch" {
+  saved = json.encode(plan_from(". . . P\n. . . P H/W"))
+  expect json.try_decode<Plan>(saved) is not none
+  (good, bad) = each((`"hall"`, `"well"`), (`"story":1},"porch"`, `"story":1},"hall"`))
+  expect saved.contains(good)
+  expect json.try_decode<Plan>(saved.replace(good, bad)) is none
+}

@@ -1,9 +1,7 @@
 // README.md's rules, written out a second time for claims and tests to judge the code by. Nothing
 // here calls that code or uses its constants, so a slip there can't change both. Keep it that way.
-import ./plan { Doors, Piece }
+import ./plan { Doors, Piece, Pieces }
 import ./spot { Spot }
-
-pub type Pieces = Map<Spot, Piece>
 
 fn piece_at(pieces: Pieces, column: Int, story: Int) -> Piece? {
   if 0 <= column <= 18 and 0 <= story <= 6 { pieces.get(Spot { column, story }) } else { none }
@@ -51,4 +49,16 @@ fn loss_sideways(pieces: Pieces, doors: Doors?, from: Spot, to: Spot) -> Int? {
   is_outer_wall = left is none and not is_court(from)
   if is_outer_wall { return none }
   if left == :storeroom or entered == :storeroom { 4 } else { 2 }
+}
+
+// A doorway joins a room to another room, a well or the court. This asks about a cell's east wall.
+pub fn has_doorway(pieces: Pieces, west: Spot) -> Bool {
+  if west.column == 18 { return false }
+  east = Spot { column: west.column + 1, story: west.story }
+  (is_room(pieces, west) and (pieces.has(east) or is_court(east)))
+    or (is_room(pieces, east) and (pieces.has(west) or is_court(west)))
+}
+
+pub spec fn stands_on_a_porch(pieces: Pieces, spot: Spot) -> Bool {
+  piece_at(pieces, spot.column, spot.story - 1) == :porch
 }
