@@ -1,6 +1,7 @@
 // Oil keeps best in the dark. Porters carry jars into dark rooms, and out of any that get light.
 import ./light { Daylight, most_dark }
 import ./plan { Plan }
+import ./rulebook
 import ./spot { Spot }
 
 pub type JarCount = Int where 0 <= it <= 9
@@ -9,6 +10,8 @@ pub type JarCount = Int where 0 <= it <= 9
 pub type Jars = Map<Spot, JarCount>
 
 pub fn capacity(plan: Plan, spot: Spot) -> JarCount {
+  claim result == rulebook.most_jars(plan.pieces.get(spot))
+
   match plan.pieces.get(spot) {
     some(:storeroom) => 9
     some(:hall) => 3

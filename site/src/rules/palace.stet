@@ -2,7 +2,8 @@
 import json { Json }
 import ./light { Brightness, Daylight, least_bright }
 import ./oil { Jars, after_porters, capacity }
-import ./plan { Piece, Plan, Refusal }
+import ./plan { Piece, Plan, Refusal, drops_only_loose_doors }
+import ./rulebook
 import ./spot { Spot }
 
 pub const painter_count = 3
@@ -50,7 +51,13 @@ pub fn Palace.plan(self) -> read Plan { @daylight.plan }
 
 pub fn Palace.jar_count(self) -> Int { @jars.values().sum(count => Int(count)) }
 
+spec fn door_supply(palace: Palace) -> Int {
+  rulebook.door_sets(palace.jars.values().sum(count => Int(count)))
+}
+
 pub fn Palace.spare_door_sets(self) -> Int {
+  claim result == max(door_supply(self) - @plan().doors.size, 0)
+
   max(free_door_sets + @jar_count() / jars_per_door_set - @plan().doors.size, 0)
 }
 
@@ -67,12 +74,55 @@ spec fn passes_over_no_brighter_room(before: Palace, after: Palace) -> Bool {
   }
 }
 
+pub spec fn is_fair(palace: Palace, change: Change) -> Bool {
+  (pieces, doors) = (palace.plan().pieces, palace.plan().doors)
+  match change {
+    :build(spot, piece) =>
+      rulebook.may_build(pieces, spot, piece) and not (piece == :well and palace.frescoes.has(spot))
+    :take_down(spot) => rulebook.may_take_down(pieces, spot) and not palace.frescoes.has(spot)
+    :turn_doors(west) =>
+      rulebook.has_doorway(pieces, west) and (doors.has(west) or doors.size < door_supply(palace))
+    :work => true
+  }
+}
+
+// The plan has changed as was asked, and in no other way.
+spec fn is_carried_out(change: Change, before: Plan, after: Plan) -> Bool {
+  has_pieces = every spot: Spot {
+    after.pieces.get(spot) == match change {
+      :build(built, piece) if built == spot => some(piece)
+      :take_down(removed) if removed == spot => none
+      else => before.pieces.get(spot)
+    }
+  }
+
+  :turn_doors(turned) = change else return has_pieces and drops_only_loose_doors(before, after)
+  has_pieces and every west: Spot {
+    doors = before.doors.get(west)
+    after.doors.get(west) == if west == turned { rulebook.turned(doors) } else { doors }
+  }
+}
+
+// Jars stay where they are, unless their room is now too small for them.
+spec fn clears_only_overfull_rooms(before: Palace, after: Palace) -> Bool {
+  every spot: Spot {
+    count = before.jars.get(spot) else 0
+    (after.jars.get(spot) else 0) == if count <= capacity(after.plan(), spot) { count } else { 0 }
+  }
+}
+
 // This is the only way for other files to change a palace.
 pub fn Palace.apply(edit self, change: Change) {
   claim keeps_frescoes(old self, self)
   claim if fails { identical(self, old self) }
   claim passes_over_no_brighter_room(old self, self)
   claim if change == :work { identical(@jars, after_porters(old @jars, old @daylight)) }
+  claim if change != :work { clears_only_overfull_rooms(old self, self) }
+  claim succeeds == is_fair(old self, change)
+  claim if succeeds { is_carried_out(change, old @daylight.plan, @daylight.plan) }
+
+  // Whatever the move, nobody gets doors that the oil hasn't paid for.
+  claim @plan().doors.size <= max(old @plan().doors.size, door_supply(old self))
 
   var plan = copy @daylight.plan
   match change {
@@ -107,6 +157,7 @@ fn Palace.work(edit self) {
   claim keeps_frescoes(old self, self)
   claim passes_over_no_brighter_room(old self, self)
   claim identical(@jars, after_porters(old @jars, old @daylight))
+  claim identical(@daylight, old @daylight)
 
   @jars = after_porters(@jars, @daylight)
   @add_strokes()

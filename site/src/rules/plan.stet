@@ -42,6 +42,13 @@ pub type Plan {
 
 pub Plan is Json
 
+// The first two of those claims share Spot's methods with the code, so here they are without them.
+pub proof fn every_piece_stands_in_a_wing(plan: Plan) {
+  claim every spot, _ in plan.pieces {
+    rulebook.is_in_a_wing(spot) and rulebook.is_held_up(plan.pieces, spot)
+  }
+}
+
 pub fn Plan.new() -> Plan { Plan {} }
 
 // A room has a roof. Every other cell is open, whether it's a light well, the court or the air.
@@ -72,8 +79,17 @@ fn makes_doorway(pieces: Pieces, west: Spot) -> Bool {
   is_inner_wall and (has_room(pieces, west) or has_room(pieces, east))
 }
 
+// Doors stay as they are for as long as their doorway does.
+pub spec fn drops_only_loose_doors(before: Plan, after: Plan) -> Bool {
+  after.doors.size <= before.doors.size and every west: Spot {
+    if rulebook.has_doorway(after.pieces, west) { after.doors.get(west) == before.doors.get(west) }
+  }
+}
+
 // Builds a piece in an empty cell, or in place of another piece.
 pub fn Plan.build(edit self, spot: Spot, piece: Piece) {
+  claim succeeds == rulebook.may_build(old @pieces, spot, piece)
+  claim drops_only_loose_doors(old self, self)
   claim if fails { identical(self, old self) } else { @pieces.get(spot) == piece }
   claim every other: Spot {
     other == spot or @pieces.get(other) == (old @pieces).get(other)
@@ -86,6 +102,8 @@ pub fn Plan.build(edit self, spot: Spot, piece: Piece) {
 
 // Why the masons won't build this, if they won't.
 pub fn Plan.objection(self, spot: Spot, piece: Piece) -> Refusal? {
+  claim (result is none) == rulebook.may_build(@pieces, spot, piece)
+
   if spot.is_over_court() { return :over_court }
   if spot.is_sky() { return :too_high }
   if spot.is_edge() { return :too_far }
@@ -106,6 +124,8 @@ fn Plan.overloads_a_porch(self, spot: Spot, piece: Piece) -> Bool {
 }
 
 pub fn Plan.take_down(edit self, spot: Spot) {
+  claim succeeds == rulebook.may_take_down(old @pieces, spot)
+  claim drops_only_loose_doors(old self, self)
   claim if fails { identical(self, old self) } else { not @pieces.has(spot) }
   claim every other: Spot {
     other == spot or @pieces.get(other) == (old @pieces).get(other)
@@ -119,7 +139,12 @@ pub fn Plan.take_down(edit self, spot: Spot) {
 
 // Hangs open doors in a plain doorway, shuts open ones, and takes shut ones away.
 pub fn Plan.turn_doors(edit self, west: Spot) {
+  claim succeeds == rulebook.has_doorway(@pieces, west)
   claim identical(@pieces, old @pieces)
+  claim if succeeds { @doors.get(west) == rulebook.turned((old @doors).get(west)) }
+  claim every other: Spot {
+    other == west or @doors.get(other) == (old @doors).get(other)
+  }
 
   if not @has_doorway(west) { fail Refusal.no_doorway }
   match @doors.get(west) {

@@ -62,3 +62,48 @@ pub fn has_doorway(pieces: Pieces, west: Spot) -> Bool {
 pub spec fn stands_on_a_porch(pieces: Pieces, spot: Spot) -> Bool {
   piece_at(pieces, spot.column, spot.story - 1) == :porch
 }
+
+// A wing is at most 7 cells long and 6 high.
+pub spec fn is_in_a_wing(spot: Spot) -> Bool {
+  spot.story < 6 and (1 <= spot.column <= 7 or 11 <= spot.column <= 17)
+}
+
+// Which way is away from the court.
+spec fn outward(spot: Spot) -> Int {
+  if spot.column < 9 { -1 } else { 1 }
+}
+
+pub spec fn is_held_up(pieces: Pieces, spot: Spot) -> Bool {
+  if spot.story > 0 {
+    return piece_at(pieces, spot.column, spot.story - 1) is not none
+  }
+
+  spot.column is 7 | 11 or piece_at(pieces, spot.column - outward(spot), 0) is not none
+}
+
+pub spec fn may_build(pieces: Pieces, spot: Spot, piece: Piece) -> Bool {
+  spares_porches = if piece == :porch {
+    piece_at(pieces, spot.column, spot.story + 1) is none | some(:porch)
+  } else {
+    not stands_on_a_porch(pieces, spot)
+  }
+
+  is_in_a_wing(spot) and is_held_up(pieces, spot) and pieces.get(spot) != piece and spares_porches
+}
+
+pub spec fn may_take_down(pieces: Pieces, spot: Spot) -> Bool {
+  pieces.has(spot)
+    and piece_at(pieces, spot.column, spot.story + 1) is none
+    and (spot.story > 0 or piece_at(pieces, spot.column + outward(spot), 0) is none)
+}
+
+pub spec fn turned(doors: Doors?) -> Doors? {
+  if doors is none { :open } else if doors == :open { :shut } else { none }
+}
+
+// There are 2 sets, and one more for every 6 jars in store.
+pub spec fn door_sets(jars: Int) -> Int { 2 + jars / 6 }
+
+pub spec fn most_jars(piece: Piece?) -> Int {
+  if piece == :storeroom { 9 } else if piece == :hall { 3 } else if piece == :porch { 2 } else { 0 }
+}
