@@ -6,6 +6,8 @@ import ./plan { Piece, Plan, Refusal, drops_only_loose_doors }
 import ./rulebook
 import ./spot { Spot }
 
+part painting
+
 pub const painter_count = 3
 pub const strokes_per_fresco = 12
 
@@ -42,6 +44,8 @@ pub type Palace {
 pub Palace is Json
 
 fn is_bright_room(daylight: Daylight, spot: Spot) -> Bool {
+  claim result == (rulebook.is_room(daylight.plan.pieces, spot) and daylight.at(spot) >= 5)
+
   daylight.plan.is_room(spot) and daylight.at(spot) >= least_bright
 }
 
@@ -69,7 +73,46 @@ pub spec fn keeps_frescoes(before: Palace, after: Palace) -> Bool {
 spec fn passes_over_no_brighter_room(before: Palace, after: Palace) -> Bool {
   every chosen, _ in after.painters {
     before.painters.has(chosen) or every other: Spot {
-      if after.is_bare(other) { after.daylight.at(other) <= after.daylight.at(chosen) }
+      is_taken = after.frescoes.has(other) or after.painters.has(other)
+      if after.plan().is_room(other) and not is_taken {
+        after.daylight.at(other) <= after.daylight.at(chosen)
+      }
+    }
+  }
+}
+
+spec fn needs_a_fresco(palace: Palace, spot: Spot) -> Bool {
+  is_bright_room(palace.daylight, spot) and not palace.frescoes.has(spot)
+}
+
+// Each painter adds a stroke, and the twelfth finishes a fresco in the room's light. Any other room
+// is at most begun.
+spec fn paints_one_stroke(before: Palace, after: Palace) -> Bool {
+  every spot: Spot { has_next_stroke(before, after, spot) }
+}
+
+spec fn has_next_stroke(before: Palace, after: Palace, spot: Spot) -> Bool {
+  (painter, fresco) = (after.painters.get(spot), after.frescoes.get(spot))
+  match before.painters.get(spot) {
+    some(11) => fresco == after.daylight.at(spot)
+    some(strokes) => painter == strokes + 1
+    none => fresco == before.frescoes.get(spot) and (painter else 0) == 0
+  }
+}
+
+// While a bright room is left bare, all three painters are busy, or one has only just begun.
+spec fn sends_an_idle_painter(before: Palace, after: Palace) -> Bool {
+  has_sent_one = any chosen, _ in after.painters { not before.painters.has(chosen) }
+  has_sent_one or after.painters.size == 3 or every spot: Spot {
+    if needs_a_fresco(after, spot) { after.painters.has(spot) }
+  }
+}
+
+// The masons paint nothing, and only stop a painter whose light has failed.
+spec fn leaves_the_painting_alone(before: Palace, after: Palace) -> Bool {
+  identical(after.frescoes, before.frescoes) and every spot: Spot {
+    if is_bright_room(after.daylight, spot) {
+      after.painters.get(spot) == before.painters.get(spot)
     }
   }
 }
@@ -116,6 +159,12 @@ pub fn Palace.apply(edit self, change: Change) {
   claim keeps_frescoes(old self, self)
   claim if fails { identical(self, old self) }
   claim passes_over_no_brighter_room(old self, self)
+  claim if change == :work {
+    paints_one_stroke(old self, self) and sends_an_idle_painter(old self, self)
+  } else {
+    leaves_the_painting_alone(old self, self)
+  }
+
   claim if change == :work { identical(@jars, after_porters(old @jars, old @daylight)) }
   claim if change != :work { clears_only_overfull_rooms(old self, self) }
   claim succeeds == is_fair(old self, change)
@@ -148,8 +197,15 @@ pub fn Palace.after(self, change: Change) -> Palace {
 }
 
 pub fn Palace.has_work(self) -> Bool {
+  claim result == (@after(:work) != self)
+  claim every spot: Spot {
+    if needs_a_fresco(self, spot) { result }
+  }
+
   var later = copy self
   later.work()
+  prove every spot, strokes in @painters { later.painters.get(spot) != strokes }
+  prove if later.painters == @painters { @painters.is_empty() and later.painters.is_empty() }
   later != self
 }
 
@@ -158,6 +214,8 @@ fn Palace.work(edit self) {
   claim passes_over_no_brighter_room(old self, self)
   claim identical(@jars, after_porters(old @jars, old @daylight))
   claim identical(@daylight, old @daylight)
+  claim paints_one_stroke(old self, self)
+  claim sends_an_idle_painter(old self, self)
 
   @jars = after_porters(@jars, @daylight)
   @add_strokes()
@@ -168,8 +226,22 @@ fn Palace.add_strokes(edit self) {
   claim keeps_frescoes(old self, self)
   claim every spot, _ in @painters { (old @painters).has(spot) }
   claim identical(@jars, old @jars)
+  claim paints_one_stroke(old self, self)
 
-  for spot in @painters.keys() { @add_stroke(spot) }
+  spec before = self
+  rooms = @painters.keys()
+  for done, room in rooms {
+    invariant every spot: Spot {
+      if rooms[..done].has(spot) {
+        has_next_stroke(before, self, spot)
+      } else {
+        @painters.get(spot) == before.painters.get(spot)
+          and @frescoes.get(spot) == before.frescoes.get(spot)
+      }
+    }
+
+    @add_stroke(room)
+  }
 }
 
 fn Palace.add_stroke(edit self, spot: Spot) {
@@ -197,6 +269,8 @@ fn Palace.send_painter(edit self) {
       @daylight.at(spot) < least_bright or @painters.size == before.painters.size + 1
     }
   }
+
+  claim passes_over_no_brighter_room(before, self)
 
   if @painters.size == painter_count { return }
   bare_rooms = @plan().pieces.keys().filter(spot => @is_bare(spot))
