@@ -3,7 +3,7 @@
 import json { Json }
 import ./commissions { Commission }
 import ./knossos { knossos }
-import ./palace { Change, Palace, keeps_frescoes }
+import ./palace { Change, Palace, is_fair, keeps_frescoes }
 import ./plan { Plan }
 
 const names = [
@@ -17,6 +17,10 @@ pub type Island {
   earned: Set<(Size, Commission)> = Set(),
 }
   claim @shown < @palaces.size
+  // These cover any method that's added later, too.
+  claim every method { keeps_all_frescoes(old self, self) }
+  claim every method { keeps_all_ships(old self, self) }
+  claim every method { gives_only_earned_ships(old self, self) }
 
 pub Island is Json
 
@@ -41,9 +45,41 @@ spec fn keeps_all_ships(before: Island, after: Island) -> Bool {
   every ship in before.earned { after.earned.has(ship) }
 }
 
+spec fn gives_only_earned_ships(before: Island, after: Island) -> Bool {
+  every ship in after.earned {
+    before.earned.has(ship) or meets(before, ship.0, ship.1) or meets(after, ship.0, ship.1)
+  }
+}
+
+spec fn meets(island: Island, index: Size, commission: Commission) -> Bool {
+  index < island.palaces.size and commission.is_met(island.palaces[index])
+}
+
+// Every palace but this one is as it was, and has the same ships.
+spec fn leaves_the_others_alone(before: Island, after: Island, index: Size) -> Bool {
+  has_same_ships = every ship: (Size, Commission) {
+    ship.0 == index or after.earned.has(ship) == before.earned.has(ship)
+  }
+
+  has_same_ships
+    and after.palaces.size == before.palaces.size
+    and every other in 0..before.palaces.size {
+      other == index or identical(after.palaces[other], before.palaces[other])
+    }
+}
+
 pub fn Island.apply(edit self, index: Size, change: Change) {
-  claim keeps_all_frescoes(old self, self)
-  claim keeps_all_ships(old self, self)
+  claim leaves_the_others_alone(old self, self, index) and @shown == old @shown
+  claim if index < @palaces.size {
+    succeeds == is_fair(old @palaces[index], change)
+  } else {
+    identical(self, old self)
+  }
+
+  claim if fails { identical(@palaces, old @palaces) }
+  claim if succeeds and index < @palaces.size {
+    identical(@palaces[index], (old @palaces[index]).after(change))
+  }
 
   // A ship comes for just what the palace met before the change, or meets after it.
   claim if index < @palaces.size {
@@ -63,7 +99,7 @@ pub fn Island.apply(edit self, index: Size, change: Change) {
 
 fn Island.award_commissions(edit self, index: Size) {
   require index < @palaces.size
-  claim keeps_all_ships(old self, self)
+  claim leaves_the_others_alone(old self, self, index)
   claim every commission: Commission {
     @has_earned(index, commission)
       == (old @has_earned(index, commission) or commission.is_met(@palaces[index]))
@@ -77,7 +113,14 @@ pub fn Island.has_earned(self, index: Size, commission: Commission) -> Bool {
 }
 
 // A palace that was saved under other rules can meet a commission that it hasn't earned.
-pub fn Island.owes_a_ship(self, index: Size) -> Bool { not @owed(index).is_empty() }
+pub fn Island.owes_a_ship(self, index: Size) -> Bool {
+  require index < @palaces.size
+  claim result == any commission: Commission {
+    meets(self, index, commission) and not @has_earned(index, commission)
+  }
+
+  not @owed(index).is_empty()
+}
 
 fn Island.owed(self, index: Size) -> List<Commission> {
   Commission.all.filter(commission => {
@@ -86,16 +129,17 @@ fn Island.owed(self, index: Size) -> List<Commission> {
 }
 
 pub fn Island.visit(edit self, index: Size) {
-  claim keeps_all_frescoes(old self, self)
-  claim keeps_all_ships(old self, self)
+  claim identical(@palaces, old @palaces) and identical(@earned, old @earned)
+  claim @shown == if index < @palaces.size { index } else { old @shown }
 
   if index < @palaces.size { @shown = index }
 }
 
 // Goes to an empty court, and only adds one if there's none.
 pub fn Island.found_palace(edit self) {
-  claim keeps_all_frescoes(old self, self)
-  claim keeps_all_ships(old self, self)
+  spec count = old @palaces.size
+  claim count <= @palaces.size <= count + 1 and identical(@palaces[..count], old @palaces[..])
+  claim identical(@earned, old @earned)
   claim @palaces[@shown].plan().pieces.is_empty()
 
   if @palaces.find_where(palace => palace.plan().pieces.is_empty()) is some(index) {
