@@ -4,9 +4,13 @@ import widgets/toasts
 import ./herald { Herald }
 import ./keys
 import ./masthead { Masthead }
+import ./palaces
 import ./rules/rulebook
 import ./stage { Stage }
 import ./workbench { Workbench }
+
+// Every handler and task saves through the one function that's proved to keep frescoes and ships.
+claim never uses Storage.set except [palaces.save]
 
 // The rulebook can only judge the code while the code doesn't lean on it. The exception is for
 // Plan's claim about doors, which is tested whenever a save is read.

@@ -2,7 +2,9 @@
 import storage
 import widgets/toasts
 import ./rules/commissions { Commission }
-import ./rules/island { Island, palace_name }
+import ./rules/island {
+  Island, gives_only_earned_ships, keeps_all_frescoes, keeps_all_ships, palace_name,
+}
 import ./rules/palace { Change }
 
 const beat = 500ms
@@ -16,10 +18,23 @@ pub live palace = @saved.value.palaces[@shown]
 pub live earned = Commission.all.filter(commission => @saved.value.has_earned(@shown, commission))
 live is_owed_a_ship = @saved.value.owes_a_ship(@shown)
 
-// The change is made to the newest save, so it can't undo what another tab has done.
+// This is the only way to save, as app.stet claims. The step is taken on the newest save, so it
+// can't undo what another tab has done.
+fn save<E>(step: pure fn(edit Island) fails E) {
+  @saved.change(island => take_step(edit island, step))
+}
+
+fn take_step<E>(edit island: Island, step: pure fn(edit Island) fails E) {
+  claim keeps_all_frescoes(old island, island)
+  claim keeps_all_ships(old island, island)
+  claim gives_only_earned_ships(old island, island)
+
+  step(edit island)
+}
+
 pub fn apply(change: Change) {
   (index, earned_before) = (@shown, copy @earned)
-  @saved.change(island => island.apply(index, change))
+  save(island => island.apply(index, change))
   for commission in @earned {
     if not earned_before.has(commission) {
       toasts.show("{commission.title} is earned. A ship sails in.")
@@ -27,8 +42,8 @@ pub fn apply(change: Change) {
   }
 }
 
-pub fn visit(index: Size) { @saved.change(island => island.visit(index)) }
-pub fn found_palace() { @saved.change(island => island.found_palace()) }
+pub fn visit(index: Size) { save(island => island.visit(index)) }
+pub fn found_palace() { save(island => island.found_palace()) }
 
 // Nobody works while the page is hidden, and nothing is saved while there's nothing to do.
 // A ship that's owed waits for the next beat. After a crash, the newest save only comes back a

@@ -35,17 +35,17 @@ pub fn palace_name(index: Size) -> Text {
   if round == 0 { "{name}" } else { "{name} {round + 1}" }
 }
 
-spec fn keeps_all_frescoes(before: Island, after: Island) -> Bool {
+pub spec fn keeps_all_frescoes(before: Island, after: Island) -> Bool {
   before.palaces.size <= after.palaces.size and every index in 0..before.palaces.size {
     keeps_frescoes(before.palaces[index], after.palaces[index])
   }
 }
 
-spec fn keeps_all_ships(before: Island, after: Island) -> Bool {
+pub spec fn keeps_all_ships(before: Island, after: Island) -> Bool {
   every ship in before.earned { after.earned.has(ship) }
 }
 
-spec fn gives_only_earned_ships(before: Island, after: Island) -> Bool {
+pub spec fn gives_only_earned_ships(before: Island, after: Island) -> Bool {
   every ship in after.earned {
     before.earned.has(ship) or meets(before, ship.0, ship.1) or meets(after, ship.0, ship.1)
   }

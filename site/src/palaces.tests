@@ -1,0 +1,41 @@
+import test_tabs { BrowserTab, wait }
+import ./helpers { open_empty_court, open_page, press_all, tally }
+
+with test_tabs
+
+fn stored_island(tab: BrowserTab) -> Text {
+  tab.stored(:unsent, "island") else panic("nothing was saved")
+}
+
+// The tab still shows a bare hall, though the newest save has its fresco and a ship.
+fn open_stale_tab() -> BrowserTab {
+  tab = open_empty_court()
+  press_all(tab, "right enter")
+  bare = stored_island(tab)
+  wait(7s)
+  painted = stored_island(tab)
+  tab.store(:unsent, "island", bare)
+  tab.store(:unsent, "island", painted, is_heard: false)
+  expect tally(tab) == "1 room, 0 frescoes, 0 jars" and tab.is_visible("0 of 12 ships")
+  tab
+}
+
+test "a tab that hasn't heard of a fresco can't take its room down" {
+  set_time_limit(120s)
+  tab = open_stale_tab()
+  newest = stored_island(tab)
+  press_all(tab, "7 enter")
+  expect stored_island(tab) == newest
+  expect tab.is_visible("A finished fresco is never erased, so this has to stay a room.")
+}
+
+test "a tab that hasn't heard of a fresco and a ship keeps them when it founds a palace" {
+  set_time_limit(120s)
+  tab = open_stale_tab()
+  tab.click("Phaistos")
+  tab.click("Found a new palace")
+  tab.reload()
+  tab.click("Malia")
+  tab.click("Phaistos")
+  expect tally(tab) == "1 room, 1 fresco, 0 jars" and tab.is_visible("1 of 12 ships")
+}
