@@ -45,13 +45,16 @@ pub fn apply(change: Change) {
 pub fn visit(index: Size) { save(island => island.visit(index)) }
 pub fn found_palace() { save(island => island.found_palace()) }
 
+// A failed save is tried again, or a reload would cost an idle palace its newest frescoes.
+fn needs_a_beat() -> Bool { @palace.has_work() or @is_owed_a_ship or @saved.has_failed }
+
 // Nobody works while the page is hidden, and nothing is saved while there's nothing to do.
 // A ship that's owed waits for the next beat. After a crash, the newest save only comes back a
 // moment after the page opens, so saving at once could write over it.
 task keep_working {
   loop {
     await sleep(beat)
-    if not Window.is_visible() or not (@palace.has_work() or @is_owed_a_ship) { continue }
+    if not Window.is_visible() or not needs_a_beat() { continue }
     apply(:work) catch _ { panic("work is never refused") }
   }
 }

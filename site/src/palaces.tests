@@ -39,3 +39,30 @@ test "a tab that hasn't heard of a fresco and a ship keeps them when it founds a
   tab.click("Phaistos")
   expect tally(tab) == "1 room, 1 fresco, 0 jars" and tab.is_visible("1 of 12 ships")
 }
+
+const not_saved = "Your changes couldn't be saved on this device."
+
+test "a fresco that's finished while the storage is full is saved once there's room" {
+  set_time_limit(120s)
+  tab = open_empty_court()
+  press_all(tab, "right enter")
+  tab.set_storage_full(true)
+  wait(8s)
+  expect tally(tab) == "1 room, 1 fresco, 0 jars" and tab.screen().contains(not_saved)
+  tab.set_storage_full(false)
+  wait(1s)
+  expect not tab.screen().contains(not_saved)
+  tab.reload()
+  expect tally(tab) == "1 room, 1 fresco, 0 jars" and tab.is_visible("1 of 12 ships")
+}
+
+test "trying a save again doesn't bring back a notice that's been dismissed" {
+  set_time_limit(120s)
+  tab = open_empty_court()
+  tab.set_storage_full(true)
+  press_all(tab, "5 right enter")
+  wait(1s)
+  tab.click("Dismiss")
+  wait(2s)
+  expect not tab.screen().contains(not_saved)
+}
