@@ -9,7 +9,11 @@ import ./rules/palace { Change }
 
 const beat = 500ms
 
-live saved = storage.slot("island", Island(), area: :unsent)
+// Whether another tab has saved since this one's last beat.
+var has_heard_a_save = false
+
+live saved =
+  storage.slot("island", Island(), area: :unsent, on.outside_change: @has_heard_a_save = true)
 
 pub live count = @saved.value.palaces.size
 pub live shown = @saved.value.shown
@@ -54,6 +58,9 @@ fn needs_a_beat() -> Bool { @palace.has_work() or @is_owed_a_ship or @saved.has_
 task keep_working {
   loop {
     await sleep(beat)
+
+    // If every tab kept time, two would make the workers twice as fast.
+    if replace(edit @has_heard_a_save, false) { continue }
     if not Window.is_visible() or not needs_a_beat() { continue }
     apply(:work) catch _ { panic("work is never refused") }
   }

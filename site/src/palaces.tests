@@ -66,3 +66,40 @@ test "trying a save again doesn't bring back a notice that's been dismissed" {
   wait(2s)
   expect not tab.screen().contains(not_saved)
 }
+
+// The painter comes at the next beat, which is up to half a second after the room is built.
+test "a fresco takes six seconds, however many tabs show it" {
+  set_time_limit(120s)
+  tab = open_empty_court()
+  others = List.filled_by(each(0, 1, 2), _ => open_page())
+  press_all(tab, "right enter")
+  wait(5900ms)
+  expect tally(tab) == "1 room, 0 frescoes, 0 jars"
+  wait(700ms)
+  for shown in others + [tab] { expect tally(shown) == "1 room, 1 fresco, 0 jars" }
+}
+
+test "work goes on in another tab, when the one that kept time is closed" {
+  set_time_limit(120s)
+  (first, second) = (open_empty_court(), open_page())
+  press_all(first, "right enter")
+  wait(3s)
+  first.close()
+  wait(4s)
+  expect tally(second) == "1 room, 1 fresco, 0 jars"
+}
+
+test "nobody works while the page is hidden, or in a palace that isn't on show" {
+  set_time_limit(120s)
+  tab = open_empty_court()
+  press_all(tab, "right enter")
+  tab.hide()
+  wait(7s)
+  tab.show()
+  for label in ["Phaistos", "Knossos"] { tab.click(label) }
+  wait(7s)
+  for label in ["Knossos", "Phaistos"] { tab.click(label) }
+  expect tally(tab) == "1 room, 0 frescoes, 0 jars"
+  wait(7s)
+  expect tally(tab) == "1 room, 1 fresco, 0 jars"
+}
