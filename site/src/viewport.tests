@@ -1,5 +1,5 @@
-import test_tabs { css, wait }
-import ./helpers { open_empty_court, open_page, place, readout, stage, tally }
+import test_tabs { BrowserTab, css, wait }
+import ./helpers { open_empty_court, open_page, place, point, readout, stage, tally, use }
 
 with test_tabs
 
@@ -23,6 +23,76 @@ test "after a zoom and a drag, a click builds in the cell that's under it" {
   tab.click("Phaistos")
   tab.click("Knossos")
   expect tab.is_disabled("Zoom out")
+}
+
+// The tool that's left in hand would rebuild either room, if a gesture were taken for a click.
+fn open_hall_and_porch() -> BrowserTab {
+  tab = open_empty_court()
+  use(tab, "Hall", 0, 0)
+  use(tab, "Porch", 1, 0)
+  tab.click("Storeroom")
+  tab
+}
+
+// What's at five places on the screen. Before any zoom, they're 250, 150 and 5 units west of the
+// wall between the two rooms, and 5 and 150 east of it. A cell is 120 wide.
+fn cells_across(tab: BrowserTab) -> List<Text> {
+  tab.click("Look")
+  [-250.0, -150.0, -5.0, 5.0, 150.0].map(offset => {
+    point(tab, 1, 0, x: offset)
+    "{readout(tab)[0].cut(':').0}"
+  })
+}
+
+// Over the open air, the readout only names the tool.
+const whole: List<Text> = ["Court", "Court", "Hall", "Porch", "Look"]
+const closer: List<Text> = ["Court", "Hall", "Hall", "Porch", "Porch"]
+
+fn pinch(tab: BrowserTab, from_gap: F64, to_gap: F64) {
+  (x, y) = place(tab, 1, 0, x: 0)
+  sides = [(1, -0.5), (2, 0.5)]
+  for (finger, side) in sides {
+    tab.finger_down(stage, x + side * from_gap, y, finger: finger)
+  }
+
+  for (finger, side) in sides { tab.finger_move(stage, x + side * to_gap, y, finger: finger) }
+  for (finger, _) in sides { tab.finger_up(finger: finger) }
+}
+
+test "a pinch zooms in about the fingers, and out again, and builds nothing" {
+  set_time_limit(120s)
+  tab = open_hall_and_porch()
+  pinch(tab, 80, 80)
+  pinch(tab, 80, 140)
+  expect cells_across(tab) == closer and tab.is_enabled("Zoom out")
+  pinch(tab, 200, 40)
+  expect cells_across(tab) == whole and tab.is_disabled("Zoom out")
+}
+
+test "a touch that's interrupted builds nothing, and the next tap does" {
+  set_time_limit(120s)
+  tab = open_empty_court()
+  (x, y) = place(tab, 0, 0)
+  tab.finger_down(stage, x, y)
+  tab.cancel_touch()
+  expect tally(tab) == "0 rooms, 0 frescoes, 0 jars"
+  tab.finger_down(stage, x, y, finger: 2)
+  tab.finger_up(finger: 2)
+  expect tally(tab) == "1 room, 0 frescoes, 0 jars"
+}
+
+test "the wheel zooms in and out, as far as the limits" {
+  set_time_limit(120s)
+  tab = open_hall_and_porch()
+
+  // The wheel turns over the middle of the court, so the wing moves east as it grows.
+  tab.scroll_by(stage, 0, -100)
+  expect cells_across(tab) == ["Court", "Court", "Hall", "Hall", "Porch"]
+  for _ in 0..12 { tab.scroll_by(stage, 0, -100) }
+  expect tab.is_disabled("Zoom in") and tab.is_enabled("Zoom out")
+  for _ in 0..13 { tab.scroll_by(stage, 0, 100) }
+  expect tab.is_enabled("Zoom in") and tab.is_disabled("Zoom out")
+  expect cells_across(tab) == whole
 }
 
 test "the page fits a phone" {
