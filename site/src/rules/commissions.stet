@@ -6,6 +6,7 @@ import ./paths { Counted, a_best_path_has, most_along }
 import ./spot { Spot, court_east, court_west }
 
 part mirror
+part requests
 
 pub table Commission | title: Str            | goal: Int {
   first_light        | "First Light"         | 1
@@ -70,7 +71,7 @@ pub fn Commission.progress(self, palace: Palace) -> Int {
     :hidden_fresco => palace.frescoes.count((spot, _) => band_of(palace.daylight.at(spot)) == :dark)
     :gallery => palace.plan().rooms().count(room => shows_fresco(palace, room))
     :labyrinth =>
-      palace.plan().rooms().count(room => shows_fresco(palace, room) or palace.jars.has(room))
+      palace.plan().rooms().count(room => shows_fresco(palace, room) or holds_oil(palace, room))
   }
 }
 
@@ -85,6 +86,8 @@ fn bright_rooms(palace: Palace) -> List<Spot> {
 fn shows_fresco(palace: Palace, room: Spot) -> Bool {
   palace.frescoes.has(room) and is_bright(palace, room)
 }
+
+fn holds_oil(palace: Palace, room: Spot) -> Bool { (palace.jars.get(room) else 0) > 0 }
 
 fn most_to_a_bright_room(palace: Palace, counted: Counted) -> Int {
   bright_rooms(palace).map(room => most_along(palace.daylight, counted, room)).max() else 0

@@ -1,3 +1,4 @@
+import json
 import random
 import ./island { Island }
 import ./palace { Change }
@@ -20,6 +21,12 @@ test "progress is counted as each request says" {
 
 test "an empty court has made no progress" {
   expect Commission.all.all(commission => commission.progress(settled(". . .")) == 0)
+}
+
+test "a room that a save lists with no jars holds no oil" {
+  saved = json.encode(Palace(plan_from(". . . S")))
+  palace = json.decode<Palace>(saved.replace(`"jars":[]`, `"jars":[[{"column":11,"story":0},0]]`))
+  expect palace.jars.size == 1 and Commission.labyrinth.progress(palace) == 0
 }
 
 // A sketch of an east wing, or the same wing in the west. Its lines have to be equally long.

@@ -240,9 +240,9 @@ proof fn rooms_in_use_match(palace: Palace, image: Palace) {
   )
   counts_match(
     palace.plan().rooms(),
-    room => shows_fresco(palace, room) or palace.jars.has(room),
+    room => shows_fresco(palace, room) or holds_oil(palace, room),
     image.plan().rooms(),
-    room => shows_fresco(image, room) or image.jars.has(room),
+    room => shows_fresco(image, room) or holds_oil(image, room),
   )
 }
 

@@ -25,7 +25,7 @@ pub fn after_porters(jars: Jars, daylight: Daylight) -> Jars {
   claim every spot, _ in result { daylight.plan.pieces.has(spot) }
   claim every spot, _ in daylight.plan.pieces {
     (before, after) = (jars.get(spot) else 0, result.get(spot) else 0)
-    if daylight.at(spot) <= most_dark {
+    if daylight.at(spot) <= 2 {
       after == min(before + 1, capacity(daylight.plan, spot))
     } else {
       after == max(before - 1, 0)

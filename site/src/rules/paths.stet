@@ -2,11 +2,15 @@
 import ./laws { no_path_is_brighter }
 import ./light { Daylight, full_daylight, light_along, passage }
 import ./plan { Plan }
+import ./rulebook
 import ./spot { Spot, story_count }
 
 pub type Counted = rooms | well_stories
 
 fn Counted.includes(self, plan: Plan, spot: Spot) -> Bool {
+  claim if self == :rooms { result == rulebook.is_room(plan.pieces, spot) }
+  claim if self == :well_stories { result == (plan.pieces.get(spot) == :well) }
+
   match self {
     :rooms => plan.is_room(spot)
     :well_stories => plan.pieces.get(spot) == :well
