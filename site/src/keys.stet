@@ -20,6 +20,11 @@ const other_commands: List<Command<Action>> = [
 
 pub const commands: List<Command<Action>> = Tool.all.map(tool_command) + other_commands
 
+// Many keyboards need Shift for a plus. The list of keys needn't show that twice.
+const shifted: List<Command<Action>> = [
+  Command { id: :zoom_in, label: "Zoom in", keys: "shift+plus" },
+]
+
 var listener = Listener()
 
 fn tool_command(tool: Tool) -> Command<Action> {
@@ -27,7 +32,7 @@ fn tool_command(tool: Tool) -> Command<Action> {
 }
 
 pub fn press(event: KeyEvent) {
-  command = @listener.press(event, commands) else return
+  command = @listener.press(event, commands + shifted) else return
   match command {
     :choose(tool) => builder.choose(tool)
     :step(east, up) => step(east, up)

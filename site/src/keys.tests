@@ -29,6 +29,17 @@ test "aiming by key leaves a picture that isn't zoomed where it was" {
   expect readout(tab)[0] == "Hall: light 8, bright"
 }
 
+test "keys zoom in and out, and turn the light map on" {
+  set_time_limit(120s)
+  tab = open_empty_court()
+  tab.press("+")
+  expect tab.is_enabled("Zoom out")
+  tab.press("-")
+  expect tab.is_disabled("Zoom out") and tab.attribute("Light map", "aria-pressed") == "false"
+  tab.press("m")
+  expect tab.attribute("Light map", "aria-pressed") == "true"
+}
+
 test "two tabs build one palace, and neither loses the other's work" {
   set_time_limit(120s)
   first = open_empty_court()
