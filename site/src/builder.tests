@@ -1,5 +1,5 @@
 import test_tabs { css, wait }
-import ./helpers { color, frame, open_empty_court, place, point, stage, tally, use }
+import ./helpers { color, frame, open_empty_court, place, point, readout, stage, tally, use }
 
 with test_tabs
 
@@ -77,4 +77,7 @@ test "a fresco is still drawn behind shut doors and a full shelf of jars" {
   door = color(tab, "#still", 0, 0, 2, 50)
   expect (door.r, door.g, door.b) == (31, 88, 120)
   expect color(tab, "#still", 0, 0, 47, 49).r > 130
+
+  use(tab, "Look", 0, 0)
+  expect readout(tab)[2] == "A fresco of the bull-leapers, painted in light 8, and 9 of 9 jars."
 }
