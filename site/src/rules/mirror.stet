@@ -60,8 +60,10 @@ proof fn light_matches(daylight: Daylight, image: Daylight, spot: Spot) {
 
   image_is_as_bright(daylight, image, spot)
 
-  // A plan is the image of its own image, so it's no darker either.
+  // A plan is the image of its own image.
   plans_mirror_back(daylight.plan, image.plan)
+
+  // So it's no darker either.
   image_is_as_bright(image, daylight, opposite(spot))
 }
 

@@ -41,15 +41,10 @@ proof fn a_beat_gets_nearer(before: Palace, after: Palace, spots: [Spot]) {
 
   prove every spot: Spot { 0 <= beats_for(after, spot) <= beats_for(before, spot) }
 
-  if spots.find_where(spot => beats_for(after, spot) < beats_for(before, spot)) is some(at) {
-    sum_without(spots, at, spot => beats_for(before, spot))
-    sum_without(spots, at, spot => beats_for(after, spot))
-    sum_le(spots.without(at), spot => beats_for(after, spot), spot => beats_for(before, spot))
-  } else {
-    // If no room got nearer, then nobody was painting and nobody began, so none needs a fresco.
+  // If no room got nearer, then nobody was painting and nobody began, so none needs a fresco.
+  if not spots.any(spot => beats_for(after, spot) < beats_for(before, spot)) {
     prove every spot: Spot { not before.painters.has(spot) }
     prove every spot: Spot { not after.painters.has(spot) }
     prove after.painters.is_empty()
-    prove every spot: Spot { beats_for(after, spot) == 0 }
   }
 }
