@@ -158,6 +158,7 @@ spec fn clears_only_overfull_rooms(before: Palace, after: Palace) -> Bool {
 pub fn Palace.apply(edit self, change: Change) {
   claim keeps_frescoes(old self, self)
   claim if fails { identical(self, old self) }
+  claim @painters.size <= 3
   claim passes_over_no_brighter_room(old self, self)
   claim if change == :work {
     paints_one_stroke(old self, self) and sends_an_idle_painter(old self, self)
