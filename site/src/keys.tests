@@ -21,6 +21,15 @@ test "the aim stops at the edges of the picture" {
   expect tally(tab) == "1 room, 0 frescoes, 0 jars"
 }
 
+test "the arrows still aim in a new palace, after a walk to the far end of Knossos" {
+  set_time_limit(120s)
+  tab = open_page()
+  press_all(tab, "right ".repeat(7))
+  tab.press_in("Build your own", "enter")
+  press_all(tab, "left enter")
+  expect tally(tab) == "1 room, 0 frescoes, 0 jars"
+}
+
 test "aiming by key leaves a picture that isn't zoomed where it was" {
   set_time_limit(120s)
   tab = open_empty_court()
