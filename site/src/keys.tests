@@ -1,5 +1,5 @@
-import test_tabs { wait }
-import ./helpers { open_empty_court, open_page, point, press_all, readout, tally }
+import test_tabs { BrowserTab, wait }
+import ./helpers { frame, open_empty_court, open_page, point, press_all, readout, tally }
 
 with test_tabs
 
@@ -28,6 +28,25 @@ test "the arrows still aim in a new palace, after a walk to the far end of Knoss
   tab.press_in("Build your own", "enter")
   press_all(tab, "left enter")
   expect tally(tab) == "1 room, 0 frescoes, 0 jars"
+}
+
+// Goes down to the ground, and then as far as it can each way.
+fn walks_through_the_court(tab: BrowserTab) -> Bool {
+  press_all(tab, "down ".repeat(6))
+  ("left ".repeat(8) + "right ".repeat(8)).words().list().any(name => {
+    tab.press(name)
+    readout(tab)[0].starts_with("Court")
+  })
+}
+
+test "wherever the aim is when the picture shrinks, the arrows can bring it back to the court" {
+  set_time_limit(120s)
+  tab = open_page()
+  press_all(tab, each("right ".repeat(7), "left ".repeat(11), "right ".repeat(4) + "up ".repeat(5)))
+  tab.press_in("Build your own", "enter")
+  if each(false, true) { tab.resize(400, 800) }
+  wait(frame)
+  expect walks_through_the_court(tab)
 }
 
 test "aiming by key leaves a picture that isn't zoomed where it was" {
