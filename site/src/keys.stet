@@ -42,15 +42,21 @@ pub fn press(event: KeyEvent) {
   }
 }
 
-// The first step starts beside the court. The picture takes the focus, so that Enter goes to it.
+fn is_in_reach(spot: Spot) -> Bool {
+  not spot.is_sky() and not spot.is_edge() and viewport.can_show(spot)
+}
+
+// With no aim in reach, a step starts beside the court. The picture takes the focus, so that Enter
+// goes to it.
 fn step(east: Int, up: Int) {
   Window.focus("moving")
   spot = match builder.aim {
-    some(aim) => Spot.find(aim.spot.column + east, aim.spot.story + up) else return
-    none => Spot(court_east + 1, 0)
+    some(aim) if is_in_reach(aim.spot) =>
+      Spot.find(aim.spot.column + east, aim.spot.story + up) else return
+    else => Spot(court_east + 1, 0)
   }
 
-  if spot.is_sky() or spot.is_edge() or not viewport.can_show(spot) { return }
+  if not is_in_reach(spot) { return }
   builder.take_aim(Aim { spot })
   viewport.center_on(spot)
 }
