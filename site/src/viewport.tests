@@ -95,6 +95,20 @@ test "the wheel zooms in and out, as far as the limits" {
   expect cells_across(tab) == whole
 }
 
+test "a click builds the room that was foretold, though a key has zoomed in since" {
+  set_time_limit(120s)
+  tab = open_empty_court()
+  use(tab, "Porch", 0, 0)
+  tab.click("Hall")
+  point(tab, 1, 0, x: 100)
+  tab.press("+")
+  wait(helpers.frame)
+  foretold = readout(tab)[0]
+  tab.pointer_down()
+  tab.pointer_up()
+  expect foretold == "{readout(tab)[0]} if you click"
+}
+
 test "the page fits a phone" {
   set_time_limit(120s)
   tab = open_page()
