@@ -1,5 +1,7 @@
 import test_tabs { BrowserTab, css, wait }
-import ./helpers { open_empty_court, open_page, place, point, readout, stage, tally, use }
+import ./helpers {
+  open_empty_court, open_page, place, point, press_all, readout, stage, tally, use,
+}
 
 with test_tabs
 
@@ -107,6 +109,58 @@ test "a click builds the room that was foretold, though a key has zoomed in sinc
   tab.pointer_down()
   tab.pointer_up()
   expect foretold == "{readout(tab)[0]} if you click"
+}
+
+type Shift = zoom_key | zoom_button | longer_wing | wider_window
+
+// Moves the picture, and not the pointer. The aim is on the third cell, with a storeroom in hand.
+fn shift_picture(tab: BrowserTab, shift: Shift) {
+  match shift {
+    :zoom_key => tab.press("+")
+    :zoom_button => tab.press_in("Zoom in", "enter")
+    :longer_wing => tab.press_in(stage, "enter")
+    :wider_window => tab.resize(1700, 800)
+  }
+
+  wait(500ms)
+}
+
+test "however the picture moves, the pointer aims at what's now under it" {
+  set_time_limit(120s)
+  tab = open_hall_and_porch()
+  (x, y) = place(tab, 2, 0, x: 5)
+  tab.point_at(stage, x, y)
+  shift_picture(tab, each(Shift.all))
+  said = readout(tab)
+  tab.point_at(stage, x + 1.0, y)
+  expect said == readout(tab)
+}
+
+// Searches the screen with the pointer.
+fn shows_cell(tab: BrowserTab, headline: Str) -> Bool {
+  box = tab.bounding_box(stage)
+  for row in [0.7, 0.5, 0.3] {
+    for column in 1..10 {
+      tab.point_at(stage, box.width * F64(column) / 10.0, box.height * row)
+      if readout(tab)[0].starts_with(headline) { return true }
+    }
+  }
+
+  false
+}
+
+test "however the picture moves, the cell that the keys aim at stays in view" {
+  set_time_limit(120s)
+  tab = open_empty_court()
+  tab.resize(400, 800)
+  wait(500ms)
+  shift = each(Shift.all)
+  if shift is :longer_wing | :wider_window { press_all(tab, "+ + +") }
+  press_all(tab, "4 right enter right enter 3 right")
+  shift_picture(tab, shift)
+
+  // Beside two porches, only the third cell would make so dim a storeroom.
+  expect shows_cell(tab, "Storeroom: light 4")
 }
 
 test "the page fits a phone" {
