@@ -1,9 +1,9 @@
 // The whole palace can be built from the keyboard.
 import widgets/shortcuts { Command, Listener }
+import ./aiming
 import ./builder
 import ./guides
-import ./rules/spot { Spot, court_east }
-import ./tools { Aim, Tool }
+import ./tools { Tool }
 import ./viewport
 
 pub type Action = choose(Tool) | step(east: Int, up: Int) | zoom_in | zoom_out | light_map
@@ -35,28 +35,9 @@ pub fn press(event: KeyEvent) {
   command = @listener.press(event, commands + shifted) else return
   match command {
     :choose(tool) => builder.choose(tool)
-    :step(east, up) => step(east, up)
+    :step(east, up) => aiming.step(east, up)
     :zoom_in => viewport.zoom_by(2)
     :zoom_out => viewport.zoom_by(0.5)
     :light_map => guides.toggle_light_map()
   }
-}
-
-fn is_in_reach(spot: Spot) -> Bool {
-  not spot.is_sky() and not spot.is_edge() and viewport.can_show(spot)
-}
-
-// With no aim in reach, a step starts beside the court. The picture takes the focus, so that Enter
-// goes to it.
-fn step(east: Int, up: Int) {
-  Window.focus("moving")
-  spot = match builder.aim {
-    some(aim) if is_in_reach(aim.spot) =>
-      Spot.find(aim.spot.column + east, aim.spot.story + up) else return
-    else => Spot(court_east + 1, 0)
-  }
-
-  if not is_in_reach(spot) { return }
-  builder.take_aim(Aim { spot })
-  viewport.center_on(spot)
 }

@@ -2,11 +2,11 @@
 import browser
 import extra/gestures
 import extra/zoomable/buttons
+import ./aiming
 import ./art/court { mid_leap_seconds }
 import ./art/life { draw_life }
 import ./art/scene { Still, paint_still, prepare }
 import ./builder
-import ./camera { aim_at }
 import ./guides { draw_guides }
 import ./palaces
 import ./viewport
@@ -47,13 +47,18 @@ fn animate(canvas: HTMLCanvasElement) {
 
 fn move_pointer(event: PointerEvent) {
   if @pointers.move(event) is some(motion) { viewport.follow(motion) }
-  builder.take_aim(aim_at(viewport.placement, event.x, event.y))
+  aiming.point(event)
 }
 
 fn lift_pointer(event: PointerEvent) {
   if not @pointers.lift(event) { return }
-  builder.take_aim(aim_at(viewport.placement, event.x, event.y))
+  aiming.point(event)
   builder.use_tool()
+}
+
+fn turn_wheel(event: PointerEvent) {
+  viewport.follow(gestures.wheel(event, always_zooms: true))
+  aiming.point(event)
 }
 
 pub view Stage() {
@@ -71,8 +76,8 @@ pub view Stage() {
       on.pointermove={move_pointer(event)}
       on.pointerup={lift_pointer(event)}
       on.pointercancel={@pointers.cancel(event)}
-      on.pointerleave={if not event.touch { builder.take_aim(none) }}
-      on.wheel.prevent={viewport.follow(gestures.wheel(event, always_zooms: true))}
+      on.pointerleave={if not event.touch { aiming.leave() }}
+      on.wheel.prevent={turn_wheel(event)}
     ></canvas>
     <buttons.Buttons
       can_zoom_in={viewport.can_zoom_in}

@@ -14,7 +14,7 @@ var height = 1.0
 var pixel_ratio = 1.0
 var closeup = Zoom()
 
-live overview = fit(palaces.palace.plan(), @width, @height)
+pub live overview = fit(palaces.palace.plan(), @width, @height)
 live most_zoom = max(largest_scale / @overview.scale, 1.0)
 live across = Extent(@width, @width)
 live down = Extent(@height, @height)
