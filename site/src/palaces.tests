@@ -40,6 +40,20 @@ test "a tab that hasn't heard of a fresco and a ship keeps them when it founds a
   expect tally(tab) == "1 room, 1 fresco, 0 jars" and tab.is_visible("1 of 12 ships")
 }
 
+fn announced(tab: BrowserTab) -> List<Commission> {
+  screen = tab.screen()
+  Commission.all.filter(commission => screen.contains("{commission.title} is earned."))
+}
+
+test "a tab that hasn't heard of a visit to Knossos doesn't announce its ships" {
+  set_time_limit(120s)
+  tab = open_empty_court()
+  visiting = stored_island(tab).replace(`"shown":1`, `"shown":0`)
+  tab.store(:unsent, "island", visiting, is_heard: false)
+  press_all(tab, "right enter")
+  expect announced(tab) == []
+}
+
 const not_saved = "Your changes couldn't be saved on this device."
 
 test "a fresco that's finished while the storage is full is saved once there's room" {
