@@ -1,5 +1,7 @@
+import json
 import test_tabs { BrowserTab, wait }
 import ./helpers { open_empty_court, open_page, press_all, tally }
+import ./rules/spot { Spot }
 
 with test_tabs
 
@@ -52,6 +54,22 @@ test "a tab that hasn't heard of a visit to Knossos doesn't announce its ships" 
   tab.store(:unsent, "island", visiting, is_heard: false)
   press_all(tab, "right enter")
   expect announced(tab) == []
+}
+
+test "whatever a tab has missed, a move announces just the ships that its own palace gains" {
+  set_time_limit(120s)
+  tab = open_empty_court()
+  press_all(tab, "right enter right enter right enter 6")
+  var newest = json.decode<Island>(stored_island(tab))
+  match each(0..3) {
+    0 => newest.found_palace()
+    1 => newest.visit(0)
+    else => newest.apply(0, :build(Spot(15, 4), :hall))
+  }
+
+  tab.store(:unsent, "island", json.encode(newest), is_heard: false)
+  tab.press("enter")
+  expect announced(tab) == [:inner_room]
 }
 
 const not_saved = "Your changes couldn't be saved on this device."
