@@ -19,8 +19,12 @@ pub live count = @saved.value.palaces.size
 pub live shown = @saved.value.shown
 pub live name = palace_name(@shown)
 pub live palace = @saved.value.palaces[@shown]
-pub live earned = Commission.all.filter(commission => @saved.value.has_earned(@shown, commission))
+pub live earned = earned_by(@shown)
 live is_owed_a_ship = @saved.value.owes_a_ship(@shown)
+
+fn earned_by(index: Size) -> List<Commission> {
+  Commission.all.filter(commission => @saved.value.has_earned(index, commission))
+}
 
 // This is the only way to save, as app.stet claims. The step is taken on the newest save, so it
 // can't undo what another tab has done.
@@ -39,7 +43,9 @@ fn take_step<E>(edit island: Island, step: pure fn(edit Island) fails E) {
 pub fn apply(change: Change) {
   (index, earned_before) = (@shown, copy @earned)
   save(island => island.apply(index, change))
-  for commission in @earned {
+
+  // The newest save may have another palace on show.
+  for commission in earned_by(index) {
     if not earned_before.has(commission) {
       toasts.show("{commission.title} is earned. A ship sails in.")
     }
