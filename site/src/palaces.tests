@@ -99,6 +99,17 @@ test "trying a save again doesn't bring back a notice that's been dismissed" {
   expect not tab.screen().contains(not_saved)
 }
 
+test "the browser asks before a reload loses a room that couldn't be saved" {
+  set_time_limit(120s)
+  tab = open_empty_court()
+  tab.set_storage_full(true)
+  press_all(tab, "right enter")
+  wait(1s)
+  tab.click("Dismiss")
+  tab.reload()
+  expect tab.browser_messages() == ["Leave site?"]
+}
+
 // The painter comes at the next beat, which is up to half a second after the room is built.
 test "a fresco takes six seconds, however many tabs show it" {
   set_time_limit(120s)
