@@ -110,6 +110,22 @@ test "the browser asks before a reload loses a room that couldn't be saved" {
   expect tab.browser_messages() == ["Leave site?"]
 }
 
+type Shortage = absent | lasting | over | over_while_hidden
+
+test "the browser asks before leaving exactly when that would lose something" {
+  set_time_limit(120s)
+  tab = open_empty_court()
+  shortage = each(Shortage.all)
+  tab.set_storage_full(shortage != :absent)
+  press_all(tab, each("right", "right enter"))
+  if shortage == :over_while_hidden { tab.hide() }
+  tab.set_storage_full(shortage == :lasting)
+  wait(1s)
+  built = tally(tab)
+  tab.reload()
+  expect tab.browser_messages().has("Leave site?") == (tally(tab) != built)
+}
+
 // The painter comes at the next beat, which is up to half a second after the room is built.
 test "a fresco takes six seconds, however many tabs show it" {
   set_time_limit(120s)
