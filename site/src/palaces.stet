@@ -1,4 +1,5 @@
 // The player's palaces, which are kept in the browser, and the clock that their workers keep.
+import router
 import storage
 import widgets/toasts
 import ./rules/commissions { Commission }
@@ -70,6 +71,12 @@ task keep_working {
     if not Window.is_visible() or not needs_a_beat() { continue }
     apply(:work) catch _ { panic("work is never refused") }
   }
+}
+
+task guard_unsaved_work {
+  run while @saved.has_failed
+
+  await router.ask_before_leaving("Your palace couldn't be saved. Leave anyway?")
 }
 
 task report_unreadable_save {
