@@ -69,6 +69,7 @@ spec fn leaves_the_others_alone(before: Island, after: Island, index: Size) -> B
 }
 
 pub fn Island.apply(edit self, index: Size, change: Change) {
+  claim never panics except ["deep recursion"]
   claim leaves_the_others_alone(old self, self, index) and @shown == old @shown
   claim if index < @palaces.size {
     succeeds == is_fair(old @palaces[index], change)
@@ -129,6 +130,7 @@ fn Island.owed(self, index: Size) -> List<Commission> {
 }
 
 pub fn Island.visit(edit self, index: Size) {
+  claim never panics
   claim identical(@palaces, old @palaces) and identical(@earned, old @earned)
   claim @shown == if index < @palaces.size { index } else { old @shown }
 
@@ -137,6 +139,7 @@ pub fn Island.visit(edit self, index: Size) {
 
 // Goes to an empty court, and only adds one if there's none.
 pub fn Island.found_palace(edit self) {
+  claim never panics
   spec count = old @palaces.size
   claim count <= @palaces.size <= count + 1 and identical(@palaces[..count], old @palaces[..])
   claim identical(@earned, old @earned)

@@ -1,7 +1,7 @@
 // How daylight finds its way through a plan. laws.stet proves that this keeps the brief's rules.
 import ./plan { Plan }
 import ./rulebook
-import ./spot { Spot, spot_count }
+import ./spot { Spot, spot_count, story_count }
 
 pub const full_daylight = 10
 pub const least_bright = 5
@@ -142,6 +142,8 @@ pub spec fn light_along(plan: Plan, path: [Spot]) -> Int {
 pub fn Daylight.best_path(self, spot: Spot) -> List<Spot> {
   claim result.last() == spot
   claim light_along(@plan, result) == @at(spot)
+  claim terminates
+  decreases (story_count - spot.story, full_daylight - @at(spot))
 
   from = @source(spot) else return [spot]
   var path = @best_path(from)
