@@ -85,8 +85,9 @@ pub fn Island.apply(edit self, index: Size, change: Change) {
   // A ship comes for just what the palace met before the change, or meets after it.
   claim if index < @palaces.size {
     every commission: Commission {
-      was_due = old @has_earned(index, commission) or commission.is_met(old @palaces[index])
-      @has_earned(index, commission) == (was_due or commission.is_met(@palaces[index]))
+      ship = (index, commission)
+      was_due = (old @earned).has(ship) or commission.is_met(old @palaces[index])
+      @earned.has(ship) == (was_due or commission.is_met(@palaces[index]))
     }
   }
 
