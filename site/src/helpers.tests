@@ -5,6 +5,7 @@ import ./rules/sketch { plan_from }
 
 pub const stage = css("#moving")
 pub const frame = 250ms
+pub const not_saved = "Your changes couldn't be saved on this device."
 
 pub fn open_page() -> BrowserTab {
   tab = open_tab("/")
@@ -53,3 +54,7 @@ pub fn color(tab: BrowserTab, canvas: Str, east: Int, story: Int, x: F64, y: F64
 
 pub fn tally(tab: BrowserTab) -> Text { tab.texts(css(".tally li")).join(", ") }
 pub fn readout(tab: BrowserTab) -> List<Text> { tab.texts(css(".readout > *")) }
+
+pub fn stored_island(tab: BrowserTab) -> Text {
+  tab.stored(:unsent, "island") else panic("nothing was saved")
+}

@@ -1,13 +1,9 @@
 import json
 import test_tabs { BrowserTab, wait }
-import ./helpers { open_empty_court, open_page, press_all, tally }
+import ./helpers { not_saved, open_empty_court, open_page, press_all, stored_island, tally }
 import ./rules/spot { Spot }
 
 with test_tabs
-
-fn stored_island(tab: BrowserTab) -> Text {
-  tab.stored(:unsent, "island") else panic("nothing was saved")
-}
 
 // The tab still shows a bare hall, though the newest save has its fresco and a ship.
 fn open_stale_tab() -> BrowserTab {
@@ -71,8 +67,6 @@ test "whatever a tab has missed, a move announces just the ships that its own pa
   tab.press("enter")
   expect announced(tab) == [:inner_room]
 }
-
-const not_saved = "Your changes couldn't be saved on this device."
 
 test "a fresco that's finished while the storage is full is saved once there's room" {
   set_time_limit(120s)
