@@ -49,3 +49,75 @@ test "a second hall and its fresco are saved, though an idle tab found room firs
   expect saved_palaces(second) == ["hall 8, hall 6, ship"]
   expect tally(second) == "2 rooms, 2 frescoes, 0 jars" and second.is_visible("1 of 12 ships")
 }
+
+// Frees the storage, and shows the tabs one at a time, so that they find room in this order.
+fn find_room(tabs: [BrowserTab]) {
+  for tab in tabs { tab.hide() }
+  tabs[0].set_storage_full(false)
+  for tab in tabs {
+    tab.show()
+    wait(2s)
+    expect not tab.screen().contains(not_saved)
+  }
+}
+
+// What a tab does beside a hall that's still being painted, and the palace that it then has.
+table Deed   | keys: Str             | outcome: Str {
+  nothing    | ""                    | "hall 8, ship"
+  add_hall   | "2 right right enter" | "hall 8, hall 6, ship"
+  make_porch | "4 right enter"       | "porch 9, ship"
+}
+
+test "whatever two tabs do, and whichever finds room first, the work of each is saved once" {
+  set_time_limit(120s)
+  first = open_empty_court()
+  press_all(first, "right enter")
+  first.reload()
+  second = open_page()
+  second.set_storage_full(true)
+  deeds = [each(Deed.all), each(Deed.all)]
+  press_all(first, deeds[0].keys)
+  press_all(second, deeds[1].keys)
+  wait(8s)
+  find_room([first, second])
+
+  // The palace with two halls has all that the one with a single hall has.
+  needed = deeds.filter(deed => deed != :nothing or not deeds.has(:add_hall))
+  saved = saved_palaces(first)
+  expect saved.size == Set.of(needed).size and needed.all(deed => saved.has(deed.outcome))
+  expect second.screen().contains("kept as Malia") == (saved.size == 2)
+  expect tally(first) == tally(second)
+}
+
+test "a hall and a porch in the same cell are kept as two palaces, and no more come later" {
+  set_time_limit(120s)
+  tabs = [open_empty_court(), open_page()]
+  for tab in tabs { tab.set_frame_rate(1) }
+  tabs[0].set_storage_full(true)
+  press_all(tabs[0], "2 right enter")
+  press_all(tabs[1], "4 right enter")
+  wait(8s)
+  winner = each(0, 1)
+  find_room([tabs[winner], tabs[1 - winner]])
+  for pause in [0s, 1m] {
+    wait(pause)
+    for tab in tabs { tab.reload() }
+    expect saved_palaces(tabs[0]).sorted() == ["hall 8, ship", "porch 9, ship"]
+  }
+}
+
+test "two windows that finish the same fresco add no palace" {
+  set_time_limit(120s)
+  tabs = [open_empty_court(), open_page()]
+  press_all(tabs[0], "right enter")
+  tabs[0].set_storage_full(true)
+  wait(8s)
+  for tab in tabs { expect tab.screen().contains(not_saved) }
+  tabs[0].set_storage_full(false)
+  wait(2s)
+  for tab in tabs {
+    expect tally(tab) == "1 room, 1 fresco, 0 jars" and not tab.screen().contains(not_saved)
+  }
+
+  expect saved_palaces(tabs[0]) == ["hall 8, ship"]
+}
