@@ -69,6 +69,12 @@ pub spec fn keeps_frescoes(before: Palace, after: Palace) -> Bool {
   every spot, fresco in before.frescoes { after.frescoes.get(spot) == fresco }
 }
 
+pub spec fn has_frescoes_of_both(palace: Palace, first: Palace, second: Palace) -> Bool {
+  keeps_frescoes(first, palace)
+    and keeps_frescoes(second, palace)
+    and every spot, _ in palace.frescoes { first.frescoes.has(spot) or second.frescoes.has(spot) }
+}
+
 // No room that's left bare is brighter than one that a painter has just chosen.
 spec fn passes_over_no_brighter_room(before: Palace, after: Palace) -> Bool {
   every chosen, _ in after.painters {
@@ -195,6 +201,24 @@ pub fn Palace.after(self, change: Change) -> Palace {
   var changed = copy self
   changed.apply(change)
   changed
+}
+
+// Returns none unless each of the other's frescoes has a room here, and no different fresco in it.
+pub fn Palace.with_frescoes_of(self, other: Palace) -> Palace? {
+  claim if keeps_frescoes(other, self) { identical(result, some(self)) }
+  claim if result is some(palace) {
+    identical(palace.daylight, @daylight) and has_frescoes_of_both(palace, self, other)
+  }
+
+  var palace = copy self
+  for spot, light in other.frescoes {
+    if @frescoes.get(spot) == light { continue }
+    if @frescoes.has(spot) or not @plan().is_room(spot) { return none }
+    palace.painters.swap_remove(spot)
+    palace.frescoes[spot] = light
+  }
+
+  palace
 }
 
 pub fn Palace.has_work(self) -> Bool {
