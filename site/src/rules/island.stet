@@ -20,7 +20,7 @@ pub type Island {
   // These cover any method that's added later, too.
   claim every method { keeps_all_frescoes(old self, self) }
   claim every method { keeps_all_ships(old self, self) }
-  claim every method { gives_only_earned_ships(old self, self) }
+  claim every method except [take_in] { gives_only_earned_ships(old self, self) }
 
 pub Island is Json
 
@@ -114,6 +114,10 @@ pub fn Island.has_earned(self, index: Size, commission: Commission) -> Bool {
   @earned.has((index, commission))
 }
 
+pub fn Island.ships(self, index: Size) -> List<Commission> {
+  Commission.all.filter(commission => @has_earned(index, commission))
+}
+
 // A palace that was saved under other rules can meet a commission that it hasn't earned.
 pub fn Island.owes_a_ship(self, index: Size) -> Bool {
   require index < @palaces.size
@@ -152,4 +156,25 @@ pub fn Island.found_palace(edit self) {
     @palaces.push(Palace(Plan()))
     @shown = @palaces.size - 1
   }
+}
+
+// Puts another tab's palace at `home`, which may be a further place, with the ships that it earned
+// in that tab.
+pub fn Island.take_in(edit self, home: Size, take palace: Palace, ships: [Commission]) {
+  proved require home == @palaces.size
+    or (home < @palaces.size and keeps_frescoes(@palaces[home], palace))
+  claim @palaces.size == max(old @palaces.size, home + 1) and @shown == old @shown
+  claim every index in 0..@palaces.size {
+    identical(@palaces[index], if index == home { palace } else { old @palaces[index] })
+  }
+
+  claim every index: Size {
+    every commission: Commission {
+      @has_earned(index, commission)
+        == (old @has_earned(index, commission) or (index == home and ships.has(commission)))
+    }
+  }
+
+  if home < @palaces.size { @palaces[home] = palace } else { @palaces.push(palace) }
+  @earned.extend(ships.map(commission => (home, commission)))
 }

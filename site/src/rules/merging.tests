@@ -1,0 +1,109 @@
+import ./palace { Change }
+import ./plan { Piece }
+import ./spot { Spot }
+
+fn with_a_court() -> Island {
+  var island = Island()
+  island.found_palace()
+  island
+}
+
+const court = with_a_court()
+
+// Builds eastward from the court, in the palace that's on show, and lets the painters finish.
+fn built(start: Island, pieces: [Piece], beats: Int = 15) -> Island {
+  var island = copy start
+  for east, piece in pieces {
+    island.apply(island.shown, :build(Spot(11 + east, 0), piece)) catch :already_built {}
+  }
+
+  for _ in 0..beats { island.apply(island.shown, :work) }
+  island
+}
+
+fn founded(start: Island) -> Island {
+  var island = copy start
+  island.found_palace()
+  island
+}
+
+fn wings(island: Island) -> List<List<Piece>> {
+  island.palaces[1..].map(palace => palace.plan().pieces.values())
+}
+
+test "work that clashes is shown as a further palace, with its doors, frescoes and ships" {
+  var mine = built(court, [:porch, :hall, :hall])
+  mine.apply(1, :turn_doors(Spot(11, 0)))
+  merged = merge(Outline(court), mine, built(court, [:hall])).island
+  expect wings(merged) == [[:hall], [:porch, :hall, :hall]] and merged.shown == 2
+  expect merged.palaces[2] == mine.palaces[1]
+  expect merged.ships(1) == [:first_light] and merged.ships(2) == [:first_light, :inner_room]
+}
+
+test "two idle tabs' fresco is added once, even if its room is rebuilt in between" {
+  start = built(court, [:hall], beats: 0)
+  idle = built(start, [])
+  once = merge(Outline(start), idle, built(start, [:well])).island
+  expect wings(once) == [[:well], [:hall]]
+  newest = built(once, [each(Piece.hall, Piece.storeroom)])
+  expect merge(Outline(start), idle, newest).island == newest
+}
+
+test "a third tab's work joins the further palace that has the rest of it" {
+  (less, more) = (built(court, [:porch], beats: each(0, 15)), built(court, [:porch, :hall]))
+  var newest = built(court, [:hall])
+  for mine in each([less, more], [more, less]) {
+    newest = merge(Outline(court), mine, newest).island
+  }
+
+  expect wings(newest) == [[:hall], [:porch, :hall]] and newest.palaces[2].frescoes.size == 2
+}
+
+test "a palace that a tab founded keeps its name, unless another has taken it" {
+  porch = built(court, [:porch])
+  (start, hall) = (Outline(court), built(court, [:hall]))
+  merged = merge(start, founded(porch), hall).island
+  expect wings(merged) == [[:hall], [], [:porch]] and merged.shown == 2
+  later = merge(start, founded(porch), merge(start, porch, hall).island).island
+  expect wings(later) == [[:hall], [:porch], []] and later.shown == 3
+}
+
+test "a visit in either tab is kept" {
+  var visiting = copy court
+  visiting.visit(0)
+  hall = built(court, [:hall])
+  (mine, newest) = each((visiting, hall), (hall, visiting))
+  expect merge(Outline(court), mine, newest).island.shown == 0
+}
+
+// These are few, so that two tabs often meet in one cell.
+type East = Int where 0 <= it <= 1
+type Deed = build(East, Piece) | take_down(East) | turn_doors(East) | wait | found
+
+fn after(start: Island, deeds: [Deed]) -> Island {
+  var island = copy start
+  for deed in deeds {
+    match deed {
+      :build(east, piece) => island.apply(island.shown, :build(Spot(11 + east, 0), piece))
+      :take_down(east) => island.apply(island.shown, :take_down(Spot(11 + east, 0)))
+      :turn_doors(east) => island.apply(island.shown, :turn_doors(Spot(10 + east, 0)))
+      :wait => island = built(island, [], beats: 13)
+      :found => island.found_palace()
+    } catch _ {}
+  }
+
+  island
+}
+
+test "work that's been merged once changes nothing the second time" (
+  shared: [Deed; 2],
+  first: [Deed; 5],
+  second: [Deed; 5],
+) {
+  set_time_limit(120s)
+  start = after(court, shared)
+  mine = after(start, first)
+  once = merge(Outline(start), mine, after(start, second)).island
+  twice = merge(Outline(start), mine, once).island
+  expect twice == once
+}
