@@ -9,10 +9,9 @@ import ./rules/rulebook
 import ./stage { Stage }
 import ./workbench { Workbench }
 
-// Every handler and task saves through one function, and only after a step that's proved to keep
-// frescoes and ships.
+// Every handler and task saves through one function, and only after looking for a newer save.
 claim never uses Storage.set except [palaces.save]
-claim before Storage.set(_, _, _) { palaces.take_step returned _ }
+claim before Storage.set(_, _, _) { palaces.catch_up returned _ }
 
 // The rulebook can only judge the code while the code doesn't lean on it. The exception is for
 // Plan's claim about doors, which is tested whenever a save is read.

@@ -74,6 +74,7 @@ test "whatever two tabs do, and whichever finds room first, the work of each is 
   press_all(first, "right enter")
   first.reload()
   second = open_page()
+  for tab in [first, second] { tab.set_frame_rate(1) }
   second.set_storage_full(true)
   deeds = [each(Deed.all), each(Deed.all)]
   press_all(first, deeds[0].keys)
@@ -120,4 +121,16 @@ test "two windows that finish the same fresco add no palace" {
   }
 
   expect saved_palaces(tabs[0]) == ["hall 8, ship"]
+}
+
+test "a move that's made as room is found goes to the tab's own palace, wherever that's kept" {
+  set_time_limit(120s)
+  (first, second) = (open_empty_court(), open_page())
+  first.set_storage_full(true)
+  press_all(second, "4 right enter")
+  first.set_storage_full(false)
+  press_all(first, "right enter")
+  press_all(second, "right enter")
+  expect saved_palaces(second) == ["hall bare", "porch bare, porch bare"]
+  expect second.is_visible("Another tab saved first, so this tab's Phaistos is kept as Malia.")
 }

@@ -1,60 +1,92 @@
 // The player's palaces, which are kept in the browser, and the clock that their workers keep.
+import json
 import router
 import storage
 import widgets/toasts
-import ./rules/commissions { Commission }
-import ./rules/island {
-  Island, gives_only_earned_ships, keeps_all_frescoes, keeps_all_ships, palace_name,
-}
+import ./rules/island { Island, palace_name }
+import ./rules/ledger { Ledger }
+import ./rules/merging { Homes }
 import ./rules/palace { Change }
 
 const beat = 500ms
+const storage_key = "island"
 
 // Whether another tab has saved since this one's last beat.
 var has_heard_a_save = false
 
-live saved =
-  storage.slot("island", Island(), area: :unsent, on.outside_change: @has_heard_a_save = true)
+live saved = storage.slot(storage_key, Island(), area: :unsent, on.outside_change: hear_a_save())
 
-pub live count = @saved.value.palaces.size
-pub live shown = @saved.value.shown
+// What this tab shows, and the text of the last save that it made or took up.
+var held = Ledger(@saved.value)
+var known_text = stored_text()
+
+pub live count = @held.island.palaces.size
+pub live shown = @held.island.shown
 pub live name = palace_name(@shown)
-pub live palace = @saved.value.palaces[@shown]
-pub live earned = earned_by(@shown)
-live is_owed_a_ship = @saved.value.owes_a_ship(@shown)
+pub live palace = @held.island.palaces[@shown]
+pub live earned = @held.island.ships(@shown)
+live is_owed_a_ship = @held.island.owes_a_ship(@shown)
 
-fn earned_by(index: Size) -> List<Commission> {
-  Commission.all.filter(commission => @saved.value.has_earned(index, commission))
+fn stored_text() -> Text? { Storage.get(:unsent, storage_key) }
+
+// This is the only way to save, as app.stet claims.
+fn save() {
+  @saved.set(@held.island)
+  if @saved.has_failed { return }
+  @held.note_saved()
+  @known_text = stored_text()
 }
 
-// This is the only way to save, as app.stet claims. The step is taken on the newest save, so it
-// can't undo what another tab has done.
-fn save<E>(step: pure fn(edit Island) fails E) {
-  @saved.change(island => take_step(edit island, step))
+fn hear_a_save() {
+  @has_heard_a_save = true
+  _ = take_up(@saved.found)
 }
 
-fn take_step<E>(edit island: Island, step: pure fn(edit Island) fails E) {
-  claim keeps_all_frescoes(old island, island)
-  claim keeps_all_ships(old island, island)
-  claim gives_only_earned_ships(old island, island)
+// Takes up any save that the slot hasn't told of, as it doesn't once one of its own has failed.
+fn catch_up() -> Homes {
+  text = stored_text()
+  if text == @known_text { return Homes() }
+  take_up(if text is some(newest) { json.try_decode<Island>(newest) } else { none })
+}
 
-  step(edit island)
+fn take_up(take found: Island?) -> Homes {
+  homes = @held.catch_up(found)
+  @known_text = stored_text()
+  for index, home in homes {
+    toasts.show(
+      "Another tab saved first, so this tab's {palace_name(index)} is kept as {palace_name(home)}.",
+      duration: 0s,
+    )
+  }
+
+  homes
 }
 
 pub fn apply(change: Change) {
-  (index, earned_before) = (@shown, copy @earned)
-  save(island => island.apply(index, change))
+  (shown_before, earned_before) = (@shown, copy @earned)
+  index = catch_up().get(shown_before) else shown_before
+  @held.apply(index, change)
+  save()
 
   // The newest save may have another palace on show.
-  for commission in earned_by(index) {
+  for commission in @held.island.ships(index) {
     if not earned_before.has(commission) {
       toasts.show("{commission.title} is earned. A ship sails in.")
     }
   }
 }
 
-pub fn visit(index: Size) { save(island => island.visit(index)) }
-pub fn found_palace() { save(island => island.found_palace()) }
+pub fn visit(index: Size) {
+  home = catch_up().get(index) else index
+  @held.visit(home)
+  save()
+}
+
+pub fn found_palace() {
+  _ = catch_up()
+  @held.found_palace()
+  save()
+}
 
 // A failed save is tried again, or a reload would cost an idle palace its newest frescoes.
 fn needs_a_beat() -> Bool { @palace.has_work() or @is_owed_a_ship or @saved.has_failed }

@@ -2,6 +2,7 @@ import json
 import test_tabs { BrowserTab, wait }
 import ./helpers { not_saved, open_empty_court, open_page, press_all, stored_island, tally }
 import ./rules/spot { Spot }
+import ./rules/commissions { Commission }
 
 with test_tabs
 

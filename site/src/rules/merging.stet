@@ -15,8 +15,10 @@ pub fn Outline.new(island: Island) -> Outline {
 // A palace that was founded later began as an empty court.
 fn Outline.plan(self, index: Size) -> Plan { @plans.get(index) else Plan() }
 
-// `homes` says where each of the tab's palaces now is.
-pub data Merged { island: Island, homes: Map<Size, Size> = Map() }
+// Where a tab's palaces now are, by where they were.
+pub type Homes = Map<Size, Size>
+
+pub data Merged { island: Island, homes: Homes = Map() }
 
 // Both `mine` and `newest` grew from `start`.
 pub fn merge(start: Outline, mine: Island, newest: Island) -> Merged {

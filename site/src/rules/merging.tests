@@ -1,4 +1,3 @@
-import ./palace { Change }
 import ./plan { Piece }
 import ./spot { Spot }
 
