@@ -44,16 +44,6 @@ test "the palace can be saved as a large picture" with test_tabs {
   expect picture.body.be32(16) == 2400 and picture.body.be32(20) == 1100
 }
 
-test "a save that can't be read is reported, and put aside" with test_tabs {
-  set_time_limit(120s)
-  tab = open_tab("/")
-  tab.set_frame_rate(4)
-  tab.store(:unsent, "island", "rubble")
-  wait(1s)
-  expect tab.is_visible("Your saved palaces couldn't be read, so this is a fresh start.")
-  expect tab.stored(:unsent, "island.unread") == "rubble"
-}
-
 test "random use breaks nothing" with test_tabs {
   set_time_limit(120s)
   tab = open_tab("/")

@@ -4,7 +4,7 @@ import router
 import storage
 import widgets/toasts
 import ./rules/island { Island, palace_name }
-import ./rules/ledger { Ledger }
+import ./rules/ledger { Found, Ledger }
 import ./rules/merging { Homes }
 import ./rules/palace { Change }
 
@@ -17,7 +17,7 @@ var has_heard_a_save = false
 live saved = storage.slot(storage_key, Island(), area: :unsent, on.outside_change: hear_a_save())
 
 // What this tab shows, and the text of the last save that it made or took up.
-var held = Ledger(@saved.value)
+var held = Ledger(found_by_slot())
 var known_text = stored_text()
 
 pub live count = @held.island.palaces.size
@@ -29,8 +29,19 @@ live is_owed_a_ship = @held.island.owes_a_ship(@shown)
 
 fn stored_text() -> Text? { Storage.get(:unsent, storage_key) }
 
+fn found_by_slot() -> Found {
+  if @saved.found is some(island) { return :saved(island) }
+  if @saved.is_unreadable { :unreadable } else { :nothing }
+}
+
+fn found_in(stored: Text?) -> Found {
+  text = stored else return :nothing
+  :saved(json.try_decode<Island>(text) else return :unreadable)
+}
+
 // This is the only way to save, as app.stet claims.
 fn save() {
+  if not @held.may_save() { return }
   @saved.set(@held.island)
   if @saved.has_failed { return }
   @held.note_saved()
@@ -39,17 +50,17 @@ fn save() {
 
 fn hear_a_save() {
   @has_heard_a_save = true
-  _ = take_up(@saved.found)
+  _ = take_up(found_by_slot())
 }
 
 // Takes up any save that the slot hasn't told of, as it doesn't once one of its own has failed.
 fn catch_up() -> Homes {
   text = stored_text()
   if text == @known_text { return Homes() }
-  take_up(if text is some(newest) { json.try_decode<Island>(newest) } else { none })
+  take_up(found_in(text))
 }
 
-fn take_up(take found: Island?) -> Homes {
+fn take_up(take found: Found) -> Homes {
   homes = @held.catch_up(found)
   @known_text = stored_text()
   for index, home in homes {
@@ -112,10 +123,12 @@ task guard_unsaved_work {
 }
 
 task report_unreadable_save {
-  run while @saved.is_unreadable
+  run while not @held.may_save()
 
-  toasts.show(
-    "Your saved palaces couldn't be read, so this is a fresh start.",
+  // Unlike a plain toast, this one goes when the task stops.
+  _ = await toasts.show_with_button(
+    "Your saved palaces couldn't be read, so this is a fresh start. Building will put them aside.",
+    "OK",
     kind: :error,
     duration: 0s,
   )

@@ -3,8 +3,13 @@ import ./island { Island, gives_only_earned_ships, keeps_all_frescoes, keeps_all
 import ./merging { Homes, Outline, merge }
 import ./palace { Change }
 
+// What's in the storage.
+pub type Found = nothing | unreadable | saved(Island)
+
 pub type Ledger {
   pub readonly island: Island,
+  // Whether the save can't be read, and the player hasn't built since it was found.
+  spares_the_save: Bool,
   // The save that this tab's unsaved work grew from, if it has any.
   unsaved_since: Outline? = none,
 }
@@ -13,23 +18,36 @@ pub type Ledger {
   claim every method except [catch_up] { keeps_all_ships(old @island, @island) }
   claim every method except [catch_up] { gives_only_earned_ships(old @island, @island) }
 
-pub fn Ledger.new(take island: Island) -> Ledger { Ledger { island } }
-
-pub fn Ledger.has_unsaved_work(self) -> Bool { @unsaved_since is not none }
-
-pub fn Ledger.apply(edit self, index: Size, change: Change) {
-  @take_step(island => island.apply(index, change))
+pub fn Ledger.new(take found: Found) -> Ledger {
+  spares_the_save = found is :unreadable
+  Ledger { island: if found is :saved(island) { island } else { Island() }, spares_the_save }
 }
 
-pub fn Ledger.visit(edit self, index: Size) { @take_step(island => island.visit(index)) }
-pub fn Ledger.found_palace(edit self) { @take_step(island => island.found_palace()) }
+pub fn Ledger.may_save(self) -> Bool { not @spares_the_save }
 
-fn Ledger.take_step<E>(edit self, step: pure fn(edit Island) fails E) {
-  claim if fails { identical(self, old self) } else { @has_unsaved_work() }
+pub fn Ledger.apply(edit self, index: Size, change: Change) {
+  is_building = change != :work and index < @island.palaces.size
+  @take_step(is_building, island => island.apply(index, change))
+}
+
+pub fn Ledger.visit(edit self, index: Size) {
+  @take_step(is_building: false, island => island.visit(index))
+}
+
+pub fn Ledger.found_palace(edit self) {
+  @take_step(is_building: true, island => island.found_palace())
+}
+
+fn Ledger.take_step<E>(edit self, is_building: Bool, step: pure fn(edit Island) fails E) {
+  claim if fails { identical(self, old self) }
 
   var island = copy @island
   step(edit island)
-  if @unsaved_since is none { @unsaved_since = Outline(@island) }
+  if is_building { @spares_the_save = false }
+
+  // Until the player builds in it, a fresh start only stands in for the save, and isn't work to
+  // keep.
+  if @unsaved_since is none and not @spares_the_save { @unsaved_since = Outline(@island) }
   @island = island
 }
 
@@ -37,13 +55,14 @@ pub fn Ledger.note_saved(edit self) { @unsaved_since = none }
 
 // Takes up another tab's save, with whatever work of this one's it lacks. Returns the new place of
 // each palace that had to move.
-pub fn Ledger.catch_up(edit self, take found: Island?) -> Homes {
+pub fn Ledger.catch_up(edit self, take found: Found) -> Homes {
   start = @unsaved_since else {
-    @island = found else Island()
+    self = Ledger(found)
     return Homes()
   }
 
-  newest = found else return Homes()
+  @spares_the_save = found is :unreadable
+  :saved(newest) = found else return Homes()
   merged = merge(start, @island, newest)
   @unsaved_since = if merged.island == newest { none } else { Outline(newest) }
   @island = merged.island
