@@ -1,8 +1,10 @@
 // A window hears of another's save a few milliseconds late, and may save over it meanwhile.
 import json
-import test_tabs { wait }
-import ./helpers { open_empty_court, press_all, stored_island, tally }
+import test_tabs { BrowserTab, open_tab, wait }
+import ./helpers { open_empty_court, open_page, press_all, stored_island, tally }
 import ./rules/island { Island }
+import ./rules/plan { Doors }
+import ./rules/spot { Spot }
 
 with test_tabs
 
@@ -17,4 +19,86 @@ test "a hall stays, though another window's painters saved before it had heard o
   expect tally(tab) == "2 rooms, 0 frescoes, 0 jars"
   tab.reload()
   expect tally(tab) == "2 rooms, 0 frescoes, 0 jars"
+}
+
+// This window has a storage of its own, so it's as late as a test likes.
+fn open_late_window(saved: Str) -> BrowserTab {
+  late = open_tab("/", browser: "late")
+  late.set_frame_rate(1)
+  late.store(:unsent, "island", saved)
+  late
+}
+
+type Doing = build | take_down | hang_doors | many_moves | visit | found
+
+fn do(tab: BrowserTab, doing: Doing) {
+  match doing {
+    :build => press_all(tab, "right enter")
+    :take_down => press_all(tab, "7 enter")
+    :hang_doors => press_all(tab, "6 enter")
+    :many_moves => press_all(tab, "3 enter 4 enter ".repeat(10))
+    :visit => for label in ["Phaistos", "Knossos"] { tab.click(label) }
+    :found => for label in ["Phaistos", "Found a new palace"] { tab.click(label) }
+  }
+}
+
+fn saved_island(tab: BrowserTab) -> Island { json.decode<Island>(stored_island(tab)) }
+
+test "whatever the player does, and for whatever reason an idle window saves over it, it stays" {
+  set_time_limit(120s)
+  tab = open_empty_court()
+  press_all(tab, "right enter")
+  idle = open_late_window(stored_island(tab))
+  do(tab, each(Doing.all))
+  done = saved_island(tab)
+
+  // It saves a beat, or the work that it's been holding while the storage was full.
+  idle.set_storage_full(each(false, true))
+  wait(1s)
+  idle.set_storage_full(false)
+  wait(500ms)
+  tab.hide()
+  tab.store(:unsent, "island", stored_island(idle))
+
+  now = saved_island(tab)
+  expect now.shown == done.shown
+  expect now.palaces.map(palace => copy palace.plan())
+    == done.palaces.map(palace => copy palace.plan())
+}
+
+test "two windows that find room at the same moment both keep their work" {
+  set_time_limit(120s)
+  tab = open_empty_court()
+  late = open_late_window(stored_island(tab))
+  for window in [tab, late] { window.set_storage_full(true) }
+  press_all(tab, "2 right enter")
+  press_all(late, "4 right enter")
+  wait(7s)
+  for window in [tab, late] { window.set_storage_full(false) }
+  wait(500ms)
+  tab.store(:unsent, "island", stored_island(late))
+  expect saved_island(tab).palaces[1..].map(palace => palace.frescoes.values()) == [[9], [8]]
+}
+
+test "two hundred moves in one of two windows all stay" {
+  set_time_limit(10m)
+  (tab, idle) = (open_empty_court(), open_page())
+
+  // Small windows are quicker to draw.
+  for window in [tab, idle] {
+    window.set_frame_rate(1)
+    window.resize(240, 600)
+  }
+
+  // Each turn of these doors lets light into a storeroom or shuts it out, so someone always has
+  // work.
+  press_all(tab, "3 right enter up enter down 6")
+  for move in 0..200 {
+    tab.press("enter")
+    wait(Duration.from_ms(move * 37 % 150))
+    doors = saved_island(idle).palaces[1].plan().doors.get(Spot(10, 0))
+    expect doors == [some(Doors.open), some(Doors.shut), none][move % 3]
+  }
+
+  expect tally(idle) == tally(tab) and saved_island(idle).palaces.size == 2
 }
