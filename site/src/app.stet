@@ -12,7 +12,7 @@ import ./workbench { Workbench }
 
 // Every handler and task saves through one function, and only after looking for a newer save.
 claim never uses Storage.set except [palaces.save]
-claim before Storage.set(_, _, _) { palaces.catch_up returned _ }
+claim before Storage.set(_, _, _) { palaces.catch_up returned _ or palaces.take_up returned _ }
 
 // A save that can't be read is left alone until the ledger has seen the player build.
 claim before Storage.set(_, _, _) { last Ledger.may_save returned true }

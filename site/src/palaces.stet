@@ -17,7 +17,7 @@ var has_heard_a_save = false
 live saved = storage.slot(storage_key, Island(), area: :unsent, on.outside_change: hear_a_save())
 
 // What this tab shows, and the text of the last save that it made or took up.
-var held = Ledger(found_by_slot())
+var held = Ledger(found_by_slot(), u32(Random.below(1 << 32)))
 var known_text = stored_text()
 
 pub live count = @held.island.palaces.size
@@ -26,6 +26,7 @@ pub live name = palace_name(@shown)
 pub live palace = @held.island.palaces[@shown]
 pub live earned = @held.island.ships(@shown)
 live is_owed_a_ship = @held.island.owes_a_ship(@shown)
+live is_unsaved = @saved.has_failed or @held.has_unsaved_work()
 
 fn stored_text() -> Text? { Storage.get(:unsent, storage_key) }
 
@@ -43,7 +44,7 @@ fn found_in(stored: Text?) -> Found {
 fn save() {
   if not @held.may_save() { return }
   @saved.set(@held.island)
-  if @saved.has_failed { return }
+  if @saved.has_failed { return @held.note_failure() }
   @held.note_saved()
   @known_text = stored_text()
 }
@@ -51,6 +52,9 @@ fn save() {
 fn hear_a_save() {
   @has_heard_a_save = true
   _ = take_up(found_by_slot())
+
+  // If it was written over this tab's work, that's put back at once, even while the tab is hidden.
+  if @held.has_unsaved_work() { save() }
 }
 
 // Takes up any save that the slot hasn't told of, as it doesn't once one of its own has failed.
@@ -100,7 +104,7 @@ pub fn found_palace() {
 }
 
 // A failed save is tried again, or a reload would cost an idle palace its newest frescoes.
-fn needs_a_beat() -> Bool { @palace.has_work() or @is_owed_a_ship or @saved.has_failed }
+fn needs_a_beat() -> Bool { @palace.has_work() or @is_owed_a_ship or @is_unsaved }
 
 // Nobody works while the page is hidden, and nothing is saved while there's nothing to do.
 // A ship that's owed waits for the next beat. After a crash, the newest save only comes back a
@@ -117,7 +121,7 @@ task keep_working {
 }
 
 task guard_unsaved_work {
-  run while @saved.has_failed
+  run while @is_unsaved
 
   await router.ask_before_leaving("Your palace couldn't be saved. Leave anyway?")
 }

@@ -1,5 +1,6 @@
 // All of a player's palaces. Starting afresh founds another, since clearing one would erase its
 // frescoes.
+import fnv
 import json { Json }
 import ./commissions { Commission }
 import ./knossos { knossos }
@@ -10,11 +11,17 @@ const names = [
   "Knossos", "Phaistos", "Malia", "Zakros", "Gournia", "Kydonia", "Archanes", "Galatas",
 ]
 
+// Each save that has more than a beat's work in it gets a mark, and the saves that are built on it
+// carry that along. So a tab can tell whether another's was made without its work.
+pub type Mark = u32
+const marks_kept = 16
+
 pub type Island {
   pub readonly palaces: List<Palace>,
   pub readonly shown: Size,
   // A commission that a palace has once met stays earned, whatever is built later.
   earned: Set<(Size, Commission)> = Set(),
+  latest_marks: List<Mark>? = none,
 }
   claim @shown < @palaces.size
   // These cover any method that's added later, too.
@@ -177,4 +184,16 @@ pub fn Island.take_in(edit self, home: Size, take palace: Palace, ships: [Commis
 
   if home < @palaces.size { @palaces[home] = palace } else { @palaces.push(palace) }
   @earned.extend(ships.map(commission => (home, commission)))
+}
+
+// The oldest comes first. An island that's never been marked is known by its plans.
+pub fn Island.marks(self) -> List<Mark> {
+  if @latest_marks is some(marks) { return marks }
+  [fnv.hash_32(json.encode(@palaces.map(palace => copy palace.plan())))]
+}
+
+pub fn Island.set_marks(edit self, marks: [Mark]) {
+  claim identical(self, Island { ..old self, latest_marks: @latest_marks })
+
+  @latest_marks = marks[max(marks.size - marks_kept, 0)..]
 }

@@ -1,70 +1,106 @@
-// What one tab holds, and how much of it the save may lack.
-import ./island { Island, gives_only_earned_ships, keeps_all_frescoes, keeps_all_ships }
+// What one tab holds, and how much of it the save may lack. A browser has no lock on its storage,
+// so even work that's been saved can be written over by a window that hadn't yet heard of it.
+import ./island { Island, Mark, gives_only_earned_ships, keeps_all_frescoes, keeps_all_ships }
 import ./merging { Homes, Outline, merge }
 import ./palace { Change }
 
 // What's in the storage.
 pub type Found = nothing | unreadable | saved(Island)
 
+// Some of this tab's work, and the save that it grew from.
+type Work { mark: Mark, start: Outline }
+
+// A save also drops a mark that's grown old, but then it has none from before that.
+fn Work.is_missing_from(self, marks: [Mark]) -> Bool {
+  not marks.has(@mark) and @start.marks.any(earlier => marks.has(earlier))
+}
+
 pub type Ledger {
   pub readonly island: Island,
   // Whether the save can't be read, and the player hasn't built since it was found.
   spares_the_save: Bool,
-  // The save that this tab's unsaved work grew from, if it has any.
-  unsaved_since: Outline? = none,
+  next_mark: Mark,
+  unsaved: Work? = none,
+  saved: List<Work> = [],
 }
   // These cover any method that's added later, too.
   claim every method except [catch_up] { keeps_all_frescoes(old @island, @island) }
   claim every method except [catch_up] { keeps_all_ships(old @island, @island) }
   claim every method except [catch_up] { gives_only_earned_ships(old @island, @island) }
 
-pub fn Ledger.new(take found: Found) -> Ledger {
-  spares_the_save = found is :unreadable
-  Ledger { island: if found is :saved(island) { island } else { Island() }, spares_the_save }
+// `first_mark` has to be random, so that two tabs' marks differ.
+pub fn Ledger.new(take found: Found, first_mark: Mark) -> Ledger {
+  Ledger {
+    spares_the_save: found is :unreadable,
+    island: if found is :saved(island) { island } else { Island() },
+    next_mark: first_mark,
+  }
 }
 
 pub fn Ledger.may_save(self) -> Bool { not @spares_the_save }
+pub fn Ledger.has_unsaved_work(self) -> Bool { @unsaved is not none }
+
+type StepKind = beat | visit | building
 
 pub fn Ledger.apply(edit self, index: Size, change: Change) {
-  is_building = change != :work and index < @island.palaces.size
-  @take_step(is_building, island => island.apply(index, change))
+  if index >= @island.palaces.size { return }
+  @take_step(if change == :work { :beat } else { :building }, island => island.apply(index, change))
 }
 
-pub fn Ledger.visit(edit self, index: Size) {
-  @take_step(is_building: false, island => island.visit(index))
-}
+pub fn Ledger.visit(edit self, index: Size) { @take_step(:visit, island => island.visit(index)) }
+pub fn Ledger.found_palace(edit self) { @take_step(:building, island => island.found_palace()) }
 
-pub fn Ledger.found_palace(edit self) {
-  @take_step(is_building: true, island => island.found_palace())
-}
-
-fn Ledger.take_step<E>(edit self, is_building: Bool, step: pure fn(edit Island) fails E) {
+fn Ledger.take_step<E>(edit self, kind: StepKind, step: pure fn(edit Island) fails E) {
   claim if fails { identical(self, old self) }
 
   var island = copy @island
   step(edit island)
-  if is_building { @spares_the_save = false }
+  before = replace(edit @island, island)
+  if kind == :building { @spares_the_save = false }
 
-  // Until the player builds in it, a fresh start only stands in for the save, and isn't work to
-  // keep.
-  if @unsaved_since is none and not @spares_the_save { @unsaved_since = Outline(@island) }
-  @island = island
+  // A beat that's written over is just worked again. And until the player builds in it, a fresh
+  // start only stands in for a save that can't be read.
+  if kind != :beat and not @spares_the_save { @note_work(Outline(before)) }
 }
 
-pub fn Ledger.note_saved(edit self) { @unsaved_since = none }
+fn Ledger.note_work(edit self, take start: Outline) {
+  if @has_unsaved_work() { return }
+  @island.set_marks(start.marks + [@next_mark])
+  @unsaved = Work { mark: @next_mark, start }
+  @next_mark = @next_mark +% 1
+}
+
+// Beats that can't be saved add up to frescoes and ships, so they count as work too.
+pub fn Ledger.note_failure(edit self) { @note_work(Outline(@island)) }
+
+pub fn Ledger.note_saved(edit self) {
+  if @unsaved.take() is some(work) { @saved.push(work) }
+}
 
 // Takes up another tab's save, with whatever work of this one's it lacks. Returns the new place of
 // each palace that had to move.
 pub fn Ledger.catch_up(edit self, take found: Found) -> Homes {
-  start = @unsaved_since else {
-    self = Ledger(found)
+  @spares_the_save = found is :unreadable
+  :saved(newest) = found else {
+    if not @has_unsaved_work() { self = Ledger(found, @next_mark) }
     return Homes()
   }
 
-  @spares_the_save = found is :unreadable
-  :saved(newest) = found else return Homes()
-  merged = merge(start, @island, newest)
-  @unsaved_since = if merged.island == newest { none } else { Outline(newest) }
+  work = @take_missing_work(newest) else {
+    @island = newest
+    return Homes()
+  }
+
+  merged = merge(work.start, @island, newest)
   @island = merged.island
+  if @island != newest { @note_work(Outline(newest)) }
   merged.homes.filter((index, home) => home != index)
+}
+
+// Strikes out all the work that `newest` was made without, and returns the earliest.
+fn Ledger.take_missing_work(edit self, newest: Island) -> Work? {
+  (unsaved, marks) = (@unsaved.take(), newest.marks())
+  first = @saved.find_where(work => work.is_missing_from(marks)) else return unsaved
+  @saved.truncate(first + 1)
+  @saved.pop()
 }
