@@ -5,7 +5,6 @@ import ./herald { Herald }
 import ./keys
 import ./masthead { Masthead }
 import ./palaces
-import ./rules/ledger { Ledger }
 import ./rules/rulebook
 import ./stage { Stage }
 import ./workbench { Workbench }
@@ -13,9 +12,6 @@ import ./workbench { Workbench }
 // Every handler and task saves through one function, and only after looking for a newer save.
 claim never uses Storage.set except [palaces.save]
 claim before Storage.set(_, _, _) { palaces.catch_up returned _ or palaces.take_up returned _ }
-
-// A save that can't be read is left alone until the ledger has seen the player build.
-claim before Storage.set(_, _, _) { last Ledger.may_save returned true }
 
 // The rulebook can only judge the code while the code doesn't lean on it. The exception is for
 // Plan's claim about doors, which is tested whenever a save is read.

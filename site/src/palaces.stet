@@ -42,6 +42,8 @@ fn found_in(stored: Text?) -> Found {
 
 // This is the only way to save, as app.stet claims.
 fn save() {
+  claim before Storage.set(_, _, _) { last Ledger.may_save returned true }
+
   if not @held.may_save() { return }
   @saved.set(@held.island)
   if @saved.has_failed { return @held.note_failure() }

@@ -1,8 +1,9 @@
 // What one tab holds, and how much of it the save may lack. A browser has no lock on its storage,
 // so even work that's been saved can be written over by a window that hadn't yet heard of it.
+import ./commissions { Commission }
 import ./island { Island, Mark, gives_only_earned_ships, keeps_all_frescoes, keeps_all_ships }
 import ./merging { Homes, Outline, merge }
-import ./palace { Change }
+import ./palace { Change, is_fair, keeps_frescoes }
 
 // What's in the storage.
 pub type Found = nothing | unreadable | saved(Island)
@@ -27,9 +28,15 @@ pub type Ledger {
   claim every method except [catch_up] { keeps_all_frescoes(old @island, @island) }
   claim every method except [catch_up] { keeps_all_ships(old @island, @island) }
   claim every method except [catch_up] { gives_only_earned_ships(old @island, @island) }
+  claim every pub method except [catch_up, apply, found_palace] { @may_save() == old @may_save() }
+  claim every pub method except [catch_up, note_saved] {
+    if old @has_unsaved_work() { @has_unsaved_work() }
+  }
 
 // `first_mark` has to be random, so that two tabs' marks differ.
 pub fn Ledger.new(take found: Found, first_mark: Mark) -> Ledger {
+  claim result.may_save() == (found is not :unreadable)
+
   Ledger {
     spares_the_save: found is :unreadable,
     island: if found is :saved(island) { island } else { Island() },
@@ -43,12 +50,30 @@ pub fn Ledger.has_unsaved_work(self) -> Bool { @unsaved is not none }
 type StepKind = beat | visit | building
 
 pub fn Ledger.apply(edit self, index: Size, change: Change) {
+  claim never panics except ["deep recursion"]
+  spec palaces = old @island.palaces
+  spec is_accepted = index < palaces.size and is_fair(palaces[index], change)
+  claim if is_accepted {
+    identical(@island.palaces[index], palaces[index].after(change))
+  }
+
+  claim if is_accepted and change != :work {
+    @may_save() and @has_unsaved_work()
+  } else {
+    @may_save() == old @may_save()
+  }
+
   if index >= @island.palaces.size { return }
   @take_step(if change == :work { :beat } else { :building }, island => island.apply(index, change))
 }
 
 pub fn Ledger.visit(edit self, index: Size) { @take_step(:visit, island => island.visit(index)) }
-pub fn Ledger.found_palace(edit self) { @take_step(:building, island => island.found_palace()) }
+
+pub fn Ledger.found_palace(edit self) {
+  claim @may_save() and @has_unsaved_work()
+
+  @take_step(:building, island => island.found_palace())
+}
 
 fn Ledger.take_step<E>(edit self, kind: StepKind, step: pure fn(edit Island) fails E) {
   claim if fails { identical(self, old self) }
@@ -71,15 +96,38 @@ fn Ledger.note_work(edit self, take start: Outline) {
 }
 
 // Beats that can't be saved add up to frescoes and ships, so they count as work too.
-pub fn Ledger.note_failure(edit self) { @note_work(Outline(@island)) }
+pub fn Ledger.note_failure(edit self) {
+  claim @has_unsaved_work()
+
+  @note_work(Outline(@island))
+}
 
 pub fn Ledger.note_saved(edit self) {
   if @unsaved.take() is some(work) { @saved.push(work) }
 }
 
+// Every fresco and ship is still in its palace, wherever that now is.
+spec fn loses_nothing(before: Island, after: Island, moved: Homes) -> Bool {
+  every index in 0..before.palaces.size {
+    home = moved.get(index) else index
+    home < after.palaces.size
+      and keeps_frescoes(before.palaces[index], after.palaces[home])
+      and every commission: Commission {
+        if before.has_earned(index, commission) { after.has_earned(home, commission) }
+      }
+  }
+}
+
 // Takes up another tab's save, with whatever work of this one's it lacks. Returns the new place of
 // each palace that had to move.
 pub fn Ledger.catch_up(edit self, take found: Found) -> Homes {
+  claim @may_save() == (found is not :unreadable)
+  claim if old @has_unsaved_work() { loses_nothing(old @island, @island, result) }
+  claim if found is :saved(newest) { loses_nothing(newest, @island, Homes()) }
+
+  // Unsaved work is only forgotten once the save has it all.
+  claim if old @has_unsaved_work() { @has_unsaved_work() or found == :saved(@island) }
+
   @spares_the_save = found is :unreadable
   :saved(newest) = found else {
     if not @has_unsaved_work() { self = Ledger(found, @next_mark) }

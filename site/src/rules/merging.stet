@@ -24,8 +24,63 @@ pub type Homes = Map<Size, Size>
 
 pub data Merged { island: Island, homes: Homes = Map() }
 
+// The palace at `home` has every fresco, ship and move of the tab's palace at `index`.
+spec fn is_kept(start: Outline, mine: Island, index: Size, island: Island, home: Size) -> Bool {
+  index < mine.palaces.size
+    and home < island.palaces.size
+    and keeps_work(start.plan(index), mine.palaces[index], island.palaces[home])
+    and every commission: Commission {
+      if mine.has_earned(index, commission) { island.has_earned(home, commission) }
+    }
+}
+
+spec fn keeps_work(start: Plan, before: Palace, after: Palace) -> Bool {
+  keeps_frescoes(before, after) and keeps_moves(start, before.plan(), after.plan())
+}
+
+pub spec fn keeps_in_place(start: Outline, before: Island, after: Island) -> Bool {
+  every index in 0..before.palaces.size { is_kept(start, before, index, after, index) }
+}
+
+spec fn are_apart(homes: Homes) -> Bool {
+  every index, home in homes {
+    every other, other_home in homes { index == other or home != other_home }
+  }
+}
+
+spec fn adds_whole_palaces(mine: Island, newest: Island, merged: Merged) -> Bool {
+  every place in newest.palaces.size..merged.island.palaces.size {
+    any index, home in merged.homes {
+      home == place and identical(mine.palaces.get(index), merged.island.palaces.get(place))
+    }
+  }
+}
+
+spec fn invents_no_ship(mine: Island, newest: Island, merged: Merged) -> Bool {
+  every place: Size {
+    every commission: Commission {
+      if merged.island.has_earned(place, commission) and not newest.has_earned(place, commission) {
+        any index, home in merged.homes { home == place and mine.has_earned(index, commission) }
+      }
+    }
+  }
+}
+
 // Both `mine` and `newest` grew from `start`.
 pub fn merge(start: Outline, mine: Island, newest: Island) -> Merged {
+  // Nothing of either is lost, and no two of the tab's palaces become one.
+  claim keeps_in_place(start, newest, result.island)
+  claim every index in 0..mine.palaces.size { result.homes.has(index) }
+  claim every index, home in result.homes { is_kept(start, mine, index, result.island, home) }
+  claim are_apart(result.homes)
+  claim adds_whole_palaces(mine, newest, result)
+  claim invents_no_ship(mine, newest, result)
+
+  // A tab that has nothing new adds no palace, and changes none.
+  spec has_nothing_new =
+    mine.palaces.size <= start.plans.size and keeps_in_place(start, mine, newest)
+  claim if has_nothing_new { identical(result.island.palaces, newest.palaces) }
+
   newcomers = indexes(newest).filter(index => index >= start.plans.size)
 
   // A palace that has a twin in the save goes first, so that no other takes that place. Then come
@@ -35,12 +90,33 @@ pub fn merge(start: Outline, mine: Island, newest: Island) -> Merged {
     (newcomers.all(other => newest.palaces[other].plan() != plan), index < start.plans.size)
   })
 
+  prove order.all_distinct(index => index)
   var merged = Merged { island: newest }
-  for index in order {
-    vacant = newcomers.filter(other => merged.homes.all((_, home) => home != other))
+  for done, index in order {
+    invariant keeps_in_place(start, newest, merged.island)
+    invariant every placed: Size { merged.homes.has(placed) == order[..done].has(placed) }
+    invariant every placed, home in merged.homes {
+      is_kept(start, mine, placed, merged.island, home)
+        and (home == placed or home >= min(start.plans.size, newest.palaces.size))
+    }
+
+    invariant are_apart(merged.homes) and invents_no_ship(mine, newest, merged)
+    invariant adds_whole_palaces(mine, newest, merged)
+    invariant if has_nothing_new { identical(merged.island.palaces, newest.palaces) }
+
+    prove not merged.homes.has(index)
+    vacant = indexes(newest)
+      .filter(other => other == index or other >= start.plans.size)
+      .filter(other => merged.homes.all((_, home) => home != other))
+    prove if has_nothing_new { is_kept(start, mine, index, newest, index) }
+    prove if has_nothing_new { indexes(newest)[index] == index }
+    prove if has_nothing_new { vacant.has(index) }
     (home, palace) = find_home(start, index, mine.palaces[index], merged.island, vacant)
+    prove every _, taken in merged.homes { taken != home }
+    prove if has_nothing_new { home == index and identical(palace, newest.palaces[index]) }
     merged.island.take_in(home, palace, mine.ships(index))
     merged.homes[index] = home
+    prove is_kept(start, mine, index, merged.island, home)
   }
 
   // The page follows work that has moved. Otherwise the other tab's visit comes before this one's.
@@ -53,8 +129,8 @@ pub fn merge(start: Outline, mine: Island, newest: Island) -> Merged {
 
 fn indexes(island: Island) -> List<Size> { List.filled_by(island.palaces.size, index => index) }
 
-// Where a palace goes, and what will then stand there. The `vacant` palaces have come since the
-// start, and may be this same work, saved by a third tab.
+// Where a palace goes, and what will then stand there. The `vacant` palaces are its own copy, and
+// those that have come since the start, which may be this same work as a third tab saved it.
 fn find_home(
   start: Outline,
   index: Size,
@@ -62,8 +138,24 @@ fn find_home(
   island: Island,
   vacant: [Size],
 ) -> (Size, Palace) {
+  proved require every other in vacant {
+    other < island.palaces.size and (other == index or other >= start.plans.size)
+  }
+
+  spec is_shared = index < start.plans.size and vacant.has(index)
+  claim keeps_work(start.plan(index), mine, result.1)
+  claim if result.0 == island.palaces.size {
+    identical(result.1, mine)
+  } else {
+    vacant.has(result.0) and keeps_work(start.plan(result.0), island.palaces[result.0], result.1)
+  }
+
+  claim if is_shared and keeps_work(start.plan(index), mine, island.palaces[index]) {
+    result.0 == index and identical(result.1, island.palaces[index])
+  }
+
   (own_start, either_start) = ([start.plan(index)], [start.plan(index), Plan()])
-  if index < min(start.plans.size, island.palaces.size) {
+  if index < start.plans.size and vacant.has(index) {
     if join(own_start, mine, island.palaces[index]) is some(joined) { return (index, joined) }
   }
 

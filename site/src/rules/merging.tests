@@ -67,6 +67,12 @@ test "a palace that a tab founded keeps its name, unless another has taken it" {
   expect wings(later) == [[:hall], [:porch], []] and later.shown == 3
 }
 
+test "a tab's palaces stay apart, though the storage was cleared and another tab began afresh" {
+  start = built(founded(built(court, [:hall])), [:porch])
+  mine = built(founded(start), [:hall, :hall])
+  expect wings(merge(Outline(start), mine, Island()).island) == [[:hall, :hall], [:hall], [:porch]]
+}
+
 test "a visit in either tab is kept" {
   var visiting = copy court
   visiting.visit(0)
