@@ -1,11 +1,11 @@
 // The page in a short window, such as a phone that's held sideways.
 import json
-import test_tabs { BoundingBox, BrowserTab, css, open_blank_tab, wait }
+import test_tabs { BoundingBox, BrowserTab, css, open_blank_tab, role, wait }
 import ./camera { cell_height, cell_width, fit, left_of, top_of }
-import ./helpers { frame, stage, stored_island }
+import ./helpers { frame, not_saved, stage, stored_island }
 import ./rules/island { Island }
 import ./rules/plan { Piece, Plan }
-import ./rules/spot { Spot }
+import ./rules/spot { Spot, all_spots }
 
 with test_tabs
 
@@ -72,4 +72,44 @@ test "the far east ground cell can be built in by any corner, without scrolling"
   }
 
   expect tab.is_disabled("Zoom out") and tab.bounding_box(stage) == picture
+}
+
+test "in any window, the tools show with the whole palace, and no button covers a cell" {
+  set_time_limit(120s)
+  (width, height) = each(
+    (1024, 600),
+    (1366, 650),
+    (1280, 800),
+    (932, 430),
+    (844, 390),
+    (667, 375),
+    (568, 320),
+    (390, 844),
+  )
+  island = with_full_wings(each(1, 6))
+  tab = open_phone(width, height, island)
+  buttons = tab.bounding_boxes(css("button"))
+  picture = tab.bounding_box(stage)
+  expect (buttons + [picture]).all(box => is_on_screen(box, width, height))
+
+  plan = island.palaces[1].plan()
+  for spot in all_spots.filter(spot => plan.objection(spot, :storeroom) is none) {
+    cell = cell_box(picture, plan, spot)
+    expect is_on_screen(cell, width, height) and not buttons.any(button => button.overlaps(cell))
+  }
+}
+
+test "on a sideways phone, news of ships and of full storage covers no cell or tool" {
+  set_time_limit(120s)
+  (width, height) = each((844, 390), (667, 375))
+  tab = open_phone(width, height, with_full_wings(1))
+  tab.set_storage_full(true)
+  wait(7s)
+  expect tab.is_visible("First Light is earned. A ship sails in.")
+    and tab.screen().contains(not_saved)
+  needed = tab.bounding_boxes(css(".tool, #moving"))
+  for news in [css(".toasts"), role(:alert)] {
+    box = tab.bounding_box(news)
+    expect is_on_screen(box, width, height) and not needed.any(other => other.overlaps(box))
+  }
 }
