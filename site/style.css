@@ -78,3 +78,24 @@ h1 {
   h1 { font-size: 1.2rem }
   .tally { gap: 0.6rem; margin: 0; font-size: 0.9rem }
 }
+
+/* A short picture has no room for the zoom buttons below the east wing, so they stand beside it. */
+@media (orientation: landscape) and (max-height: 44rem) {
+  .stage { margin-right: 3.25rem }
+  .stage .zoomable-buttons { inset: auto auto 0.25rem 100%; flex-direction: column; align-items: center; width: 3.25rem }
+}
+
+/* On a sideways phone each bar is one low row, and news only covers words. */
+@media (orientation: landscape) and (max-height: 36rem) {
+  main > header { display: flex; flex-wrap: nowrap; gap: 0 0.25rem; padding: 0.1rem 0.5rem }
+  main > header .wide-only { display: none }
+  main > header > .ghost { padding-inline: 0.6rem }
+  h1 { font-size: clamp(0.9rem, 2.6vw, 1.3rem); line-height: 1.1 }
+  .tally { gap: 0.6rem; margin: 0 0.25rem 0 0; font-size: 0.9rem }
+  .stage { min-height: 9rem }
+
+  .toasts { --toasts-inset: 0 auto auto 0; width: calc(100vw - 17rem); max-height: 5.25rem !important; padding: 0; overflow-y: auto }
+  .toast { width: auto; min-height: 0; margin: 0; padding: 0 0.6rem; font-size: 0.8rem; line-height: 1.2 }
+  #notices { inset: auto 0.25rem 0.25rem auto; width: 36vw; margin: 0; padding: 0; translate: none; transform: none }
+  #notices p { padding: 0.3rem 0.6rem; font-size: 0.8rem; line-height: 1.2 }
+}

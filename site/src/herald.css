@@ -30,3 +30,8 @@
   .herald { gap: 0.5rem; min-height: 5.4rem; font-size: 0.82rem }
   .herald button { padding-inline: 0.6rem; font-size: inherit }
 }
+
+@media (orientation: landscape) and (max-height: 36rem) {
+  .herald { gap: 0.5rem; min-height: 2.9rem; padding: 0.1rem 0.5rem; font-size: 0.8rem }
+  .herald button { min-height: 2.25rem; padding: 0 0.6rem; font-size: inherit }
+}

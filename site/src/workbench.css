@@ -67,3 +67,13 @@
 .readout p { margin: 0; font-size: 0.9rem }
 .refusal { color: var(--red); font-weight: 600 }
 .readout small { font-size: 0.9rem; font-style: italic; font-weight: normal }
+
+@media (orientation: landscape) and (max-height: 36rem) {
+  .workbench { flex-wrap: nowrap; gap: 0.5rem; padding: 0.15rem 0.5rem }
+  .tools { flex: 0 0 min(60vw, 28rem) }
+  .tool { gap: 0.15rem; padding-block: 0.3rem 0.15rem; font-size: clamp(0.6rem, 1.5vw, 0.75rem) }
+  .emblem { width: min(100%, 2.7rem) }
+  .readout { height: 4.1rem; line-height: 1.2 }
+  .readout h2 { margin: 0.1rem 0; font-size: 0.9rem }
+  .readout p, .readout small { font-size: 0.75rem }
+}
