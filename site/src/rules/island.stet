@@ -6,22 +6,18 @@ import ./commissions { Commission }
 import ./knossos { knossos }
 import ./palace { Change, Palace, is_fair, keeps_frescoes }
 import ./plan { Plan }
+import ./version { Version }
 
 const names = [
   "Knossos", "Phaistos", "Malia", "Zakros", "Gournia", "Kydonia", "Archanes", "Galatas",
 ]
-
-// Each save that has more than a beat's work in it gets a mark, and the saves that are built on it
-// carry that along. So a tab can tell whether another's was made without its work.
-pub type Mark = u32
-const marks_kept = 16
 
 pub type Island {
   pub readonly palaces: List<Palace>,
   pub readonly shown: Size,
   // A commission that a palace has once met stays earned, whatever is built later.
   earned: Set<(Size, Commission)> = Set(),
-  latest_marks: List<Mark>? = none,
+  stamp: Version? = none,
 }
   claim @shown < @palaces.size
   // These cover any method that's added later, too.
@@ -186,14 +182,10 @@ pub fn Island.take_in(edit self, home: Size, take palace: Palace, ships: [Commis
   @earned.extend(ships.map(commission => (home, commission)))
 }
 
-// The oldest comes first. An island that's never been marked is known by its plans.
-pub fn Island.marks(self) -> List<Mark> {
-  if @latest_marks is some(marks) { return marks }
-  [fnv.hash_32(json.encode(@palaces.map(palace => copy palace.plan())))]
+// An island that has no version yet is known by its plans.
+pub fn Island.version(self) -> Version {
+  if @stamp is some(version) { return version }
+  Version { origin: fnv.hash_32(json.encode(@palaces.map(palace => copy palace.plan()))) }
 }
 
-pub fn Island.set_marks(edit self, marks: [Mark]) {
-  claim identical(self, Island { ..old self, latest_marks: @latest_marks })
-
-  @latest_marks = marks[max(marks.size - marks_kept, 0)..]
-}
+pub fn Island.set_version(edit self, take version: Version) { @stamp = version }

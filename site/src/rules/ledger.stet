@@ -1,28 +1,25 @@
 // What one tab holds, and how much of it the save may lack. A browser has no lock on its storage,
 // so even work that's been saved can be written over by a window that hadn't yet heard of it.
 import ./commissions { Commission }
-import ./island { Island, Mark, gives_only_earned_ships, keeps_all_frescoes, keeps_all_ships }
+import ./island { Island, gives_only_earned_ships, keeps_all_frescoes, keeps_all_ships }
 import ./merging { Homes, Outline, merge }
 import ./palace { Change, is_fair, keeps_frescoes }
+import ./version { TabId, Version }
 
 // What's in the storage.
 pub type Found = nothing | unreadable | saved(Island)
-
-// Some of this tab's work, and the save that it grew from.
-type Work { mark: Mark, start: Outline }
-
-// A save also drops a mark that's grown old, but then it has none from before that.
-fn Work.is_missing_from(self, marks: [Mark]) -> Bool {
-  not marks.has(@mark) and @start.marks.any(earlier => marks.has(earlier))
-}
 
 pub type Ledger {
   pub readonly island: Island,
   // Whether the save can't be read, and the player hasn't built since it was found.
   spares_the_save: Bool,
-  next_mark: Mark,
-  unsaved: Work? = none,
-  saved: List<Work> = [],
+  tab: TabId,
+  work_count: Int = 0,
+  // The save that this tab's unsaved work grew from, if it has any.
+  unsaved_since: Outline? = none,
+  // The saves that its earlier work grew from, and the last that it put such work in.
+  earlier_starts: List<Outline> = [],
+  last_saved: Version? = none,
 }
   // These cover any method that's added later, too.
   claim every method except [catch_up] { keeps_all_frescoes(old @island, @island) }
@@ -33,24 +30,23 @@ pub type Ledger {
     if old @has_unsaved_work() { @has_unsaved_work() }
   }
 
-// `first_mark` has to be random, so that two tabs' marks differ.
-pub fn Ledger.new(take found: Found, first_mark: Mark) -> Ledger {
+pub fn Ledger.new(take found: Found, tab: TabId) -> Ledger {
   claim result.may_save() == (found is not :unreadable)
 
   Ledger {
     spares_the_save: found is :unreadable,
     island: if found is :saved(island) { island } else { Island() },
-    next_mark: first_mark,
+    tab,
   }
 }
 
 pub fn Ledger.may_save(self) -> Bool { not @spares_the_save }
-pub fn Ledger.has_unsaved_work(self) -> Bool { @unsaved is not none }
+pub fn Ledger.has_unsaved_work(self) -> Bool { @unsaved_since is not none }
 
 type StepKind = beat | visit | building
 
 pub fn Ledger.apply(edit self, index: Size, change: Change) {
-  claim never panics except ["deep recursion"]
+  claim never panics except ["deep recursion", Ledger.count_work]
   spec palaces = old @island.palaces
   spec is_accepted = index < palaces.size and is_fair(palaces[index], change)
   claim if is_accepted {
@@ -83,27 +79,30 @@ fn Ledger.take_step<E>(edit self, kind: StepKind, step: pure fn(edit Island) fai
   before = replace(edit @island, island)
   if kind == :building { @spares_the_save = false }
 
-  // A beat that's written over is just worked again. And until the player builds in it, a fresh
-  // start only stands in for a save that can't be read.
-  if kind != :beat and not @spares_the_save { @note_work(Outline(before)) }
+  // Until the player builds in it, a fresh start only stands in for a save that can't be read.
+  if kind == :beat or @spares_the_save { return }
+  if @unsaved_since is none { @unsaved_since = Outline(before) }
+  @count_work(before.version(), is_a_move: true)
 }
 
-fn Ledger.note_work(edit self, take start: Outline) {
-  if @has_unsaved_work() { return }
-  @island.set_marks(start.marks + [@next_mark])
-  @unsaved = Work { mark: @next_mark, start }
-  @next_mark = @next_mark +% 1
+fn Ledger.count_work(edit self, take version: Version, is_a_move: Bool) {
+  @work_count += 1
+  if is_a_move { version.moves[@tab] = @work_count } else { version.late_beats[@tab] = @work_count }
+  @island.set_version(version)
 }
 
 // Beats that can't be saved add up to frescoes and ships, so they count as work too.
 pub fn Ledger.note_failure(edit self) {
   claim @has_unsaved_work()
 
-  @note_work(Outline(@island))
+  if @has_unsaved_work() { return }
+  @unsaved_since = Outline(@island)
+  @count_work(@island.version(), is_a_move: false)
 }
 
 pub fn Ledger.note_saved(edit self) {
-  if @unsaved.take() is some(work) { @saved.push(work) }
+  @earlier_starts.push(@unsaved_since.take() else return)
+  @last_saved = @island.version()
 }
 
 // Every fresco and ship is still in its palace, wherever that now is.
@@ -130,25 +129,44 @@ pub fn Ledger.catch_up(edit self, take found: Found) -> Homes {
 
   @spares_the_save = found is :unreadable
   :saved(newest) = found else {
-    if not @has_unsaved_work() { self = Ledger(found, @next_mark) }
+    if not @has_unsaved_work() {
+      self = Ledger { ..Ledger(found, @tab), work_count: @work_count }
+    }
+
     return Homes()
   }
 
-  work = @take_missing_work(newest) else {
+  theirs = Outline(newest)
+  was_written_over = @last_saved is some(saved) and theirs.version.was_made_without(saved)
+  if not was_written_over and not @has_unsaved_work() {
     @island = newest
     return Homes()
   }
 
-  merged = merge(work.start, @island, newest)
+  merged = merge(@common_start(theirs), @island, newest)
+  moved = merged.homes.filter((index, home) => home != index)
+  version = theirs.version.joined_with(@island.version())
   @island = merged.island
-  if @island != newest { @note_work(Outline(newest)) }
-  merged.homes.filter((index, home) => home != index)
+  @unsaved_since = none
+  if was_written_over or @island != newest {
+    @unsaved_since = theirs
+    @count_work(version, is_a_move: not moved.is_empty())
+  }
+
+  moved
 }
 
-// Strikes out all the work that `newest` was made without, and returns the earliest.
-fn Ledger.take_missing_work(edit self, newest: Island) -> Work? {
-  (unsaved, marks) = (@unsaved.take(), newest.marks())
-  first = @saved.find_where(work => work.is_missing_from(marks)) else return unsaved
-  @saved.truncate(first + 1)
-  @saved.pop()
+// The latest save that this tab knows of, whose moves are in both its island and theirs. If the two
+// are unrelated, the tab's work is whatever it hasn't saved.
+fn Ledger.common_start(self, theirs: Outline) -> Outline {
+  mine = Outline(@island)
+  own_start = @unsaved_since else mine
+  var common: Outline? = none
+  for save in reverse [theirs, mine] + @earlier_starts + [own_start] {
+    is_shared =
+      mine.version.has_moves_of(save.version) and theirs.version.has_moves_of(save.version)
+    if is_shared and common?.version.has_moves_of(save.version) != true { common = save }
+  }
+
+  common else own_start
 }

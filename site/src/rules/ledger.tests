@@ -1,14 +1,17 @@
 import ./plan { Doors, Piece }
 import ./spot { Spot }
 
-// Two windows on one storage. Each only reads the other's save when it's told to hear.
+// Three windows on one storage. Each only reads another's save when it's told to hear.
 type Desk { windows: List<Ledger>, stored: Island }
 
 fn Desk.new() -> Desk {
   var island = Island()
   island.found_palace()
   for story in 0..2 { island.apply(1, :build(Spot(11, story), :storeroom)) }
-  Desk { windows: [Ledger(:saved(island), 0), Ledger(:saved(island), 1_000_000)], stored: island }
+  Desk {
+    windows: List.filled_by(3, window => Ledger(:saved(island), u32(window * 1_000_000))),
+    stored: island,
+  }
 }
 
 fn Desk.save(edit self, window: Size) {
@@ -27,7 +30,7 @@ fn Desk.hear(edit self, window: Size) {
 }
 
 fn Desk.settle(edit self) {
-  for window in [0, 1, 0] { @hear(window) }
+  for window in [0, 1, 2, 0, 1] { @hear(window) }
   expect @windows.all(ledger => ledger.island == @stored)
 }
 
@@ -35,10 +38,10 @@ fn doors_on_show(island: Island) -> Doors? {
   island.palaces[island.shown].plan().doors.get(Spot(10, 0))
 }
 
-type Side = Int where 0 <= it <= 1
+type Side = Int where 0 <= it <= 2
 type Event = move | beat(Side, has_room: Bool) | hear(Side)
 
-test "however late each window hears, the idle one undoes no move" (events: List<Event>) {
+test "however late each window hears, the idle ones undo no move" (events: List<Event>) {
   set_time_limit(120s)
   var desk = Desk(), moves = 0
   turns = [none, some(Doors.open), some(Doors.shut)]
@@ -78,6 +81,21 @@ test "any number of moves stay, though a window that heard none of them finds ro
   desk.apply(1, :work)
   desk.settle()
   expect doors_on_show(desk.stored) == doors and desk.stored.palaces.size == 2
+}
+
+test "two quick moves stay, though one idle window missed both and another the second" {
+  var desk = Desk()
+  desk.apply(0, :build(Spot(12, 0), :hall))
+  desk.hear(2)
+  desk.apply(0, each(Change.take_down(Spot(12, 0)), Change.build(Spot(12, 0), :porch)))
+  plan = copy desk.stored.palaces[1].plan()
+  for idle in [1, 2] {
+    desk.apply(idle, :work)
+    desk.hear(0)
+  }
+
+  desk.settle()
+  expect desk.stored.palaces.size == 2 and desk.stored.palaces[1].plan() == plan
 }
 
 test "two moves by hand at the same moment are both kept" {

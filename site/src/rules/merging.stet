@@ -1,18 +1,19 @@
 // Brings a tab's work into a save that was made without it.
 import ./commissions { Commission }
-import ./island { Island, Mark, keeps_all_frescoes, keeps_all_ships }
+import ./island { Island, keeps_all_frescoes, keeps_all_ships }
 import ./joining { join, keeps_moves }
 import ./palace { Palace, keeps_frescoes }
 import ./plan { Plan }
+import ./version { Version }
 
 // As much of an island as it takes to tell what the player has done since.
-pub data Outline { plans: List<Plan>, shown: Size, marks: List<Mark> }
+pub data Outline { plans: List<Plan>, shown: Size, version: Version }
 
 pub fn Outline.new(island: Island) -> Outline {
   Outline {
     plans: island.palaces.map(palace => copy palace.plan()),
     shown: island.shown,
-    marks: island.marks(),
+    version: island.version(),
   }
 }
 
