@@ -120,11 +120,16 @@ pub fn merge(start: Outline, mine: Island, newest: Island) -> Merged {
     prove is_kept(start, mine, index, merged.island, home)
   }
 
-  // The page follows work that has moved. Otherwise the other tab's visit comes before this one's.
+  // The page follows what the player has built, but not a copy that only has an idle tab's fresco.
+  // Otherwise the other tab's visit comes before this one's.
   shown = merged.homes[mine.shown]
   has_moved = shown != mine.shown and newest.palaces.get(shown) != merged.island.palaces[shown]
+  has_built = start.plans.get(mine.shown) != mine.palaces[mine.shown].plan()
   has_visited = mine.shown != start.shown
-  if has_moved or (has_visited and newest.shown == start.shown) { merged.island.visit(shown) }
+  if (has_moved and has_built) or (has_visited and newest.shown == start.shown) {
+    merged.island.visit(shown)
+  }
+
   merged
 }
 

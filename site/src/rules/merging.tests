@@ -42,10 +42,17 @@ test "work that clashes is shown as a further palace, with its doors, frescoes a
 test "two idle tabs' fresco is added once, even if its room is rebuilt in between" {
   start = built(court, [:hall], beats: 0)
   idle = built(start, [])
-  once = merge(Outline(start), idle, built(start, [:well])).island
+  var once = merge(Outline(start), idle, built(start, [:well])).island
   expect wings(once) == [[:well], [:hall]]
+  once.visit(2)
   newest = built(once, [each(Piece.hall, Piece.storeroom)])
   expect merge(Outline(start), idle, newest).island == newest
+}
+
+test "an idle tab's further palace doesn't take the player away from the one they're building" {
+  start = built(court, [:hall], beats: 0)
+  merged = merge(Outline(start), built(start, []), built(start, [:porch])).island
+  expect wings(merged) == [[:porch], [:hall]] and merged.shown == 1
 }
 
 test "a third tab's work joins the further palace that has the rest of it" {
