@@ -25,4 +25,8 @@ pub table refusal_reason(refusal: Refusal) -> Text {
   :no_doorway    => "Doors need a doorway, between a room and another room, a well or the court."
   :has_fresco    => "A finished fresco is never erased, so this has to stay a room."
   :no_doors_left => "The carpenters make another set of doors for every {jars_per_door_set} jars in store."
+  :out_of_date => "Another tab has changed this palace, so the draft can only be looked at or discarded."
+  :nothing_drafted => "The draft is the same as the palace, so there's nothing to build."
+  :painted_since => "A fresco has since been finished in each cell marked “!”. Put a room back there."
+  :short_of_doors(sets) => "It's {sets.with_noun("set", "sets")} of doors short. Remove some, or store more oil."
 }

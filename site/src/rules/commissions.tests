@@ -97,6 +97,7 @@ fn mirrored(change: Change) -> Change {
     :build(spot, piece) => :build(Spot(18 - spot.column, spot.story), piece)
     :take_down(spot) => :take_down(Spot(18 - spot.column, spot.story))
     :turn_doors(west) => :turn_doors(Spot(17 - west.column, west.story))
+    :build_draft(_) => panic("these games have no drafts")
     :work => :work
   }
 }

@@ -1,5 +1,6 @@
 // A palace at work: the masons change its plan, and the painters and porters follow the light.
 import json { Json }
+import ./draft { Draft }
 import ./light { Brightness, Daylight, least_bright }
 import ./oil { Jars, after_porters, capacity }
 import ./plan { Piece, Plan, Refusal, drops_only_loose_doors }
@@ -22,6 +23,7 @@ pub type Change =
   | build(spot: Spot, piece: Piece)
   | take_down(spot: Spot)
   | turn_doors(west: Spot)
+  | build_draft(draft: Draft)
   | work
 
 pub type Palace {
@@ -55,14 +57,16 @@ pub fn Palace.plan(self) -> read Plan { @daylight.plan }
 
 pub fn Palace.jar_count(self) -> Int { @jars.values().sum(count => Int(count)) }
 
-spec fn door_supply(palace: Palace) -> Int {
+pub spec fn door_supply(palace: Palace) -> Int {
   rulebook.door_sets(palace.jars.values().sum(count => Int(count)))
 }
+
+pub fn Palace.paid_door_sets(self) -> Int { free_door_sets + @jar_count() / jars_per_door_set }
 
 pub fn Palace.spare_door_sets(self) -> Int {
   claim result == max(door_supply(self) - @plan().doors.size, 0)
 
-  max(free_door_sets + @jar_count() / jars_per_door_set - @plan().doors.size, 0)
+  max(@paid_door_sets() - @plan().doors.size, 0)
 }
 
 pub spec fn keeps_frescoes(before: Palace, after: Palace) -> Bool {
@@ -131,12 +135,26 @@ pub spec fn is_fair(palace: Palace, change: Change) -> Bool {
     :take_down(spot) => rulebook.may_take_down(pieces, spot) and not palace.frescoes.has(spot)
     :turn_doors(west) =>
       rulebook.has_doorway(pieces, west) and (doors.has(west) or doors.size < door_supply(palace))
+    :build_draft(draft) => may_build_draft(palace, draft)
     :work => true
   }
 }
 
+spec fn may_build_draft(palace: Palace, draft: Draft) -> Bool {
+  has_room_for_frescoes = every spot, _ in palace.frescoes {
+    rulebook.is_room(draft.plan.pieces, spot)
+  }
+
+  hangs_no_doors = every west, _ in draft.plan.doors { palace.plan().doors.has(west) }
+  draft.start == palace.plan()
+    and draft.plan != palace.plan()
+    and has_room_for_frescoes
+    and (hangs_no_doors or draft.plan.doors.size <= door_supply(palace))
+}
+
 // The plan has changed as was asked, and in no other way.
 spec fn is_carried_out(change: Change, before: Plan, after: Plan) -> Bool {
+  if change is :build_draft(draft) { return after == draft.plan }
   has_pieces = every spot: Spot {
     after.pieces.get(spot) == match change {
       :build(built, piece) if built == spot => some(piece)
@@ -176,6 +194,9 @@ pub fn Palace.apply(edit self, change: Change) {
   claim if change != :work { clears_only_overfull_rooms(old self, self) }
   claim succeeds == is_fair(old self, change)
   claim if succeeds { is_carried_out(change, old @daylight.plan, @daylight.plan) }
+  claim if succeeds and change is :build_draft(draft) {
+    identical(self, (old self).as_drafted(draft))
+  }
 
   // Whatever the move, nobody gets doors that the oil hasn't paid for.
   claim @plan().doors.size <= max(old @plan().doors.size, door_supply(old self))
@@ -185,16 +206,36 @@ pub fn Palace.apply(edit self, change: Change) {
     :build(spot, piece) => plan.build(spot, piece)
     :take_down(spot) => plan.take_down(spot)
     :turn_doors(west) => plan.turn_doors(west)
+    :build_draft(draft) => return @build_draft(draft)
     :work => return @work()
   }
 
   if @frescoes.any((spot, _) => not plan.is_room(spot)) { fail Refusal.has_fresco }
   if plan.doors.size > @plan().doors.size and @spare_door_sets() == 0 { fail Refusal.no_doors_left }
 
+  self = @with_plan(plan)
+}
+
+fn Palace.build_draft(edit self, draft: Draft) {
+  if draft.objection(self) is some(refusal) { fail refusal }
+  self = @as_drafted(draft)
+}
+
+// What a draft shows, and what building it gives. One that can't be built may lack some frescoes.
+pub fn Palace.as_drafted(self, draft: Draft) -> Palace {
+  claim result.plan() == draft.plan
+
+  @with_plan(draft.plan.in_order())
+}
+
+fn Palace.with_plan(self, take plan: Plan) -> Palace {
   daylight = Daylight(plan)
-  @painters.retain((spot, _) => is_bright_room(daylight, spot))
-  @jars.retain((spot, count) => count <= capacity(daylight.plan, spot))
-  @daylight = daylight
+  Palace {
+    frescoes: @frescoes.filter((spot, _) => daylight.plan.is_room(spot)),
+    painters: @painters.filter((spot, _) => is_bright_room(daylight, spot)),
+    jars: @jars.filter((spot, count) => count <= capacity(daylight.plan, spot)),
+    daylight,
+  }
 }
 
 pub fn Palace.after(self, change: Change) -> Palace {

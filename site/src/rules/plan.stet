@@ -21,6 +21,10 @@ pub type Refusal =
   | no_doorway
   | has_fresco
   | no_doors_left
+  | out_of_date
+  | nothing_drafted
+  | painted_since
+  | short_of_doors(sets: Int)
 
 pub type Plan {
   pub readonly pieces: Pieces = Map(),
@@ -50,6 +54,15 @@ pub proof fn every_piece_stands_in_a_wing(plan: Plan) {
 }
 
 pub fn Plan.new() -> Plan { Plan {} }
+
+// Painters choose between rooms that tie by the order of the pieces, which is the order that they
+// were built in. This puts them in one that only depends on where they are.
+pub fn Plan.in_order(self) -> Plan {
+  claim result == self
+
+  spots = @pieces.keys().sorted_by(spot => spot.index())
+  Plan { pieces: Map.of(spots, spot => (spot, @pieces[spot])), doors: @doors }
+}
 
 // A room has a roof. Every other cell is open, whether it's a light well, the court or the air.
 pub fn Plan.is_room(self, spot: Spot) -> Bool {
