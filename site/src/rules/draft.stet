@@ -1,12 +1,46 @@
 // A plan that's only on paper, and what stands in the way of building it.
-import ./palace { Palace, door_supply, is_fair }
+import ./palace { Change, Palace, door_supply, is_carried_out, is_fair }
 import ./plan { Plan, Refusal }
+import ./rulebook
 import ./spot { Spot }
 
 // `start` is the palace's plan when the draft began.
 pub data Draft { start: Plan, plan: Plan }
 
 pub fn Draft.is_out_of_date(self, palace: Palace) -> Bool { @start != palace.plan() }
+
+// The rules are those of a move, with the real palace's frescoes, except that doors cost nothing.
+spec fn is_fair_step(draft: Draft, palace: Palace, step: Change) -> Bool {
+  pieces = draft.plan.pieces
+  draft.start == palace.plan() and match step {
+    :build(spot, piece) =>
+      rulebook.may_build(pieces, spot, piece) and not (piece == :well and palace.frescoes.has(spot))
+    :take_down(spot) => rulebook.may_take_down(pieces, spot) and not palace.frescoes.has(spot)
+    :turn_doors(west) => rulebook.has_doorway(pieces, west)
+    :build_draft(_) | :work => false
+  }
+}
+
+pub fn Draft.after(self, palace: Palace, step: Change) -> Draft {
+  claim succeeds == is_fair_step(self, palace, step)
+  claim if succeeds { identical(result.start, @start) and is_carried_out(step, @plan, result.plan) }
+
+  if @is_out_of_date(palace) { fail Refusal.out_of_date }
+  var plan = copy @plan
+  match step {
+    :build(spot, piece) => plan.build(spot, piece)
+    :take_down(spot) => plan.take_down(spot)
+    :turn_doors(west) => plan.turn_doors(west)
+    :build_draft(_) | :work => panic("no tool takes this step")
+  }
+
+  // Only the step's own cell is judged, so that drafting goes on while a fresco lacks its room.
+  if step is :build(spot, _) | :take_down(spot) {
+    if palace.frescoes.has(spot) and not plan.is_room(spot) { fail Refusal.has_fresco }
+  }
+
+  Draft { ..self, plan }
+}
 
 // The cells that have a fresco, and in the draft a well or nothing.
 pub fn Draft.clashes(self, palace: Palace) -> List<Spot> {

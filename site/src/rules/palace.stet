@@ -153,7 +153,7 @@ spec fn may_build_draft(palace: Palace, draft: Draft) -> Bool {
 }
 
 // The plan has changed as was asked, and in no other way.
-spec fn is_carried_out(change: Change, before: Plan, after: Plan) -> Bool {
+pub spec fn is_carried_out(change: Change, before: Plan, after: Plan) -> Bool {
   if change is :build_draft(draft) { return after == draft.plan }
   has_pieces = every spot: Spot {
     after.pieces.get(spot) == match change {

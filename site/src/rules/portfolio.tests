@@ -1,0 +1,97 @@
+import ./plan { Piece, Refusal }
+import ./sketch { plan_from }
+import ./spot { Spot }
+
+fn painted(take palace: Palace) -> Palace {
+  for _ in 0..15 { palace.apply(:work) }
+  palace
+}
+
+fn opened(palace: Palace) -> Portfolio {
+  var portfolio = Portfolio()
+  portfolio.open(0, palace)
+  portfolio
+}
+
+fn drafted(portfolio: Portfolio) -> Plan { (portfolio.draft(0) else panic("none is open")).plan }
+
+test "a draft may hang any number of doors, and Undo goes back through every step" {
+  palace = Palace(plan_from(". . . H H H H"))
+  var portfolio = opened(palace)
+  for step in 0..1204 {
+    portfolio.take_step(0, palace, :turn_doors(Spot(10 + step % 4, 0)))
+  }
+
+  expect drafted(portfolio) == plan_from(". . ./H/H/H/H")
+  for _ in 0..1204 { portfolio.undo(0, palace) }
+  expect drafted(portfolio) == palace.plan() and not portfolio.can_undo(0, palace)
+}
+
+test "a fresco that's finished under a drafted well only stops steps that leave it no room" {
+  bare = Palace(plan_from(". . . H"))
+  (palace, room) = (painted(bare), Spot(11, 0))
+  var portfolio = opened(bare)
+  portfolio.take_step(0, bare, :build(room, :well))
+  expect portfolio.take_step(0, palace, :take_down(room)) fails Refusal.has_fresco
+  portfolio.take_step(0, palace, :build(Spot(12, 0), :hall))
+  portfolio.take_step(0, palace, :build(room, :porch))
+  expect portfolio.take_step(0, palace, :build(room, :well)) fails Refusal.has_fresco
+  expect drafted(portfolio) == plan_from(". . . P H")
+}
+
+test "a draft that's out of date can't be changed" {
+  palace = Palace(Plan())
+  var portfolio = opened(palace)
+  for column in [11, 12] {
+    portfolio.take_step(0, palace, :build(Spot(column, 0), :hall))
+  }
+
+  portfolio.undo(0, palace)
+  changed = Palace(plan_from("P . . ."))
+  expect portfolio.take_step(0, changed, :build(Spot(12, 0), :well)) fails Refusal.out_of_date
+  if each(true, false) { portfolio.undo(0, changed) } else { portfolio.redo(0, changed) }
+  expect drafted(portfolio) == plan_from(". . . H")
+}
+
+// These are few, so that steps often meet in one cell.
+type Near = Int where 0 <= it <= 1
+type Deed = build(Near, Near, Piece) | take_down(Near, Near) | turn_doors(Near) | undo | redo | open
+
+test "a draft is a list of the palaces that the same moves would give, and a place in it" (
+  deeds: [Deed; 30],
+) {
+  set_time_limit(120s)
+  palace = painted(Palace(plan_from(". . . H")))
+  var portfolio = opened(palace), stages: List<Palace> = [palace], at = 0
+  for deed in deeds {
+    step: Change? = match deed {
+      :build(east, story, piece) => :build(Spot(11 + east, story), piece)
+      :take_down(east, story) => :take_down(Spot(11 + east, story))
+      :turn_doors(east) => :turn_doors(Spot(10 + east, 0))
+      else => none
+    }
+
+    if deed == :open { portfolio.open(0, palace) }
+    if deed == :undo {
+      portfolio.undo(0, palace)
+      at = max(at - 1, 0)
+    } else if deed == :redo {
+      portfolio.redo(0, palace)
+      at = min(at + 1, stages.size - 1)
+    } else if step is some(change) {
+      next = stages[at].after(change) catch refusal {
+        expect portfolio.take_step(0, palace, change) fails refusal
+        continue
+      }
+
+      portfolio.take_step(0, palace, change)
+      at += 1
+      stages.truncate(at)
+      stages.push(next)
+    }
+
+    expect drafted(portfolio) == stages[at].plan()
+    expect portfolio.can_undo(0, palace) == (at > 0)
+    expect portfolio.can_redo(0, palace) == (at < stages.size - 1)
+  }
+}
