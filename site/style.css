@@ -10,6 +10,7 @@
   --popover: light-dark(#fffaee, #241e1b);
   --red: #a8351f;
   --soot: #2b211f;
+  --blueprint: #123c69;
   --radius: 6px;
   --font-heading: "Iowan Old Style", "Palatino Linotype", Palatino, Georgia, serif;
 }
@@ -31,6 +32,7 @@ main > header {
 }
 
 main > header > [aria-pressed="true"] { background: var(--gold) }
+main > header > .draft:disabled { background: var(--blueprint); color: white; opacity: 1 }
 
 h1 {
   margin: 0 auto 0 0;
@@ -73,8 +75,8 @@ h1 {
 
 /* On a phone, the title shares a line with the menu, and the tally with the other buttons. */
 @media (max-width: 40rem) {
-  main > header { display: grid; grid-template-columns: 1fr repeat(3, auto); gap: 0; padding-block: 0.4rem 0.1rem }
-  main > header > .palace-menu { grid-area: 1 / 2 / 2 / 5 }
+  main > header { display: grid; grid-template-columns: 1fr repeat(4, auto); gap: 0; padding-block: 0.4rem 0.1rem }
+  main > header > .palace-menu { grid-area: 1 / 2 / 2 / 6 }
   h1 { font-size: 1.2rem }
   .tally { gap: 0.6rem; margin: 0; font-size: 0.9rem }
 }

@@ -1,6 +1,9 @@
 // Palace of Light Wells: build a Cretan palace, and watch it map its own daylight.
 import icons { Icon }
+import widgets/dialog
 import widgets/toasts
+import ./draft_bar { DraftBar }
+import ./drafts
 import ./herald { Herald }
 import ./keys
 import ./masthead { Masthead }
@@ -23,7 +26,9 @@ view Page() {
     <Masthead/>
     <Herald/>
     <Stage/>
+    if drafts.is_open { <DraftBar/> }
     <Workbench/>
+    <dialog.ConfirmDialog/>
     <toasts.ToastList>
       view icon(kind) {
         <Icon name={if kind == :error { icons.triangle_alert } else { icons.sailboat }}/>

@@ -1,4 +1,5 @@
 // The tool that's in the player's hand, and where it's aimed.
+import ./drafts
 import ./palaces
 import ./rules/palace { Change, Palace }
 import ./rules/plan { Refusal }
@@ -16,16 +17,16 @@ var click: Click? = none
 
 pub live intent = intent_at(@aim)
 pub live prospect = foresee()
-pub live foreseen = if @prospect is :changed(palace) { palace } else { palaces.palace }
+pub live foreseen = if @prospect is :changed(palace) { palace } else { drafts.pictured }
 
-fn intent_at(target: Aim?) -> Change? { @tool.change_at(palaces.palace.plan(), try target) }
+fn intent_at(target: Aim?) -> Change? { @tool.change_at(drafts.pictured.plan(), try target) }
 
 fn foresee() -> Prospect {
   change = @intent else return :nothing
 
   // After a click, the page shows what it did and not what a second one would do.
   if @click?.was_refused == false { return :nothing }
-  Prospect.changed(palaces.palace.after(change)) catch refusal {
+  Prospect.changed(drafts.pictured_after(change)) catch refusal {
     if is_worth_saying(refusal, @click is not none) { :refused(refusal) } else { :nothing }
   }
 }
@@ -50,7 +51,49 @@ pub fn take_aim(target: Aim?) {
 pub fn use_tool() {
   change = @intent else return
   @click = Click { change, was_refused: false }
-  palaces.apply(change) catch _ { @click = Click { change, was_refused: true } }
+  make(change) catch _ { @click = Click { change, was_refused: true } }
+}
+
+fn make(change: Change) {
+  if drafts.is_open { drafts.take_step(change) } else { palaces.apply(change) }
+}
+
+// A finger or the keys leave the aim where it was, and a preview there would look like the very
+// piece that's just gone.
+fn show_what_was_done() { @click = @intent.map(change => Click { change, was_refused: false }) }
+
+pub fn open_draft() {
+  drafts.open()
+  Window.focus("moving")
+}
+
+pub fn undo() {
+  drafts.undo()
+  show_what_was_done()
+}
+
+pub fn redo() {
+  drafts.redo()
+  show_what_was_done()
+}
+
+pub fn build_draft() {
+  drafts.build()
+  leave_draft()
+}
+
+pub action discard_draft() {
+  skip if running
+
+  await drafts.discard()
+  leave_draft()
+}
+
+// The button that had the focus has gone.
+fn leave_draft() {
+  if drafts.is_open { return }
+  show_what_was_done()
+  Window.focus("moving")
 }
 
 pub fn begin_new_palace() {

@@ -24,12 +24,20 @@ pub fn aim_at(camera: Placement, screen_x: F64, screen_y: F64) -> Aim? {
 }
 
 // Shows the whole palace, and the cells that could be built next. It widens by several cells at a
-// time, so that it seldom moves under someone who's building.
-pub fn fit(plan: Plan, width: F64, height: F64) -> Placement {
-  spots = plan.pieces.keys()
+// time, so that it seldom moves under someone who's building. A draft is shown together with what
+// it takes down, and starts with room for a longer wing.
+pub fn fit(plan: Plan, width: F64, height: F64, drafted: Plan? = none) -> Placement {
+  spots = plan.pieces.keys() + (drafted?.pieces.keys() else [])
   reach = spots.map(spot => (spot.column - column_count / 2).abs()).max() else 0
   top = spots.map(spot => Int(spot.story)).max() else 0
-  columns = if reach < 4 { 9 } else if reach < 6 { 13 } else { column_count - 2 }
+  columns = if reach < 4 and drafted is none {
+    9
+  } else if reach < 6 {
+    13
+  } else {
+    column_count - 2
+  }
+
   stories = if top < 3 { 4 } else { story_count }
 
   across = width / ((F64(columns) + 0.4) * cell_width)

@@ -3,7 +3,7 @@ import ./art/cutaway { draw_ghost }
 import ./art/overlays
 import ./art/pen { Pen }
 import ./builder
-import ./palaces
+import ./drafts
 import ./rules/spot { Spot, all_spots }
 
 pub var shows_light_map = false
@@ -14,7 +14,8 @@ live building_sites = find_building_sites()
 
 fn find_building_sites() -> List<Spot> {
   piece = builder.tool.piece else return []
-  plan = palaces.palace.plan()
+  if drafts.objection == :out_of_date { return [] }
+  plan = drafts.pictured.plan()
   all_spots.filter(spot => not plan.pieces.has(spot) and plan.objection(spot, piece) is none)
 }
 
@@ -27,7 +28,7 @@ pub fn draw_guides(pen: Pen, seconds: F64) {
   }
 
   if @shows_light_map { overlays.draw_light_map(pen, daylight) }
-  overlays.draw_light_changes(pen, palaces.palace.daylight, daylight)
+  overlays.draw_light_changes(pen, drafts.pictured.daylight, daylight)
 }
 
 fn draw_target(pen: Pen, spot: Spot) {

@@ -58,3 +58,33 @@ pub fn readout(tab: BrowserTab) -> List<Text> { tab.texts(css(".readout > *")) }
 pub fn stored_island(tab: BrowserTab) -> Text {
   tab.stored(:unsent, "island") else panic("nothing was saved")
 }
+
+pub fn draft_on_empty_court() -> BrowserTab {
+  tab = open_empty_court()
+  tab.click("Draft")
+  wait(frame)
+  tab
+}
+
+// Uses a tool by the keys, so it works however far the picture has widened. `east` counts as the
+// ticket's cases do, so 1 is the cell beside the court. Doors go in the cell's east wall.
+pub fn at(tab: BrowserTab, tool: Str, east: Int, story: Int = 0) {
+  tab.click(tool)
+
+  // A pointer that leaves the picture drops the aim, and the first arrow then starts it afresh.
+  tab.point_at(stage, 1, 1)
+  tab.hover(css(".readout"))
+  across = if east > 0 { "right ".repeat(east) } else { "right " + "left ".repeat(1 - east) }
+  press_all(tab, across + "up ".repeat(story) + "enter")
+}
+
+// The light that the trace gives for each of these cells, or none if there's nothing in it.
+pub fn lights(tab: BrowserTab, cells: [Int], story: Int = 0) -> List<Int?> {
+  cells.map(east => {
+    at(tab, "Look", east, story)
+    (try readout(tab)[0].cut_text("light ").1).cut(',').0.to_int()
+  })
+}
+
+pub fn forecast(tab: BrowserTab) -> Text { tab.texts(css(".forecast")).join("") }
+pub fn verdict(tab: BrowserTab) -> Text { tab.texts(css(".verdict")).join("") }

@@ -2,6 +2,7 @@
 import icons { Icon }
 import widgets/menus
 import ./builder
+import ./drafts
 import ./guides
 import ./help { Help }
 import ./palaces
@@ -15,6 +16,10 @@ pub view Masthead() {
     <h1>"Palace of Light Wells"</h1>
     <Tally/>
     <PalaceMenu/>
+    <button class="ghost draft" disabled={drafts.is_open} on.click={builder.open_draft()}>
+      <Icon name={icons.drafting_compass}/>
+      "Draft"
+    </button>
     <button
       class="ghost"
       aria-label="Light map"

@@ -79,7 +79,8 @@ fn take_up(take found: Found) -> Homes {
   homes
 }
 
-pub fn apply(change: Change) {
+// Changes the palace on show, and returns its place, which a merge may just have changed.
+pub fn apply(change: Change) -> ignorable Size {
   (shown_before, earned_before) = (@shown, copy @earned)
   index = catch_up().get(shown_before) else shown_before
   @held.apply(index, change)
@@ -91,6 +92,8 @@ pub fn apply(change: Change) {
       toasts.show("{commission.title} is earned. A ship sails in.")
     }
   }
+
+  index
 }
 
 pub fn visit(index: Size) {

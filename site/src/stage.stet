@@ -7,6 +7,7 @@ import ./art/court { mid_leap_seconds }
 import ./art/life { draw_life }
 import ./art/scene { Still, paint_still, prepare }
 import ./builder
+import ./drafts
 import ./guides { draw_guides }
 import ./palaces
 import ./viewport
@@ -15,7 +16,7 @@ var pointers = gestures.Pointers()
 
 live still = Still {
   frame: viewport.frame,
-  palace: palaces.palace,
+  palace: drafts.pictured,
   ship_count: palaces.earned.size,
 }
 
@@ -40,7 +41,7 @@ fn animate(canvas: HTMLCanvasElement) {
     is_calm = Window.matches_media("(prefers-reduced-motion: reduce)")
     seconds = if is_calm { mid_leap_seconds } else { now / 1000.0 }
     pen = prepare(canvas, viewport.frame)
-    draw_life(pen, palaces.palace, seconds)
+    draw_life(pen, drafts.pictured, seconds)
     draw_guides(pen, seconds)
   }
 }
@@ -62,12 +63,14 @@ fn turn_wheel(event: PointerEvent) {
 }
 
 pub view Stage() {
+  live subject = if drafts.is_open { "A draft of {palaces.name}" } else { palaces.name }
+
   <div class="stage">
     <canvas id="still" aria-hidden="true" on.mount={await keep_painted(element)}></canvas>
     <canvas
       id="moving"
       role="application"
-      aria-label="{palaces.name}, cut away. Aim with the arrows, and use the tool with Enter."
+      aria-label="{@subject}, cut away. Aim with the arrows, and use the tool with Enter."
       tabindex="0"
       on.keydown.enter.prevent={if not event.repeat { builder.use_tool() }}
       on.keydown.space.prevent={if not event.repeat { builder.use_tool() }}

@@ -3,6 +3,7 @@ import extra/gestures { Motion, Placement }
 import extra/zoomable/zoom { Extent, Zoom, drawn_at }
 import ./art/scene { Frame }
 import ./camera { cell_height, cell_width, fit, left_of, top_of }
+import ./drafts
 import ./palaces
 import ./rules/spot { Spot }
 
@@ -14,7 +15,7 @@ var height = 1.0
 var pixel_ratio = 1.0
 var closeup = Zoom()
 
-pub live overview = fit(palaces.palace.plan(), @width, @height)
+pub live overview = fit(palaces.palace.plan(), @width, @height, drafted: drafts.current?.plan)
 live most_zoom = max(largest_scale / @overview.scale, 1.0)
 live across = Extent(@width, @width)
 live down = Extent(@height, @height)

@@ -3,6 +3,7 @@ import browser
 import icons { Icon }
 import ./art/emblems { paint_emblem }
 import ./builder
+import ./drafts
 import ./palaces
 import ./reading { fate, headline, route }
 import ./tools { Tool }
@@ -37,9 +38,17 @@ view ToolButton(tool: Tool) {
     }
     {tool.label}
     if tool == :doors {
-      <small class="spare">"{palaces.palace.spare_door_sets()} left"</small>
+      <small class="spare">{door_supply()}</small>
     }
   </button>
+}
+
+// A draft's doors are counted against the real palace's oil.
+fn door_supply() -> Text {
+  draft = drafts.current else return "{palaces.palace.spare_door_sets()} left"
+  short = draft.door_sets_short(palaces.palace)
+  if short > 0 { return "{short} short" }
+  "{max(palaces.palace.paid_door_sets() - draft.plan.doors.size, 0)} left"
 }
 
 view Readout() {

@@ -45,7 +45,7 @@ pub type Palace {
 
 pub Palace is Json
 
-fn is_bright_room(daylight: Daylight, spot: Spot) -> Bool {
+pub fn is_bright_room(daylight: Daylight, spot: Spot) -> Bool {
   claim result == (rulebook.is_room(daylight.plan.pieces, spot) and daylight.at(spot) >= 5)
 
   daylight.plan.is_room(spot) and daylight.at(spot) >= least_bright
