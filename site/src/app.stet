@@ -12,9 +12,10 @@ import ./rules/rulebook
 import ./stage { Stage }
 import ./workbench { Workbench }
 
-// Every handler and task saves through one function, and only after looking for a newer save.
-claim never uses Storage.set except [palaces.save]
-claim before Storage.set(_, _, _) { palaces.catch_up returned _ or palaces.take_up returned _ }
+// Every handler and task saves the palaces through one function, and only after looking for a newer
+// save. The only other write is of the drafts, to this tab's own storage.
+claim never uses Storage.set except [palaces.save, drafts.keep]
+claim before palaces.save() { palaces.catch_up returned _ or palaces.take_up returned _ }
 
 // The rulebook can only judge the code while the code doesn't lean on it. The exception is for
 // Plan's claim about doors, which is tested whenever a save is read.

@@ -1,10 +1,17 @@
 // This tab's drafts. While the palace on show has one, the picture and the tools go by that.
+import json
+import router
 import widgets/dialog
+import widgets/toasts
 import ./palaces
+import ./rules/merging { Homes }
 import ./rules/palace { Change, Palace }
-import ./rules/portfolio { Portfolio }
+import ./rules/portfolio { Kept, Portfolio }
 
-var portfolio = Portfolio()
+const storage_key = "drafts"
+
+var portfolio = Portfolio(kept: read_kept() else Kept {})
+var is_unkept = false
 
 pub live current = @portfolio.draft(palaces.shown)
 pub live is_open = @current is not none
@@ -24,16 +31,56 @@ pub fn pictured_after(change: Change) -> Palace {
   palaces.palace.as_drafted(draft.after(palaces.palace, change))
 }
 
-pub fn open() { @portfolio.open(palaces.shown, palaces.palace) }
-pub fn take_step(step: Change) { @portfolio.take_step(palaces.shown, palaces.palace, step) }
-pub fn undo() { @portfolio.undo(palaces.shown, palaces.palace) }
-pub fn redo() { @portfolio.redo(palaces.shown, palaces.palace) }
+// Returns none if there are drafts that can't be read.
+fn read_kept() -> Kept? {
+  json.try_decode<Kept>(Storage.get(:session, storage_key) else return Kept {})
+}
+
+// The session's storage is this tab's alone. The last draft's text is removed and not written over,
+// since that works even while the storage is full.
+fn keep() {
+  claim before Storage.set(area, _, _) { area == :session }
+
+  kept = @portfolio.kept()
+  text = if kept.drafts.is_empty() { none } else { some(json.encode(kept)) }
+  @is_unkept = not Storage.set(:session, storage_key, text) and text is not none
+}
+
+pub fn open() {
+  @portfolio.open(palaces.shown, palaces.palace)
+  keep()
+}
+
+pub fn take_step(step: Change) {
+  @portfolio.take_step(palaces.shown, palaces.palace, step)
+  keep()
+}
+
+pub fn undo() {
+  @portfolio.undo(palaces.shown, palaces.palace)
+  keep()
+}
+
+pub fn redo() {
+  @portfolio.redo(palaces.shown, palaces.palace)
+  keep()
+}
+
+pub fn follow(homes: Homes) {
+  @portfolio.follow(homes)
+  keep()
+}
+
+fn close(index: Size) {
+  @portfolio.close(index)
+  keep()
+}
 
 // A refusal needs no answer here, since the page always shows the objection.
 pub fn build() {
   draft = copy @current else return
   index = palaces.apply(:build_draft(draft)) catch _ { return }
-  @portfolio.close(index)
+  close(index)
 }
 
 pub fn discard() {
@@ -50,5 +97,36 @@ pub fn discard() {
   }
 
   // Another tab may have put another palace on show meanwhile.
-  if @portfolio.draft(index) == draft { @portfolio.close(index) }
+  if @portfolio.draft(index) == draft { close(index) }
+}
+
+task keep_trying {
+  run while @is_unkept
+
+  loop {
+    await sleep(500ms)
+    keep()
+  }
+}
+
+task guard_unkept_drafts {
+  run while @is_unkept
+
+  await router.ask_before_leaving("Your draft couldn't be kept. Leave anyway?")
+}
+
+task report_unkept_drafts {
+  run while @is_unkept
+
+  // Unlike a plain toast, this one goes when the task stops.
+  _ = await toasts.show_with_button(
+    "Your draft couldn't be kept on this device, so a reload would lose it.",
+    "OK",
+    kind: :error,
+    duration: 0s,
+  )
+}
+
+task report_unreadable_drafts {
+  if read_kept() is none { toasts.show("This tab's drafts couldn't be read.", kind: :error) }
 }

@@ -3,6 +3,7 @@ import json
 import router
 import storage
 import widgets/toasts
+import ./drafts
 import ./rules/island { Island, palace_name }
 import ./rules/ledger { Found, Ledger }
 import ./rules/merging { Homes }
@@ -40,7 +41,7 @@ fn found_in(stored: Text?) -> Found {
   :saved(json.try_decode<Island>(text) else return :unreadable)
 }
 
-// This is the only way to save, as app.stet claims.
+// This is the only way to save the palaces, as app.stet claims.
 fn save() {
   claim before Storage.set(_, _, _) { last Ledger.may_save returned true }
 
@@ -69,6 +70,7 @@ fn catch_up() -> Homes {
 fn take_up(take found: Found) -> Homes {
   homes = @held.catch_up(found)
   @known_text = stored_text()
+  if not homes.is_empty() { drafts.follow(homes) }
   for index, home in homes {
     toasts.show(
       "Another tab saved first, so this tab's {palace_name(index)} is kept as {palace_name(home)}.",

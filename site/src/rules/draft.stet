@@ -1,4 +1,5 @@
 // A plan that's only on paper, and what stands in the way of building it.
+import json { Json }
 import ./palace { Change, Palace, door_supply, is_carried_out, is_fair }
 import ./plan { Plan, Refusal }
 import ./rulebook
@@ -6,6 +7,8 @@ import ./spot { Spot }
 
 // `start` is the palace's plan when the draft began.
 pub data Draft { start: Plan, plan: Plan }
+
+pub Draft is Json
 
 pub fn Draft.is_out_of_date(self, palace: Palace) -> Bool { @start != palace.plan() }
 

@@ -1,7 +1,9 @@
 // One tab's drafts, at most one for each palace, and the steps that led to them. Nothing here can
 // change a palace.
+import json { Json }
 import extra/undo { History }
 import ./draft { Draft }
+import ./merging { Homes }
 import ./palace { Change, Palace }
 import ./plan { Plan }
 
@@ -11,7 +13,20 @@ type Sheet { draft: Draft, steps: History<Plan> = History<Plan>.new(max_steps: S
 // Drafts are filed under their palace's place on the island.
 pub type Portfolio { sheets: Map<Size, Sheet> = Map() }
 
-pub fn Portfolio.new() -> Portfolio { Portfolio {} }
+// What outlasts a reload, which the steps don't.
+pub data Kept { drafts: Map<Size, Draft> = Map() }
+
+pub Kept is Json { is_saved = true }
+
+pub fn Portfolio.new(kept: Kept = Kept {}) -> Portfolio {
+  Portfolio {
+    sheets: Map.of(kept.drafts.keys(), index => (index, Sheet { draft: kept.drafts[index] })),
+  }
+}
+
+pub fn Portfolio.kept(self) -> Kept {
+  Kept { drafts: Map.of(@sheets.keys(), index => (index, copy @sheets[index].draft)) }
+}
 
 pub fn Portfolio.draft(self, index: Size) -> Draft? { (try @sheets.get(index)).draft }
 
@@ -21,6 +36,17 @@ pub fn Portfolio.open(edit self, index: Size, palace: Palace) {
 }
 
 pub fn Portfolio.close(edit self, index: Size) { @sheets.swap_remove(index) }
+
+// Each draft goes where a merge has put its palace, which may be a place that another has just
+// left.
+pub fn Portfolio.follow(edit self, homes: Homes) {
+  var sheets = @sheets.filter((index, _) => not homes.has(index))
+  for index, home in homes {
+    if @sheets.get(index) is some(sheet) { sheets[home] = sheet }
+  }
+
+  @sheets = sheets
+}
 
 pub fn Portfolio.take_step(edit self, index: Size, palace: Palace, step: Change) {
   claim if fails { identical(self, old self) }

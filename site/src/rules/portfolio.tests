@@ -53,6 +53,20 @@ test "a draft that's out of date can't be changed" {
   expect drafted(portfolio) == plan_from(". . . H")
 }
 
+test "drafts follow their palaces, with their steps, even into each other's places" {
+  palaces = [". . .", ". . . H", ". . . P"].map(sketch => Palace(plan_from(sketch)))
+  var portfolio = Portfolio()
+  for index, palace in palaces {
+    portfolio.open(index, palace)
+    portfolio.take_step(index, palace, :build(Spot(7, 0), :hall))
+  }
+
+  drafts = [0, 1, 2].map(index => portfolio.draft(index))
+  portfolio.follow(Map.of_pairs([(Size(1), Size(2)), (Size(2), Size(3)), (Size(4), Size(5))]))
+  expect [0, 2, 3].map(index => portfolio.draft(index)) == drafts
+  expect portfolio.kept().drafts.size == 3 and portfolio.can_undo(3, palaces[2])
+}
+
 // These are few, so that steps often meet in one cell.
 type Near = Int where 0 <= it <= 1
 type Deed = build(Near, Near, Piece) | take_down(Near, Near) | turn_doors(Near) | undo | redo | open
