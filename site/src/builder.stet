@@ -60,7 +60,9 @@ fn make(change: Change) {
 
 // A finger or the keys leave the aim where it was, and a preview there would look like the very
 // piece that's just gone.
-fn show_what_was_done() { @click = @intent.map(change => Click { change, was_refused: false }) }
+fn show_what_was_done() {
+  @click = @intent.map(change => Click { change, was_refused: false })
+}
 
 pub fn open_draft() {
   drafts.open()

@@ -11,7 +11,9 @@ pub view DraftBar() {
     <div class="words" role="status">
       <Forecast/>
       if drafts.objection is some(refusal) {
-        <p class="verdict" class.obstacle={refusal != :nothing_drafted}>{refusal_reason(refusal)}</p>
+        <p class="verdict" class.obstacle={refusal != :nothing_drafted}>
+          {refusal_reason(refusal)}
+        </p>
       } else {
         <p class="verdict">"Ready to build. Until then, it's only on paper."</p>
       }
@@ -26,7 +28,11 @@ pub view DraftBar() {
         <span>"Redo"</span>
       </button>
       <button on.click={builder.discard_draft()}>"Discard"</button>
-      <button class="build" disabled={drafts.objection is not none} on.click={builder.build_draft()}>
+      <button
+        class="build"
+        disabled={drafts.objection is not none}
+        on.click={builder.build_draft()}
+      >
         "Build it"
       </button>
     </div>
@@ -37,6 +43,7 @@ view Forecast() {
   live shaded = frescoes_shaded(palaces.palace, drafts.pictured.daylight)
 
   light = drafts.pictured.daylight
+
   <p class="forecast">
     <strong>"Draft: "</strong>
     "{rooms_in(light, :bright)} bright, {rooms_in(light, :dim)} dim and {rooms_in(light, :dark)} dark. "

@@ -128,5 +128,7 @@ task report_unkept_drafts {
 }
 
 task report_unreadable_drafts {
-  if read_kept() is none { toasts.show("This tab's drafts couldn't be read.", kind: :error) }
+  if read_kept() is none {
+    toasts.show("This tab's drafts couldn't be read.", kind: :error)
+  }
 }

@@ -21,7 +21,7 @@ fn find_building_sites() -> List<Spot> {
 
 pub fn draw_guides(pen: Pen, seconds: F64) {
   daylight = builder.foreseen.daylight
-  for spot in @building_sites { overlays.draw_building_site(pen, spot) }
+  for spot in @building_sites { overlays.draw_building_site(pen, spot, drafts.is_open) }
   if builder.aim is some(aim) {
     draw_target(pen, aim.spot)
     if daylight.plan.is_inside(aim.spot) { overlays.draw_ray(pen, daylight, aim.spot, seconds) }

@@ -1,9 +1,11 @@
 // Puts a cell's light into words: how much it has, how that gets there, and what comes of it.
+import ./rules/draft { Draft }
 import ./rules/light { Daylight, Passage, band_of, full_daylight, passage }
 import ./rules/motifs { motif_for }
 import ./rules/oil { capacity }
 import ./rules/palace { Palace }
 import ./rules/plan { Piece }
+import ./rules/revisions { revisions }
 import ./rules/spot { Spot }
 
 table cell_name(piece: Piece?) -> Str {
@@ -76,6 +78,19 @@ pub fn fate(palace: Palace, spot: Spot) -> Text {
     :bright => "Bright enough for a fresco."
     :dim => "Too dim to paint, and too light for oil."
     :dark => "Dark enough for oil: {jars}."
+  }
+}
+
+// The words for a cell's mark in a draft, if it has one.
+pub fn revision_note(palace: Palace, draft: Draft, spot: Spot) -> Text? {
+  if draft.clashes(palace).has(spot) {
+    return "A fresco has been finished here, so it needs a room."
+  }
+
+  match try revisions(palace.plan().pieces, draft.plan.pieces).get(spot) {
+    :added => "Added in the draft."
+    :changed => "Changed in the draft."
+    :removed => "Removed in the draft."
   }
 }
 

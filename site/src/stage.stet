@@ -16,8 +16,9 @@ var pointers = gestures.Pointers()
 
 live still = Still {
   frame: viewport.frame,
-  palace: drafts.pictured,
+  palace: palaces.palace,
   ship_count: palaces.earned.size,
+  draft: drafts.current,
 }
 
 fn keep_painted(canvas: HTMLCanvasElement) {

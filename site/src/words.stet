@@ -14,19 +14,19 @@ pub table tool_hint(tool: Tool) -> Str {
 }
 
 pub table refusal_reason(refusal: Refusal) -> Text {
-  :over_court    => "The court stays open, for the bull-leapers."
-  :too_high      => "Six stories are as high as the masons dare to go."
-  :too_far       => "The hilltop ends here."
-  :unsupported   => "Build next to the palace on the ground, or on top of it."
-  :too_heavy     => "A porch's columns can carry only another porch."
-  :already_built => "That's already here."
-  :nothing_there => "There's nothing here to take down."
-  :holds_others  => "Take down what's above and beyond it first."
-  :no_doorway    => "Doors need a doorway, between a room and another room, a well or the court."
-  :has_fresco    => "A finished fresco is never erased, so this has to stay a room."
-  :no_doors_left => "The carpenters make another set of doors for every {jars_per_door_set} jars in store."
-  :out_of_date => "Another tab has changed this palace, so the draft can only be looked at or discarded."
-  :nothing_drafted => "The draft is the same as the palace, so there's nothing to build."
-  :painted_since => "A fresco has since been finished in each cell marked “!”. Put a room back there."
+  :over_court           => "The court stays open, for the bull-leapers."
+  :too_high             => "Six stories are as high as the masons dare to go."
+  :too_far              => "The hilltop ends here."
+  :unsupported          => "Build next to the palace on the ground, or on top of it."
+  :too_heavy            => "A porch's columns can carry only another porch."
+  :already_built        => "That's already here."
+  :nothing_there        => "There's nothing here to take down."
+  :holds_others         => "Take down what's above and beyond it first."
+  :no_doorway           => "Doors need a doorway, between a room and another room, a well or the court."
+  :has_fresco           => "A finished fresco is never erased, so this has to stay a room."
+  :no_doors_left        => "The carpenters make another set of doors for every {jars_per_door_set} jars in store."
+  :out_of_date          => "Another tab has changed this palace, so the draft can only be looked at or discarded."
+  :nothing_drafted      => "The draft is the same as the palace, so there's nothing to build."
+  :painted_since        => "A fresco has since been finished in each cell marked “!”. Put a room back there."
   :short_of_doors(sets) => "It's {sets.with_noun("set", "sets")} of doors short. Remove some, or store more oil."
 }

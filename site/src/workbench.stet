@@ -5,7 +5,7 @@ import ./art/emblems { paint_emblem }
 import ./builder
 import ./drafts
 import ./palaces
-import ./reading { fate, headline, route }
+import ./reading { fate, headline, revision_note, route }
 import ./tools { Tool }
 import ./words { refusal_reason, tool_hint }
 
@@ -51,7 +51,15 @@ fn door_supply() -> Text {
   "{max(palaces.palace.paid_door_sets() - draft.plan.doors.size, 0)} left"
 }
 
+// A preview isn't in the draft yet, so it has no note.
+fn note_on_the_aim() -> Text? {
+  if builder.prospect is :changed(_) { return none }
+  revision_note(palaces.palace, try drafts.current, (try builder.aim).spot)
+}
+
 view Readout() {
+  live note = note_on_the_aim()
+
   <div class="readout" role="status">
     if builder.prospect is :refused(refusal) {
       <h2>"Not here"</h2>
@@ -62,10 +70,13 @@ view Readout() {
         if builder.prospect is :changed(_) { <small>" if you click"</small> }
       </h2>
       <p>{route(builder.foreseen.daylight, aim.spot)}</p>
-      <p class="muted">{fate(builder.foreseen, aim.spot)}</p>
+      <p class="muted">
+        if @note is some(note) { "{note} " }
+        {fate(builder.foreseen, aim.spot)}
+      </p>
     } else {
       <h2>{builder.tool.label}</h2>
-      <p>{tool_hint(builder.tool)}</p>
+      <p>{@note else tool_hint(builder.tool)}</p>
     }
   </div>
 }

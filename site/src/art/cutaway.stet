@@ -24,10 +24,10 @@ pub fn draw_palace(pen: Pen, palace: Palace) {
   for spot, _ in plan.pieces { in_cell(pen, spot, () => draw_top(pen, plan, spot)) }
 }
 
-// A piece that hasn't been built yet, as it would look in this palace.
-pub fn draw_ghost(pen: Pen, palace: Palace, spot: Spot, piece: Piece) {
+// A piece that hasn't been built yet, or that a draft takes down, as it looks in this palace.
+pub fn draw_ghost(pen: Pen, palace: Palace, spot: Spot, piece: Piece, opacity: F64 = 0.8) {
   in_cell(pen, spot, () => {
-    pen.context.global_alpha = 0.8
+    pen.context.global_alpha = opacity
     draw_inside(pen, palace, spot, piece)
     draw_sides(pen, palace.plan(), spot)
     draw_top(pen, palace.plan(), spot)

@@ -14,12 +14,13 @@ table band_colors(band: Band) -> (Str, Str) {
   :dark   => ("#1e1433", "white")
 }
 
-pub fn draw_building_site(pen: Pen, spot: Spot) {
+pub fn draw_building_site(pen: Pen, spot: Spot, is_drafted: Bool) {
+  (wash, ink) = if is_drafted { (0.06, "220 240 255") } else { (0.24, "90 55 30") }
   in_cell(pen, spot, () => {
-    pen.block("rgb(255 255 255 / 0.24)", 9, 9, 102, 82)
-    pen.stroke("rgb(90 55 30 / 0.7)", 3, "M 51 50 H 69 M 60 41 V 59")
+    pen.block("rgb(255 255 255 / {wash})", 9, 9, 102, 82)
+    pen.stroke("rgb({ink} / 0.7)", 3, "M 51 50 H 69 M 60 41 V 59")
     pen.context.set_line_dash([6.0, 7.0])
-    pen.stroke("rgb(90 55 30 / 0.55)", 1.6, rectangle(9, 9, 102, 82))
+    pen.stroke("rgb({ink} / 0.55)", 1.6, rectangle(9, 9, 102, 82))
   })
 }
 

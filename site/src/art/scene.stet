@@ -1,7 +1,9 @@
 // Puts the drawings together. The still picture is only painted again when something in it changes.
 import browser
 import extra/gestures { Placement }
+import ../rules/draft { Draft }
 import ../rules/palace { Palace }
+import ./blueprint { draw_revisions, draw_sheet }
 import ./court { draw_court }
 import ./cutaway { draw_palace }
 import ./landscape { draw_landscape }
@@ -28,12 +30,18 @@ pub fn prepare(canvas: HTMLCanvasElement, frame: Frame) -> Pen {
 }
 
 // All that the still picture depends on.
-pub data Still { frame: Frame, palace: Palace, ship_count: Int }
+pub data Still { frame: Frame, palace: Palace, ship_count: Int, draft: Draft? = none }
 
 pub fn paint_still(canvas: HTMLCanvasElement, still: Still) {
   pen = prepare(canvas, still.frame)
   draw_landscape(pen)
+  if still.draft is not none {
+    draw_sheet(pen, still.frame.camera, still.frame.width, still.frame.height)
+  }
+
   draw_ships(pen, still.ship_count)
   draw_court(pen)
-  draw_palace(pen, still.palace)
+  draft = still.draft else return draw_palace(pen, still.palace)
+  draw_palace(pen, still.palace.as_drafted(draft))
+  draw_revisions(pen, still.frame.camera, still.palace, draft)
 }

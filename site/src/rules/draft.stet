@@ -26,7 +26,9 @@ spec fn is_fair_step(draft: Draft, palace: Palace, step: Change) -> Bool {
 
 pub fn Draft.after(self, palace: Palace, step: Change) -> Draft {
   claim succeeds == is_fair_step(self, palace, step)
-  claim if succeeds { identical(result.start, @start) and is_carried_out(step, @plan, result.plan) }
+  claim if succeeds {
+    identical(result.start, @start) and is_carried_out(step, @plan, result.plan)
+  }
 
   if @is_out_of_date(palace) { fail Refusal.out_of_date }
   var plan = copy @plan
