@@ -73,12 +73,28 @@ h1 {
 
 .toasts { --toasts-inset: 7.5rem 1rem auto auto }
 
+/* This keeps the bar to one line in a narrow laptop window. */
+@media (max-width: 74rem) {
+  main > header { column-gap: 0.25rem }
+  main > header > .ghost { padding-inline: 0.4rem }
+  h1 { font-size: 1.35rem }
+  .tally { gap: 0.75rem; font-size: 1rem }
+}
+
 /* On a phone, the title shares a line with the menu, and the tally with the other buttons. */
 @media (max-width: 40rem) {
   main > header { display: grid; grid-template-columns: 1fr repeat(4, auto); gap: 0; padding-block: 0.4rem 0.1rem }
   main > header > .palace-menu { grid-area: 1 / 2 / 2 / 6 }
   h1 { font-size: 1.2rem }
-  .tally { gap: 0.6rem; margin: 0; font-size: 0.9rem }
+  main > header > .ghost { padding-inline: min(2.2vw, 0.75rem) }
+  main > header > .draft svg { display: none }
+  .tally { gap: min(2vw, 0.6rem); margin: 0; font-size: min(3.6vw, 0.9rem) }
+}
+
+/* A draft's band leaves the picture shorter, so on a small phone the zoom buttons go up in the sky. */
+@media (orientation: portrait) and (max-height: 44rem) {
+  .drafting .stage { min-height: 11rem }
+  .drafting .stage .zoomable-buttons { inset: 0.25rem 0.25rem auto auto }
 }
 
 /* A short picture has no room for the zoom buttons below the east wing, so they stand beside it. */
@@ -87,16 +103,23 @@ h1 {
   .stage .zoomable-buttons { inset: auto auto 0.25rem 100%; flex-direction: column; align-items: center; width: 3.25rem }
 }
 
+/* With a draft's band, that can be so in a taller window too. */
+@media (orientation: landscape) {
+  .drafting .stage { min-height: 7rem; margin-right: 3.25rem; box-shadow: 3.25rem 0 var(--blueprint) }
+  .drafting .stage .zoomable-buttons { inset: auto auto 0.25rem 100%; flex-direction: column; align-items: center; width: 3.25rem }
+}
+
 /* On a sideways phone each bar is one low row, and news only covers words. */
 @media (orientation: landscape) and (max-height: 36rem) {
   main > header { display: flex; flex-wrap: nowrap; gap: 0 0.25rem; padding: 0.1rem 0.5rem }
   main > header .wide-only { display: none }
   main > header > .ghost { padding-inline: 0.6rem }
+  main > header > .draft svg { display: none }
   h1 { font-size: clamp(0.9rem, 2.6vw, 1.3rem); line-height: 1.1 }
   .tally { gap: 0.6rem; margin: 0 0.25rem 0 0; font-size: 0.9rem }
   .stage { min-height: 9rem }
 
-  .toasts { --toasts-inset: 0 auto auto 0; width: calc(100vw - 17rem); max-height: 5.25rem !important; padding: 0; overflow-y: auto }
+  .toasts { --toasts-inset: 0 auto auto 0; width: calc(100vw - 19rem); max-height: 5.25rem !important; padding: 0; overflow-y: auto }
   .toast { width: auto; min-height: 0; margin: 0; padding: 0 0.6rem; font-size: 0.8rem; line-height: 1.2 }
   #notices { inset: auto 0.25rem 0.25rem auto; width: 36vw; margin: 0; padding: 0; translate: none; transform: none }
   #notices p { padding: 0.3rem 0.6rem; font-size: 0.8rem; line-height: 1.2 }

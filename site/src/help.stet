@@ -37,6 +37,19 @@ pub view Help(on.close) {
       "fill with oil. You have {free_door_sets} sets of folding doors, and one more for every "
       "{jars_per_door_set} jars in store."
     </p>
+    <p>
+      <b>"A draft "</b>
+      "lets you design before the painters start. Choose Draft, and the tools change only a drawing, "
+      "in its own light, while the real palace works on. The masons' rules still hold, but you may "
+      "hang any number of doors. Undo and Redo go through your steps, and Discard throws it away."
+    </p>
+    <p>
+      <b>"Build it "</b>
+      "makes the whole draft real as one move. It's refused if nothing differs, if a fresco has "
+      "since been finished where the draft has no room (marked “!”), if the oil in store doesn't pay "
+      "for new doors, or if another tab has changed the palace. Each tab keeps its own draft of each "
+      "palace, until the tab is closed."
+    </p>
     <details>
       <summary>"Keys"</summary>
       <p>"Aim with the arrows, and press Enter or Space to use the tool."</p>

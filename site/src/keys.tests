@@ -68,6 +68,23 @@ test "keys zoom in and out, and turn the light map on" {
   expect tab.attribute("Light map", "aria-pressed") == "true"
 }
 
+test "a draft's buttons can be reached with Tab, and its question answered by keys" {
+  set_time_limit(120s)
+  tab = open_empty_court()
+  press_all(tab, "d right enter shift+x")
+  expect tab.is_visible("Discard your draft of Phaistos?")
+  press_all(tab, "escape right enter")
+  expect List.filled(8, 0).any(_ => {
+    tab.press("tab")
+    tab.is_focused("Build it")
+  })
+
+  tab.press("enter")
+  expect tally(tab) == "2 rooms, 0 frescoes, 0 jars"
+  press_all(tab, "control+z right enter")
+  expect tally(tab) == "3 rooms, 0 frescoes, 0 jars"
+}
+
 test "two tabs build one palace, and neither loses the other's work" {
   set_time_limit(120s)
   first = open_empty_court()

@@ -2,7 +2,7 @@
 import json
 import test_tabs { BoundingBox, BrowserTab, css, open_blank_tab, role, wait }
 import ./camera { cell_height, cell_width, fit, left_of, top_of }
-import ./helpers { frame, not_saved, stage, stored_island }
+import ./helpers { frame, not_saved, press_all, stage, stored_island, verdict }
 import ./rules/island { Island }
 import ./rules/plan { Piece, Plan }
 import ./rules/spot { Spot, all_spots }
@@ -91,6 +91,82 @@ test "in any window, the tools show with the whole palace, and no button covers 
   buttons = tab.bounding_boxes(css("button"))
   picture = tab.bounding_box(stage)
   expect (buttons + [picture]).all(box => is_on_screen(box, width, height))
+
+  plan = island.palaces[1].plan()
+  for spot in all_spots.filter(spot => plan.objection(spot, :storeroom) is none) {
+    cell = cell_box(picture, plan, spot)
+    expect is_on_screen(cell, width, height) and not buttons.any(button => button.overlaps(cell))
+  }
+}
+
+// Taps a control, once it's seen to be in the window, so that the test can't scroll to it.
+fn tap_in_view(tab: BrowserTab, label: Str, width: Int, height: Int) {
+  expect is_on_screen(tab.bounding_box(label), width, height)
+  tab.tap(label)
+  wait(frame)
+}
+
+test "on a phone held either way, a hall can be drafted and built by touch, or by keys alone" {
+  set_time_limit(120s)
+  (width, height) = each((390, 800), (667, 375))
+  (island, roof) = (with_full_wings(1), Spot(17, 1))
+  tab = open_phone(width, height, island)
+  if each(true, false) {
+    for label in ["Draft", "Hall"] { tap_in_view(tab, label, width, height) }
+    picture = tab.bounding_box(stage)
+    cell = cell_box(picture, island.palaces[1].plan(), roof)
+    tab.finger_down(
+      stage,
+      cell.x - picture.x + cell.width / 2.0,
+      cell.y - picture.y + cell.height / 2.0,
+    )
+    tab.finger_up()
+    tap_in_view(tab, "Undo", width, height)
+    expect tab.is_disabled("Build it") and tab.bounding_box(stage) == picture
+    for label in ["Redo", "Build it"] { tap_in_view(tab, label, width, height) }
+  } else {
+    press_all(tab, "d 2 " + "right ".repeat(7) + "up enter control+z")
+    expect tab.is_disabled("Build it")
+    press_all(tab, "control+shift+z shift+b")
+  }
+
+  expect json.decode<Island>(stored_island(tab)).palaces[1].plan().pieces.get(roof) == :hall
+  expect not tab.is_visible("Build it") and tab.is_focused(stage)
+}
+
+test "in any window, a draft's words and buttons show too, and no button covers a cell" {
+  set_time_limit(120s)
+  (width, height) = each(
+    (1280, 800),
+    (1280, 710),
+    (1024, 770),
+    (1024, 600),
+    (844, 390),
+    (667, 375),
+    (568, 320),
+    (390, 800),
+    (360, 640),
+  )
+  var island = with_full_wings(each(1, 6))
+  tab = open_phone(width, height, island)
+  tab.set_frame_rate(1)
+  tab.tap("Draft")
+  bar = tab.bounding_box(css(".draft-bar"))
+
+  // This gives the longest reason.
+  island.apply(1, :turn_doors(Spot(10, 0)))
+  tab.store(:unsent, "island", json.encode(island))
+  wait(1s)
+  expect verdict(tab).starts_with("Another tab")
+  (buttons, picture) = (tab.bounding_boxes(css("button")), tab.bounding_box(stage))
+  expect (buttons + [picture, tab.bounding_box(css("main"))]).all(
+    box => is_on_screen(box, width, height)
+  )
+  expect tab.bounding_box(css(".draft-bar")) == bar
+  for words in tab.bounding_boxes(css(".draft-bar p")) {
+    expect words.y >= bar.y and words.y + words.height <= bar.y + bar.height
+    expect not buttons.any(button => button.overlaps(words))
+  }
 
   plan = island.palaces[1].plan()
   for spot in all_spots.filter(spot => plan.objection(spot, :storeroom) is none) {
