@@ -23,7 +23,11 @@ claim never uses rulebook.loss
 claim never uses rulebook.is_room except [rulebook.has_doorway]
 
 view Page() {
-  <main class="light" class.drafting={drafts.is_open} on.keydown={keys.press(event)}>
+  <main
+    class="light"
+    class.drafting={drafts.is_open}
+    on.keydown={if keys.action_for(event) is some(command) { keys.perform(command) }}
+  >
     <Masthead/>
     <Herald/>
     <Stage/>

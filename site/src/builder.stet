@@ -55,6 +55,8 @@ pub fn use_tool() {
 }
 
 fn make(change: Change) {
+  claim if old drafts.is_open { palaces.apply never called }
+
   if drafts.is_open { drafts.take_step(change) } else { palaces.apply(change) }
 }
 

@@ -4,6 +4,7 @@ import router
 import widgets/dialog
 import widgets/toasts
 import ./palaces
+import ./rules/ledger { Ledger }
 import ./rules/merging { Homes }
 import ./rules/palace { Change, Palace }
 import ./rules/portfolio { Kept, Portfolio }
@@ -47,21 +48,29 @@ fn keep() {
 }
 
 pub fn open() {
+  claim palaces.save never called
+
   @portfolio.open(palaces.shown, palaces.palace)
   keep()
 }
 
 pub fn take_step(step: Change) {
+  claim palaces.save never called
+
   @portfolio.take_step(palaces.shown, palaces.palace, step)
   keep()
 }
 
 pub fn undo() {
+  claim palaces.save never called
+
   @portfolio.undo(palaces.shown, palaces.palace)
   keep()
 }
 
 pub fn redo() {
+  claim palaces.save never called
+
   @portfolio.redo(palaces.shown, palaces.palace)
   keep()
 }
@@ -84,6 +93,8 @@ pub fn build() {
 }
 
 pub fn discard() {
+  claim never uses Ledger.take_step
+
   (index, draft) = (palaces.shown, copy @current else return)
   if draft.plan != palaces.palace.plan() {
     is_sure = await dialog.confirm(

@@ -1,9 +1,9 @@
 // The ticket's cases, of which the first five need only one opening of one tab.
 import json
-import test_tabs { BrowserTab, css, role, wait }
+import test_tabs { BrowserTab, css, open_tab, role, wait }
 import ./helpers {
-  at, draft_on_empty_court, forecast, lights, open_empty_court, readout, stored_island, tally,
-  verdict,
+  at, draft_on_empty_court, forecast, lights, open_empty_court, press_all, readout, stored_island,
+  tally, verdict,
 }
 import ./rules/island { Island }
 import ./rules/palace { Palace }
@@ -134,4 +134,26 @@ test "a step that's been undone isn't previewed, as if it were still there" {
   for _ in 0..2 { at(tab, "Hall", 1) }
   tab.press_in("Undo", "enter")
   expect readout(tab)[0] == "Hall" and tab.count(css(".readout small")) == 0
+}
+
+test "the real palace works on beat for beat, just as it does in a browser with no draft" {
+  set_time_limit(120s)
+  (tab, plain) = (open_tab("/"), open_tab("/", browser: "plain"))
+  for window in [tab, plain] {
+    window.set_frame_rate(1)
+    window.resize(480, 600)
+  }
+
+  wait(1s)
+  first = tally(tab)
+
+  // This shuts light out of the east wing, and lets it into the storerooms.
+  press_all(tab, "d 6 right enter")
+  for keys in ["right right enter", "control+z", "right enter enter", "5 left up up up enter"] {
+    press_all(tab, keys)
+    wait(3s)
+    expect stored_island(tab) == stored_island(plain) and tally(tab) == tally(plain)
+  }
+
+  expect tally(tab) != first and tab.is_enabled("Undo")
 }

@@ -52,9 +52,12 @@ fn tool_command(tool: Tool) -> Command<Action> {
   Command { id: :choose(tool), label: tool.label, keys: "{Int(tool) + 1}" }
 }
 
-pub fn press(event: KeyEvent) {
+pub fn action_for(event: KeyEvent) -> Action? {
   usable = if drafts.is_open { commands } else { everyday_commands }
-  command = @listener.press(event, usable + shifted) else return
+  @listener.press(event, usable + shifted)
+}
+
+pub fn perform(command: Action) {
   match command {
     :choose(tool) => builder.choose(tool)
     :step(east, up) => aiming.step(east, up)

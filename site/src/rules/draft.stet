@@ -13,7 +13,7 @@ pub Draft is Json
 pub fn Draft.is_out_of_date(self, palace: Palace) -> Bool { @start != palace.plan() }
 
 // The rules are those of a move, with the real palace's frescoes, except that doors cost nothing.
-spec fn is_fair_step(draft: Draft, palace: Palace, step: Change) -> Bool {
+pub spec fn is_fair_step(draft: Draft, palace: Palace, step: Change) -> Bool {
   pieces = draft.plan.pieces
   draft.start == palace.plan() and match step {
     :build(spot, piece) =>

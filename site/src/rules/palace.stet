@@ -200,6 +200,9 @@ pub fn Palace.apply(edit self, change: Change) {
 
   // Whatever the move, nobody gets doors that the oil hasn't paid for.
   claim @plan().doors.size <= max(old @plan().doors.size, door_supply(old self))
+  claim every west, _ in @plan().doors {
+    (old @daylight.plan).doors.has(west) or @plan().doors.size <= door_supply(old self)
+  }
 
   var plan = copy @daylight.plan
   match change {
@@ -217,7 +220,15 @@ pub fn Palace.apply(edit self, change: Change) {
 }
 
 fn Palace.build_draft(edit self, draft: Draft) {
+  claim @plan().doors.size <= max(old @plan().doors.size, door_supply(old self))
+
   if draft.objection(self) is some(refusal) { fail refusal }
+
+  // A draft that hangs no doors has no more than the palace does.
+  if draft.plan.doors.all((west, _) => @plan().doors.has(west)) {
+    proof pigeonhole(draft.plan.doors.keys(), west => west, @plan().doors.keys())
+  }
+
   self = @as_drafted(draft)
 }
 
@@ -229,13 +240,23 @@ pub fn Palace.as_drafted(self, draft: Draft) -> Palace {
 }
 
 fn Palace.with_plan(self, take plan: Plan) -> Palace {
+  spec has_room_for_frescoes = every spot, _ in @frescoes { (old plan).is_room(spot) }
+  claim identical(result.plan(), old plan)
+  claim if has_room_for_frescoes { leaves_the_painting_alone(self, result) }
+  claim every spot, _ in result.painters { @painters.has(spot) }
+  claim clears_only_overfull_rooms(self, result)
+
   daylight = Daylight(plan)
-  Palace {
-    frescoes: @frescoes.filter((spot, _) => daylight.plan.is_room(spot)),
-    painters: @painters.filter((spot, _) => is_bright_room(daylight, spot)),
-    jars: @jars.filter((spot, count) => count <= capacity(daylight.plan, spot)),
-    daylight,
+  var frescoes = copy @frescoes, painters = copy @painters, jars = copy @jars
+
+  // Only the picture of a draft gets this far with a fresco that has no room.
+  if frescoes.any((spot, _) => not daylight.plan.is_room(spot)) {
+    frescoes.retain((spot, _) => daylight.plan.is_room(spot))
   }
+
+  painters.retain((spot, _) => is_bright_room(daylight, spot))
+  jars.retain((spot, count) => count <= capacity(daylight.plan, spot))
+  Palace { daylight, frescoes, painters, jars }
 }
 
 pub fn Palace.after(self, change: Change) -> Palace {

@@ -2,7 +2,7 @@
 // change a palace.
 import json { Json }
 import extra/undo { History }
-import ./draft { Draft }
+import ./draft { Draft, is_fair_step }
 import ./merging { Homes }
 import ./palace { Change, Palace }
 import ./plan { Plan }
@@ -30,12 +30,26 @@ pub fn Portfolio.kept(self) -> Kept {
 
 pub fn Portfolio.draft(self, index: Size) -> Draft? { (try @sheets.get(index)).draft }
 
+spec fn leaves_the_others_alone(before: Portfolio, after: Portfolio, index: Size) -> Bool {
+  every other: Size {
+    other == index or identical(after.sheets.get(other), before.sheets.get(other))
+  }
+}
+
 pub fn Portfolio.open(edit self, index: Size, palace: Palace) {
+  claim leaves_the_others_alone(old self, self, index)
+  claim @draft(index)
+    == (old @draft(index) else Draft { start: palace.plan(), plan: palace.plan() })
+
   if @sheets.has(index) { return }
   @sheets[index] = Sheet { draft: Draft { start: palace.plan(), plan: palace.plan() } }
 }
 
-pub fn Portfolio.close(edit self, index: Size) { @sheets.swap_remove(index) }
+pub fn Portfolio.close(edit self, index: Size) {
+  claim leaves_the_others_alone(old self, self, index) and @draft(index) is none
+
+  @sheets.swap_remove(index)
+}
 
 // Each draft goes where a merge has put its palace, which may be a place that another has just
 // left.
@@ -49,7 +63,12 @@ pub fn Portfolio.follow(edit self, homes: Homes) {
 }
 
 pub fn Portfolio.take_step(edit self, index: Size, palace: Palace, step: Change) {
+  claim leaves_the_others_alone(old self, self, index)
   claim if fails { identical(self, old self) }
+  claim if old @draft(index) is some(draft) { succeeds == is_fair_step(draft, palace, step) }
+  claim if succeeds and old @draft(index) is some(draft) {
+    @draft(index) == draft.after(palace, step)
+  }
 
   if not @sheets.has(index) { return }
   next = @sheets[index].draft.after(palace, step)
@@ -67,13 +86,26 @@ pub fn Portfolio.can_redo(self, index: Size, palace: Palace) -> Bool {
   sheet.steps.can_redo() and not sheet.draft.is_out_of_date(palace)
 }
 
+// A draft keeps its start, and one that's out of date doesn't change at all.
+spec fn only_redraws(before: Portfolio, after: Portfolio, index: Size, palace: Palace) -> Bool {
+  draft = before.draft(index) else return identical(after, before)
+  after.draft(index)?.start == draft.start
+    and (draft.start == palace.plan() or identical(after, before))
+}
+
 pub fn Portfolio.undo(edit self, index: Size, palace: Palace) {
+  claim leaves_the_others_alone(old self, self, index)
+    and only_redraws(old self, self, index, palace)
+
   if not @can_undo(index, palace) { return }
   edit sheet = @sheets[index]
   sheet.steps.undo(edit sheet.draft.plan)
 }
 
 pub fn Portfolio.redo(edit self, index: Size, palace: Palace) {
+  claim leaves_the_others_alone(old self, self, index)
+    and only_redraws(old self, self, index, palace)
+
   if not @can_redo(index, palace) { return }
   edit sheet = @sheets[index]
   sheet.steps.redo(edit sheet.draft.plan)

@@ -13,16 +13,17 @@ pub fn revisions<T: Equal>(real: Map<Spot, T>, drafted: Map<Spot, T>) -> Map<Spo
     }
   }
 
-  var found = Map<Spot, Revision>()
-  for spot, item in drafted {
-    if real.get(spot) != item {
-      found[spot] = if real.has(spot) { :changed } else { :added }
-    }
-  }
-
-  for spot, _ in real {
-    if not drafted.has(spot) { found[spot] = :removed }
-  }
-
-  found
+  spots = drafted.keys() + real.keys().filter(spot => not drafted.has(spot))
+  Map.of(spots.filter(spot => real.get(spot) != drafted.get(spot)), spot => {
+    (
+      spot,
+      if not real.has(spot) {
+        Revision.added
+      } else if drafted.has(spot) {
+        :changed
+      } else {
+        :removed
+      },
+    )
+  })
 }
