@@ -4,6 +4,7 @@ import router
 import widgets/dialog
 import widgets/toasts
 import ./palaces
+import ./rules/island { palace_name }
 import ./rules/ledger { Ledger }
 import ./rules/merging { Homes }
 import ./rules/palace { Change, Palace }
@@ -75,7 +76,17 @@ pub fn redo() {
   keep()
 }
 
+// The page may stay with the other tab's palace, so the player is told where the draft is.
 pub fn follow(homes: Homes) {
+  for index, home in homes {
+    if @portfolio.draft(index) is not none {
+      toasts.show(
+        "Your draft of {palace_name(index)} has gone with it to {palace_name(home)}.",
+        duration: 0s,
+      )
+    }
+  }
+
   @portfolio.follow(homes)
   keep()
 }

@@ -127,6 +127,7 @@ test "a draft goes with its palace, when that's kept as a further one" {
   // The merge comes with the next beat, or with Build it itself.
   if each(true, false) {
     wait(1s)
+    expect second.is_visible("Your draft of Phaistos has gone with it to Malia.")
     reload(second)
   }
 

@@ -70,7 +70,6 @@ fn catch_up() -> Homes {
 fn take_up(take found: Found) -> Homes {
   homes = @held.catch_up(found)
   @known_text = stored_text()
-  if not homes.is_empty() { drafts.follow(homes) }
   for index, home in homes {
     toasts.show(
       "Another tab saved first, so this tab's {palace_name(index)} is kept as {palace_name(home)}.",
@@ -78,6 +77,7 @@ fn take_up(take found: Found) -> Homes {
     )
   }
 
+  if not homes.is_empty() { drafts.follow(homes) }
   homes
 }
 
