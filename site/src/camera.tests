@@ -1,3 +1,4 @@
+import ./rules/sketch { plan_from }
 import ./rules/spot { Column, all_spots }
 
 test "every cell that could be built next is in view" (columns: List<Column>) {
@@ -22,4 +23,11 @@ test "every cell that could be built next is in view" (columns: List<Column>) {
     expect left >= 0.0 and left + cell_width * camera.scale <= width
     expect top >= 0.0 and top + cell_height * camera.scale <= height
   }
+}
+
+test "a draft is in view together with what it takes down" {
+  (long, high) = (plan_from(". . . H H H H H H"), plan_from(". . . H\n".repeat(4).trim()))
+  both = fit(plan_from(". . . H\n".repeat(3) + ". . . H H H H H H"), 900, 300)
+  expect fit(long, 900, 300, drafted: high) == both and fit(high, 900, 300, drafted: long) == both
+  expect fit(long, 900, 300) != both and fit(high, 390, 300, drafted: long) != fit(high, 390, 300)
 }
