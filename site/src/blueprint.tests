@@ -82,10 +82,12 @@ test "the picture, the preview and the light map go by the draft's own light" {
   tab.press("left")
   wait(frame)
   expect readout(tab)[0] == "Hall: light 4, dim if you click"
-  expect color(tab, "#moving", 2, 0, 38, 40) == night and color(tab, "#still", 2, 0, 60, 21).r > 150
+
+  // This point of the storeroom's wall is halfway between two lines of the hatching.
+  expect color(tab, "#moving", 2, 0, 38, 40) == night and color(tab, "#still", 2, 0, 69, 21).r > 150
   for key in ["enter", "m"] { tab.press(key) }
   wait(frame)
-  expect color(tab, "#moving", 2, 0, 38, 40).a == 0 and color(tab, "#still", 2, 0, 60, 21).r < 70
+  expect color(tab, "#moving", 2, 0, 38, 40).a == 0 and color(tab, "#still", 2, 0, 69, 21).r < 70
   expect color(tab, "#moving", 2, 0, 70, 84) == night
 }
 
