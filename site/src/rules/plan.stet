@@ -1,7 +1,7 @@
 // What stands where, and what the masons will agree to build or take down.
 import json { Json }
 import ./rulebook
-import ./spot { Spot }
+import ./spot { Spot, Wing }
 
 pub type Piece = hall | storeroom | porch | well
 pub type Pieces = Map<Spot, Piece>
@@ -165,6 +165,26 @@ pub fn Plan.turn_doors(edit self, west: Spot) {
     some(:open) => @doors[west] = :shut
     some(:shut) => @doors.swap_remove(west)
   }
+}
+
+// The plan with this wing as it is, and its mirror image in place of the other.
+pub fn Plan.mirrored(self, copied: Wing) -> Plan {
+  var pieces = Pieces(), doors = Map<Spot, Doors>()
+  for spot, piece in @pieces {
+    if not copied.has(spot) { continue }
+    pieces[spot] = piece
+    pieces[spot.opposite()] = piece
+  }
+
+  for west, set in @doors {
+    if not copied.has(west) { continue }
+    doors[west] = set
+
+    // A mirror turns a cell's east wall into a west one.
+    doors[west.opposite().west() else panic("doors are never in the edge's wall")] = set
+  }
+
+  Plan { pieces, doors }
 }
 
 // This can't take the whole plan, whose claim about doors only holds again once it's done.

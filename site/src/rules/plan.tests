@@ -69,3 +69,15 @@ test "a saved plan isn't read if it has doors in no doorway, or a load on a porc
   expect saved.contains(good)
   expect json.try_decode<Plan>(saved.replace(good, bad)) is none
 }
+
+test "a wing is mirrored with its doors, and the other's pieces and doors give way" {
+  plan = plan_from(". . H . . . . . P/W\nH/H S S|. . ./H H|H")
+  expect plan.mirrored(:east) == plan_from("W/P . . . . . P/W\nH|H H/. . ./H H|H")
+  expect plan.mirrored(:west) == plan_from(". . H . . . . . H . .\nH/H S S|. . .|S S H/H")
+}
+
+test "a mirror reaches the far end of a wing, and an empty wing clears the other" {
+  plan = plan_from(". . . H H H H H H/P")
+  expect plan.mirrored(:east) == plan_from("P/H H H H H H . . . H H H H H H/P")
+  expect plan.mirrored(:west) == Plan()
+}

@@ -41,6 +41,9 @@ pub fn Spot.west(self) -> Spot? { Spot.find(@column - 1, @story) }
 pub fn Spot.east(self) -> Spot? { Spot.find(@column + 1, @story) }
 pub fn Spot.above(self) -> Spot? { Spot.find(@column, @story + 1) }
 
+// The cell in the same story, as far from the court on its other side.
+pub fn Spot.opposite(self) -> Spot { Spot(column_count - 1 - @column, @story) }
+
 pub fn Spot.is_sky(self) -> Bool { @story == story_count }
 pub fn Spot.is_edge(self) -> Bool { @column == 0 or @column == column_count - 1 }
 pub fn Spot.is_over_court(self) -> Bool { court_west <= @column <= court_east }
@@ -51,4 +54,15 @@ pub fn Spot.is_court(self) -> Bool { @is_over_court() and @story == 0 }
 pub fn Spot.support(self) -> Spot {
   if @story > 0 { return Spot(@column, @story - 1) }
   Spot(if @column < court_west { @column + 1 } else { @column - 1 }, 0)
+}
+
+pub type Wing = west | east
+
+pub fn Wing.other(self) -> Wing {
+  if self == :west { :east } else { :west }
+}
+
+// A wing takes in its edge of the court, under which the doors onto it may be filed.
+pub fn Wing.has(self, spot: Spot) -> Bool {
+  if self == :west { spot.column <= court_west } else { spot.column >= court_east }
 }
