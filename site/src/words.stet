@@ -29,4 +29,6 @@ pub table refusal_reason(refusal: Refusal) -> Text {
   :nothing_drafted      => "The draft is the same as the palace, so there's nothing to build."
   :painted_since        => "A fresco has since been finished in each cell marked “!”. Put a room back there."
   :short_of_doors(sets) => "It's {sets.with_noun("set", "sets")} of doors short. Remove some, or store more oil."
+  :wings_match => "The wings already match."
+  :fresco_in_the_way => "A finished fresco would lose its room, and frescoes are never erased."
 }

@@ -3,12 +3,14 @@ import json { Json }
 import ./palace { Change, Palace, door_supply, is_carried_out, is_fair }
 import ./plan { Plan, Refusal }
 import ./rulebook
-import ./spot { Spot }
+import ./spot { Spot, Wing }
 
 // `start` is the palace's plan when the draft began.
 pub data Draft { start: Plan, plan: Plan }
 
 pub Draft is Json
+
+pub fn Draft.new(palace: Palace) -> Draft { Draft { start: palace.plan(), plan: palace.plan() } }
 
 pub fn Draft.is_out_of_date(self, palace: Palace) -> Bool { @start != palace.plan() }
 
@@ -45,6 +47,18 @@ pub fn Draft.after(self, palace: Palace, step: Change) -> Draft {
   }
 
   Draft { ..self, plan }
+}
+
+// As with any other step, doors cost nothing, and only the cells that it changes are judged.
+pub fn Draft.mirrored(self, palace: Palace, copied: Wing) -> Draft {
+  if @is_out_of_date(palace) { fail Refusal.out_of_date }
+  image = Draft { ..self, plan: @plan.mirrored(copied) }
+  if image.plan == @plan { fail Refusal.wings_match }
+  if image.clashes(palace).any(spot => image.plan.pieces.get(spot) != @plan.pieces.get(spot)) {
+    fail Refusal.fresco_in_the_way
+  }
+
+  image
 }
 
 // The cells that have a fresco, and in the draft a well or nothing.

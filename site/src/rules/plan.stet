@@ -25,6 +25,8 @@ pub type Refusal =
   | nothing_drafted
   | painted_since
   | short_of_doors(sets: Int)
+  | wings_match
+  | fresco_in_the_way
 
 pub type Plan {
   pub readonly pieces: Pieces = Map(),

@@ -6,6 +6,7 @@ import ./draft { Draft, is_fair_step }
 import ./merging { Homes }
 import ./palace { Change, Palace }
 import ./plan { Plan }
+import ./spot { Wing }
 
 // Undo goes all the way back, so no step is forgotten.
 type Sheet { draft: Draft, steps: History<Plan> = History<Plan>.new(max_steps: Size.max_items()) }
@@ -42,7 +43,7 @@ pub fn Portfolio.open(edit self, index: Size, palace: Palace) {
     == (old @draft(index) else Draft { start: palace.plan(), plan: palace.plan() })
 
   if @sheets.has(index) { return }
-  @sheets[index] = Sheet { draft: Draft { start: palace.plan(), plan: palace.plan() } }
+  @sheets[index] = Sheet { draft: Draft(palace) }
 }
 
 pub fn Portfolio.close(edit self, index: Size) {
@@ -72,9 +73,16 @@ pub fn Portfolio.take_step(edit self, index: Size, palace: Palace, step: Change)
 
   if not @sheets.has(index) { return }
   next = @sheets[index].draft.after(palace, step)
-  edit sheet = @sheets[index]
-  sheet.steps.record(replace(edit sheet.draft, next).plan)
+  @sheets[index].step_to(next)
 }
+
+pub fn Portfolio.mirror(edit self, index: Size, palace: Palace, copied: Wing) {
+  if not @sheets.has(index) { return }
+  next = @sheets[index].draft.mirrored(palace, copied)
+  @sheets[index].step_to(next)
+}
+
+fn Sheet.step_to(edit self, take next: Draft) { @steps.record(replace(edit @draft, next).plan) }
 
 pub fn Portfolio.can_undo(self, index: Size, palace: Palace) -> Bool {
   sheet = @sheets.get(index) else return false

@@ -53,6 +53,34 @@ test "a draft that's out of date can't be changed" {
   expect drafted(portfolio) == plan_from(". . . H")
 }
 
+test "a mirror is one step on the draft's own wings, with any number of doors" {
+  palace = Palace(plan_from("W . . ./H/H"))
+  var portfolio = opened(palace)
+  portfolio.take_step(0, palace, :build(Spot(13, 0), :porch))
+  portfolio.mirror(0, palace, :east)
+  expect drafted(portfolio) == plan_from("P H/H/. . ./H/H P")
+  expect portfolio.mirror(0, palace, each(Wing.all)) fails Refusal.wings_match
+  portfolio.undo(0, palace)
+  expect drafted(portfolio) == plan_from("W . . ./H/H P")
+  expect portfolio.mirror(0, Palace(Plan()), :east) fails Refusal.out_of_date
+  portfolio.redo(0, palace)
+  expect drafted(portfolio) == plan_from("P H/H/. . ./H/H P")
+}
+
+test "a fresco only stops a mirror that changes its cell, and leaves it no room" {
+  bare = Palace(plan_from("H . . . W H"))
+  palace = painted(bare)
+  var portfolio = opened(bare)
+  expect portfolio.mirror(0, palace, each(Wing.all)) fails Refusal.fresco_in_the_way
+  expect not portfolio.can_undo(0, palace)
+
+  // This well was drafted before the fresco under it was finished.
+  portfolio.take_step(0, bare, :build(Spot(7, 0), :well))
+  expect portfolio.mirror(0, palace, :west) fails Refusal.fresco_in_the_way
+  portfolio.mirror(0, palace, :east)
+  expect drafted(portfolio) == plan_from("H W . . . W H")
+}
+
 test "drafts follow their palaces, with their steps, even into each other's places" {
   palaces = [". . .", ". . . H", ". . . P"].map(sketch => Palace(plan_from(sketch)))
   var portfolio = Portfolio()
