@@ -1,5 +1,6 @@
 // The tool that's in the player's hand, and where it's aimed.
 import ./drafts
+import ./mirrors
 import ./palaces
 import ./rules/palace { Change, Palace }
 import ./rules/plan { Refusal }
@@ -49,6 +50,7 @@ pub fn take_aim(target: Aim?) {
 }
 
 pub fn use_tool() {
+  mirrors.forget_refusal()
   change = @intent else return
   @click = Click { change, was_refused: false }
   make(change) catch _ { @click = Click { change, was_refused: true } }
@@ -62,7 +64,7 @@ fn make(change: Change) {
 
 // A finger or the keys leave the aim where it was, and a preview there would look like the very
 // piece that's just gone.
-fn show_what_was_done() {
+pub fn show_what_was_done() {
   @click = @intent.map(change => Click { change, was_refused: false })
 }
 

@@ -9,6 +9,7 @@ import ./rules/ledger { Ledger }
 import ./rules/merging { Homes }
 import ./rules/palace { Change, Palace }
 import ./rules/portfolio { Kept, Portfolio }
+import ./rules/spot { Wing }
 
 const storage_key = "drafts"
 
@@ -59,6 +60,13 @@ pub fn take_step(step: Change) {
   claim palaces.save never called
 
   @portfolio.take_step(palaces.shown, palaces.palace, step)
+  keep()
+}
+
+pub fn mirror(copied: Wing) {
+  claim palaces.save never called
+
+  @portfolio.mirror(palaces.shown, palaces.palace, copied)
   keep()
 }
 

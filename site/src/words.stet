@@ -1,6 +1,7 @@
 // What the page says about tools and cells.
 import ./rules/palace { jars_per_door_set }
 import ./rules/plan { Refusal }
+import ./rules/spot { Wing }
 import ./tools { Tool }
 
 pub table tool_hint(tool: Tool) -> Str {
@@ -29,6 +30,10 @@ pub table refusal_reason(refusal: Refusal) -> Text {
   :nothing_drafted      => "The draft is the same as the palace, so there's nothing to build."
   :painted_since        => "A fresco has since been finished in each cell marked “!”. Put a room back there."
   :short_of_doors(sets) => "It's {sets.with_noun("set", "sets")} of doors short. Remove some, or store more oil."
-  :wings_match => "The wings already match."
-  :fresco_in_the_way => "A finished fresco would lose its room, and frescoes are never erased."
+  :wings_match          => "The wings already match."
+}
+
+pub fn mirror_refusal_reason(refusal: Refusal, copied: Wing) -> Text {
+  if refusal is not :has_fresco | :painted_since { return refusal_reason(refusal) }
+  "A fresco in the {copied.other().name} wing would lose its room, and frescoes are never erased."
 }

@@ -10,30 +10,30 @@
 .tools {
   display: grid;
   flex: 0 1 37rem;
-  grid-auto-columns: minmax(0, 1fr);
+  grid-auto-columns: minmax(min-content, 1fr);
   grid-auto-flow: column;
 }
 
-.tool {
+.tool, .mirror {
   position: relative;
   display: flex;
   flex-direction: column;
   align-items: center;
   justify-content: start;
   gap: 0.3rem;
-  padding: 0.45rem 0.2rem 0.3rem;
+  padding: 0.45rem 0.1rem 0.3rem;
   border-radius: var(--radius);
   font-size: clamp(0.6rem, 2.5vw, 0.85rem);
   white-space: nowrap;
 }
 
-.tool:hover { background: #ecdcb8 }
+.tool:hover, .mirror:hover, .mirror[aria-expanded="true"] { background: #ecdcb8 }
 .tool[aria-pressed="true"] { background: var(--red); color: white }
 
 .emblem {
   display: grid;
   place-items: center;
-  width: min(100%, 4.2rem);
+  width: min(100%, 3.9rem, 9.5vw);
   height: auto;
   aspect-ratio: 6 / 5;
   border-radius: 3px;
@@ -68,11 +68,15 @@
 .refusal { color: var(--red); font-weight: 600 }
 .readout small { font-size: 0.9rem; font-style: italic; font-weight: normal }
 
+@media (max-width: 40rem) {
+  .workbench { padding-inline: 0.5rem }
+}
+
 @media (orientation: landscape) and (max-height: 36rem) {
   .workbench { flex-wrap: nowrap; gap: 0.5rem; padding: 0.15rem 0.5rem }
   .tools { flex: 0 0 min(60vw, 28rem) }
-  .tool { gap: 0.15rem; padding-block: 0.3rem 0.15rem; font-size: clamp(0.6rem, 1.5vw, 0.75rem) }
-  .emblem { width: min(100%, 2.7rem) }
+  .tool, .mirror { gap: 0.15rem; padding-block: 0.3rem 0.15rem; font-size: clamp(0.6rem, 1.5vw, 0.75rem) }
+  .emblem { width: min(100%, 2.7rem, 6vw) }
   .readout { height: 4.1rem; line-height: 1.2 }
   .readout h2 { margin: 0.1rem 0; font-size: 0.9rem }
   .readout p, .readout small { font-size: 0.75rem }

@@ -1,18 +1,23 @@
 // The bar along the bottom of the page: the tools, and a few words on what they're aimed at.
 import browser
 import icons { Icon }
+import widgets/floating { Placement }
+import widgets/menus
 import ./art/emblems { paint_emblem }
 import ./builder
 import ./drafts
+import ./mirrors
 import ./palaces
 import ./reading { fate, headline, revision_note, route }
+import ./rules/spot { Wing }
 import ./tools { Tool }
-import ./words { refusal_reason, tool_hint }
+import ./words { mirror_refusal_reason, refusal_reason, tool_hint }
 
 pub view Workbench() {
   <footer class="workbench">
     <div class="tools" role="group" aria-label="Tools">
       for tool in Tool.all { <ToolButton tool={tool}/> }
+      <MirrorMenu/>
     </div>
     <Readout/>
   </footer>
@@ -43,6 +48,25 @@ view ToolButton(tool: Tool) {
   </button>
 }
 
+// The choices open sideways, over the words or the tools, so that they cover no cell.
+view MirrorMenu() {
+  <menus.Menu
+    id="mirror"
+    class="plain mirror"
+    placement={Placement { side: :right, align: :center }}
+  >
+    view label() {
+      <span class="emblem"><Icon name={icons.flip_vertical_2}/></span>
+      "Mirror"
+    }
+    for copied in [Wing.east, Wing.west] {
+      <menus.MenuItem on.click={mirrors.mirror(copied)}>
+        "Copy {copied.name} to {copied.other().name}"
+      </menus.MenuItem>
+    }
+  </menus.Menu>
+}
+
 // A draft's doors are counted against the real palace's oil.
 fn door_supply() -> Text {
   draft = drafts.current else return "{palaces.palace.spare_door_sets()} left"
@@ -61,7 +85,10 @@ view Readout() {
   live note = note_on_the_aim()
 
   <div class="readout" role="status">
-    if builder.prospect is :refused(refusal) {
+    if mirrors.refused is some(refused) {
+      <h2>"Can't copy {refused.copied.name} to {refused.copied.other().name}"</h2>
+      <p class="refusal">{mirror_refusal_reason(refused.refusal, refused.copied)}</p>
+    } else if builder.prospect is :refused(refusal) {
       <h2>"Not here"</h2>
       <p class="refusal">{refusal_reason(refusal)}</p>
     } else if builder.aim is some(aim) and builder.foreseen.plan().is_inside(aim.spot) {

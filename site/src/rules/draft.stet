@@ -55,7 +55,7 @@ pub fn Draft.mirrored(self, palace: Palace, copied: Wing) -> Draft {
   image = Draft { ..self, plan: @plan.mirrored(copied) }
   if image.plan == @plan { fail Refusal.wings_match }
   if image.clashes(palace).any(spot => image.plan.pieces.get(spot) != @plan.pieces.get(spot)) {
-    fail Refusal.fresco_in_the_way
+    fail Refusal.has_fresco
   }
 
   image

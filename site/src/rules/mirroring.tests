@@ -33,7 +33,7 @@ test "wings only match if their doors do too" {
 
 test "a fresco in the other wing stays if its cell is still a room, and otherwise stops the mirror" {
   palace = palace_from("H H . . . " + each("H", "H W", "W H"), beats: 20)
-  expect mirrored(palace, :east) fails Refusal.fresco_in_the_way
+  expect mirrored(palace, :east) fails Refusal.has_fresco
 
   painted = palace_from("H H . . . S S", beats: 20)
   expect mirrored(painted, :east).frescoes == painted.frescoes and painted.frescoes.size == 3

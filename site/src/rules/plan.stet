@@ -26,7 +26,6 @@ pub type Refusal =
   | painted_since
   | short_of_doors(sets: Int)
   | wings_match
-  | fresco_in_the_way
 
 pub type Plan {
   pub readonly pieces: Pieces = Map(),
@@ -78,6 +77,8 @@ fn has_room(pieces: Pieces, spot: Spot) -> Bool {
 }
 
 pub fn Plan.rooms(self) -> List<Spot> { @pieces.keys().filter(spot => @is_room(spot)) }
+
+pub fn Plan.has_wing(self, wing: Wing) -> Bool { @pieces.any((spot, _) => wing.has(spot)) }
 
 pub fn Plan.is_inside(self, spot: Spot) -> Bool { encloses(@pieces, spot) }
 

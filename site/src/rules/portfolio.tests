@@ -71,12 +71,12 @@ test "a fresco only stops a mirror that changes its cell, and leaves it no room"
   bare = Palace(plan_from("H . . . W H"))
   palace = painted(bare)
   var portfolio = opened(bare)
-  expect portfolio.mirror(0, palace, each(Wing.all)) fails Refusal.fresco_in_the_way
+  expect portfolio.mirror(0, palace, each(Wing.all)) fails Refusal.has_fresco
   expect not portfolio.can_undo(0, palace)
 
   // This well was drafted before the fresco under it was finished.
   portfolio.take_step(0, bare, :build(Spot(7, 0), :well))
-  expect portfolio.mirror(0, palace, :west) fails Refusal.fresco_in_the_way
+  expect portfolio.mirror(0, palace, :west) fails Refusal.has_fresco
   portfolio.mirror(0, palace, :east)
   expect drafted(portfolio) == plan_from("H W . . . W H")
 }

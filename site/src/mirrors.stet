@@ -1,0 +1,74 @@
+// What Mirror's two choices do: a step in a draft, and otherwise a move that may ask first.
+import widgets/dialog
+import widgets/toasts
+import ./builder
+import ./drafts
+import ./palaces
+import ./rules/mirroring { mirroring_move }
+import ./rules/plan { Refusal }
+import ./rules/spot { Wing }
+import ./words { mirror_refusal_reason }
+
+pub data Refused { copied: Wing, refusal: Refusal }
+
+// The latest choice, if it was refused. It's shown beside the tools until the player goes on.
+pub var refused: Refused? = none
+
+pub fn forget_refusal() { @refused = none }
+
+task forget_when_anything_changes {
+  restart on builder.tool, builder.aim, palaces.shown, drafts.is_open, drafts.pictured.plan()
+
+  forget_refusal()
+}
+
+pub action mirror(copied: Wing) {
+  skip if running
+
+  forget_refusal()
+
+  // If the focus stayed on the menu's button, the arrows would open that again.
+  Window.focus("moving")
+  await copy_wing(copied) catch refusal { @refused = Refused { copied, refusal } }
+}
+
+fn copy_wing(copied: Wing) {
+  if drafts.is_open {
+    drafts.mirror(copied)
+    return builder.show_what_was_done()
+  }
+
+  (index, move) = (palaces.shown, mirroring_move(palaces.palace, copied))
+  if palaces.palace.plan().has_wing(copied.other()) and not await is_sure(copied) { return }
+
+  // Another tab may have put another palace on show meanwhile.
+  if palaces.shown != index { return report_late(:out_of_date, copied) }
+  palaces.apply(move) catch refusal { return report_late(refusal, copied) }
+  builder.show_what_was_done()
+}
+
+fn is_sure(copied: Wing) -> Bool {
+  await dialog.confirm(
+    "Replace the {copied.other().name} wing of {palaces.name}?",
+    detail: if palaces.palace.plan().has_wing(copied) {
+      "It will become the mirror image of the {copied.name} wing. There's no Undo."
+    } else {
+      "It will all be taken down, since the {copied.name} wing is empty. There's no Undo."
+    },
+    accept: "Replace it",
+    decline: "Keep it",
+    is_destructive: true,
+  )
+}
+
+// The question leaves the pointer over the picture, where a nudge would change the words beside the
+// tools. So this takes a toast.
+fn report_late(refusal: Refusal, copied: Wing) {
+  reason = if refusal == :out_of_date {
+    "Another tab has just changed what's on show."
+  } else {
+    mirror_refusal_reason(refusal, copied)
+  }
+
+  toasts.show("Not mirrored. {reason}", kind: :error, duration: 10s)
+}
