@@ -28,6 +28,7 @@ test "the rules list what each passage takes" with test_tabs {
   expect tab.texts(css(".losses b")) == ["−1", "−1", "−1", "−2", "−4", "−6"]
   expect tab.is_visible("−2 A plain doorway")
   expect tab.screen().contains("makes the whole draft real as one move")
+  expect tab.screen().contains("replaces one wing with the mirror image")
   tab.press("escape")
   expect not tab.is_visible("−2 A plain doorway")
 }

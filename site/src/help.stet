@@ -50,6 +50,12 @@ pub view Help(on.close) {
       "for new doors, or if another tab has changed the palace. Each tab keeps its own draft of each "
       "palace, until the tab is closed."
     </p>
+    <p>
+      <b>"Mirror "</b>
+      "replaces one wing with the mirror image of the other's pieces and doors, as one move, or as "
+      "one step in a draft. It's refused if the wings already match, if a fresco would lose its "
+      "room, or, outside a draft, if the oil in store doesn't pay for new doors."
+    </p>
     <details>
       <summary>"Keys"</summary>
       <p>"Aim with the arrows, and press Enter or Space to use the tool."</p>

@@ -1,4 +1,5 @@
 // The whole palace can be built from the keyboard.
+import widgets/menus
 import widgets/shortcuts { Command, Listener }
 import ./aiming
 import ./builder
@@ -13,6 +14,7 @@ pub type Action =
   | zoom_in
   | zoom_out
   | light_map
+  | mirror
   | draft
   | undo
   | redo
@@ -27,6 +29,7 @@ const other_commands: List<Command<Action>> = [
   Command { id: :zoom_in, label: "Zoom in", keys: "plus" },
   Command { id: :zoom_out, label: "Zoom out", keys: "-" },
   Command { id: :light_map, label: "Light map", keys: "m" },
+  Command { id: :mirror, label: "Mirror a wing", keys: "shift+m" },
   Command { id: :draft, label: "Open a draft", keys: "d" },
 ]
 
@@ -64,6 +67,7 @@ pub fn perform(command: Action) {
     :zoom_in => viewport.zoom_by(2)
     :zoom_out => viewport.zoom_by(0.5)
     :light_map => guides.toggle_light_map()
+    :mirror => menus.open_menu("mirror")
     :draft => builder.open_draft()
     :undo => builder.undo()
     :redo => builder.redo()

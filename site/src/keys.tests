@@ -1,5 +1,5 @@
 import test_tabs { BrowserTab, wait }
-import ./helpers { frame, open_empty_court, open_page, point, press_all, readout, tally }
+import ./helpers { frame, open_empty_court, open_page, point, press_all, readout, stage, tally }
 
 with test_tabs
 
@@ -83,6 +83,30 @@ test "a draft's buttons can be reached with Tab, and its question answered by ke
   expect tally(tab) == "2 rooms, 0 frescoes, 0 jars"
   press_all(tab, "control+z right enter")
   expect tally(tab) == "3 rooms, 0 frescoes, 0 jars"
+}
+
+test "Mirror opens by its key or by Tab, its question is answered by keys, and the aim stays" {
+  set_time_limit(120s)
+  tab = open_empty_court()
+  press_all(tab, "right enter right enter")
+  if each(true, false) {
+    tab.press("shift+m")
+  } else {
+    expect List.filled(12, 0).any(_ => {
+      tab.press("tab")
+      tab.is_focused("Mirror")
+    })
+
+    tab.press("enter")
+  }
+
+  press_all(tab, "down enter")
+  expect tab.is_visible("Replace the east wing of Phaistos?")
+  press_all(tab, "escape right enter")
+  expect tally(tab) == "3 rooms, 0 frescoes, 0 jars"
+  expect tab.attribute("Light map", "aria-pressed") == "false"
+  press_all(tab, "shift+m down enter tab enter")
+  expect tally(tab) == "0 rooms, 0 frescoes, 0 jars" and tab.is_focused(stage)
 }
 
 test "two tabs build one palace, and neither loses the other's work" {

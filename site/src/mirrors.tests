@@ -155,6 +155,9 @@ test "doors that the oil doesn't pay for stop a mirror, but not in a draft" {
   }
 
   choose(tab)
+
+  // The painters' beats don't take the reason away.
+  wait(2s)
   expect readout(tab)[1] == "It's 2 sets of doors short. Remove some, or store more oil."
   expect not is_asking(tab) and saved_plan(tab) == plan_from("H . . ./H/H")
   tab.click("Draft")

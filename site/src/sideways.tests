@@ -175,6 +175,73 @@ test "in any window, a draft's words and buttons show too, and no button covers 
   }
 }
 
+fn tap_cell(tab: BrowserTab, spot: Spot, plan: Plan, drafted: Plan?) {
+  picture = tab.bounding_box(stage)
+  camera = fit(plan, picture.width, picture.height, drafted: drafted)
+  tab.finger_down(
+    stage,
+    camera.x + (left_of(spot) + cell_width / 2.0) * camera.scale,
+    camera.y + (top_of(spot) + cell_height / 2.0) * camera.scale,
+  )
+  tab.finger_up()
+  wait(frame)
+}
+
+test "on a phone held either way, seven halls can be mirrored by touch, or by keys alone" {
+  set_time_limit(240s)
+  (width, height) = each((390, 800), (667, 375))
+  is_drafting = each(true, false)
+  tab = open_phone(width, height, with_full_wings(0))
+  if each(true, false) {
+    if is_drafting { tap_in_view(tab, "Draft", width, height) }
+    tap_in_view(tab, "Hall", width, height)
+    var plan = Plan()
+    for column in 11..=17 {
+      tap_cell(tab, Spot(column, 0), plan, if is_drafting { some(plan) } else { none })
+      plan.build(Spot(column, 0), :hall)
+    }
+
+    for label in ["Mirror", "Copy east to west"] { tap_in_view(tab, label, width, height) }
+    if is_drafting { tap_in_view(tab, "Build it", width, height) }
+  } else {
+    if is_drafting { tab.press("d") }
+    press_all(tab, "2 " + "right enter ".repeat(7) + "shift+m enter")
+    if is_drafting { tab.press("shift+b") }
+  }
+
+  expect json.decode<Island>(stored_island(tab)).palaces[1].plan()
+    == with_full_wings(1).palaces[1].plan()
+  expect is_on_screen(tab.bounding_box(css("main")), width, height)
+}
+
+fn covers_no_cell(tab: BrowserTab, plan: Plan, width: Int, height: Int) -> Bool {
+  (choices, picture) = (tab.bounding_box(role(:menu)), tab.bounding_box(stage))
+  is_on_screen(choices, width, height)
+    and not plan.pieces.any((spot, _) => choices.overlaps(cell_box(picture, plan, spot)))
+}
+
+test "on a phone, Mirror's choices cover no cell, and its refusal and question show whole" {
+  set_time_limit(240s)
+  (width, height) = each((844, 390), (667, 375), (568, 320), (390, 800), (360, 640))
+
+  // The east wing's doors are too many to copy, and the west wing's lack of them can be.
+  var island = with_full_wings(6)
+  for column in [10, 11] { island.apply(1, :turn_doors(Spot(column, 0))) }
+  tab = open_phone(width, height, island)
+  tab.set_frame_rate(1)
+  tab.tap("Mirror")
+  expect covers_no_cell(tab, island.palaces[1].plan(), width, height)
+  tab.tap("Copy east to west")
+  (reason, readout) = (tab.bounding_box(css(".refusal")), tab.bounding_box(css(".readout")))
+  expect reason.y + reason.height <= readout.y + readout.height
+
+  for label in ["Mirror", "Copy west to east"] { tab.tap(label) }
+  expect tab.bounding_boxes(css("dialog, dialog button"))
+    .all(box => is_on_screen(box, width, height))
+  for label in ["Keep it", "Draft", "Mirror"] { tab.tap(label) }
+  expect covers_no_cell(tab, island.palaces[1].plan(), width, height)
+}
+
 test "on a sideways phone, news of ships and of full storage covers no cell or tool" {
   set_time_limit(120s)
   (width, height) = each((844, 390), (667, 375))

@@ -77,6 +77,7 @@
   .tools { flex: 0 0 min(60vw, 28rem) }
   .tool, .mirror { gap: 0.15rem; padding-block: 0.3rem 0.15rem; font-size: clamp(0.6rem, 1.5vw, 0.75rem) }
   .emblem { width: min(100%, 2.7rem, 6vw) }
+  .choice { min-height: 2rem; padding-block: 0 }
   .readout { height: 4.1rem; line-height: 1.2 }
   .readout h2 { margin: 0.1rem 0; font-size: 0.9rem }
   .readout p, .readout small { font-size: 0.75rem }

@@ -60,7 +60,7 @@ view MirrorMenu() {
       "Mirror"
     }
     for copied in [Wing.east, Wing.west] {
-      <menus.MenuItem on.click={mirrors.mirror(copied)}>
+      <menus.MenuItem class="choice" on.click={mirrors.mirror(copied)}>
         "Copy {copied.name} to {copied.other().name}"
       </menus.MenuItem>
     }
