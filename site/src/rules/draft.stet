@@ -1,7 +1,7 @@
 // A plan that's only on paper, and what stands in the way of building it.
 import json { Json }
 import ./palace { Change, Palace, door_supply, is_carried_out, is_fair }
-import ./plan { Plan, Refusal }
+import ./plan { Plan, Refusal, is_mirrored_from, is_symmetrical }
 import ./rulebook
 import ./spot { Spot, Wing }
 
@@ -49,8 +49,22 @@ pub fn Draft.after(self, palace: Palace, step: Change) -> Draft {
   Draft { ..self, plan }
 }
 
+pub spec fn is_fair_mirror(draft: Draft, palace: Palace, copied: Wing) -> Bool {
+  spares_frescoes = every spot, _ in palace.frescoes {
+    piece = rulebook.mirrored_piece(draft.plan.pieces, copied, spot)
+    piece is some(:hall | :storeroom | :porch) or piece == draft.plan.pieces.get(spot)
+  }
+
+  draft.start == palace.plan() and not is_symmetrical(draft.plan) and spares_frescoes
+}
+
 // As with any other step, doors cost nothing, and only the cells that it changes are judged.
 pub fn Draft.mirrored(self, palace: Palace, copied: Wing) -> Draft {
+  claim succeeds == is_fair_mirror(self, palace, copied)
+  claim if succeeds {
+    identical(result.start, @start) and is_mirrored_from(copied, @plan, result.plan)
+  }
+
   if @is_out_of_date(palace) { fail Refusal.out_of_date }
   image = Draft { ..self, plan: @plan.mirrored(copied) }
   if image.plan == @plan { fail Refusal.wings_match }

@@ -8,11 +8,11 @@ import ./paths { is_lit_from, length_limit }
 import ./plan { Plan }
 import ./spot { column_count }
 
-spec fn opposite(spot: Spot) -> Spot { Spot(column_count - 1 - spot.column, spot.story) }
+pub spec fn opposite(spot: Spot) -> Spot { Spot(column_count - 1 - spot.column, spot.story) }
 
 // Doors are filed under the cell to their west, which in the image is opposite the cell to their
 // east.
-spec fn is_mirrored_plan(plan: Plan, image: Plan) -> Bool {
+pub spec fn is_mirrored_plan(plan: Plan, image: Plan) -> Bool {
   has_pieces = every spot: Spot { image.pieces.get(opposite(spot)) == plan.pieces.get(spot) }
   has_pieces and every west: Spot {
     if west.east() is some(east) { image.doors.get(opposite(east)) == plan.doors.get(west) }
@@ -54,7 +54,7 @@ proof fn image_is_as_bright(daylight: Daylight, image: Daylight, spot: Spot) {
   }
 }
 
-proof fn light_matches(daylight: Daylight, image: Daylight, spot: Spot) {
+pub proof fn light_matches(daylight: Daylight, image: Daylight, spot: Spot) {
   require is_mirrored_plan(daylight.plan, image.plan)
   claim image.at(opposite(spot)) == daylight.at(spot)
 

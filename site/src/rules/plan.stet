@@ -78,7 +78,11 @@ fn has_room(pieces: Pieces, spot: Spot) -> Bool {
 
 pub fn Plan.rooms(self) -> List<Spot> { @pieces.keys().filter(spot => @is_room(spot)) }
 
-pub fn Plan.has_wing(self, wing: Wing) -> Bool { @pieces.any((spot, _) => wing.has(spot)) }
+pub fn Plan.has_wing(self, wing: Wing) -> Bool {
+  claim result == any spot, _ in @pieces { rulebook.is_on_side(spot, wing) }
+
+  @pieces.any((spot, _) => wing.has(spot))
+}
 
 pub fn Plan.is_inside(self, spot: Spot) -> Bool { encloses(@pieces, spot) }
 
@@ -170,16 +174,51 @@ pub fn Plan.turn_doors(edit self, west: Spot) {
   }
 }
 
+// Each cell has the same piece as the one opposite, and each wall the same doors.
+pub spec fn is_symmetrical(plan: Plan) -> Bool {
+  every spot: Spot {
+    plan.pieces.get(spot) == plan.pieces.get(Spot(18 - spot.column, spot.story))
+      and (spot.column == 18
+        or plan.doors.get(spot) == plan.doors.get(Spot(17 - spot.column, spot.story)))
+  }
+}
+
+pub spec fn is_mirrored_from(copied: Wing, before: Plan, after: Plan) -> Bool {
+  every spot: Spot {
+    after.pieces.get(spot) == rulebook.mirrored_piece(before.pieces, copied, spot)
+      and after.doors.get(spot) == rulebook.mirrored_doors(before.doors, copied, spot)
+  }
+}
+
 // The plan with this wing as it is, and its mirror image in place of the other.
 pub fn Plan.mirrored(self, copied: Wing) -> Plan {
+  claim never panics
+  claim is_mirrored_from(copied, self, result)
+
   var pieces = Pieces(), doors = Map<Spot, Doors>()
   for spot, piece in @pieces {
+    invariant every cell: Spot {
+      source = if copied.has(cell) { cell } else { cell.opposite() }
+      is_done = copied.has(source) and not _rest.has(source)
+      pieces.get(cell) == if is_done { @pieces.get(source) } else { none }
+    }
+
     if not copied.has(spot) { continue }
     pieces[spot] = piece
     pieces[spot.opposite()] = piece
   }
 
   for west, set in @doors {
+    invariant every cell: Spot {
+      source = if copied.has(cell) { some(cell) } else { cell.opposite().west() }
+      doors.get(cell)
+        == if source is some(from) and copied.has(from) and not _rest.has(from) {
+          @doors.get(from)
+        } else {
+          none
+        }
+    }
+
     if not copied.has(west) { continue }
     doors[west] = set
 

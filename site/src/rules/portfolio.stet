@@ -2,7 +2,7 @@
 // change a palace.
 import json { Json }
 import extra/undo { History }
-import ./draft { Draft, is_fair_step }
+import ./draft { Draft, is_fair_mirror, is_fair_step }
 import ./merging { Homes }
 import ./palace { Change, Palace }
 import ./plan { Plan }
@@ -77,6 +77,13 @@ pub fn Portfolio.take_step(edit self, index: Size, palace: Palace, step: Change)
 }
 
 pub fn Portfolio.mirror(edit self, index: Size, palace: Palace, copied: Wing) {
+  claim leaves_the_others_alone(old self, self, index)
+  claim if fails { identical(self, old self) }
+  claim if old @draft(index) is some(draft) { succeeds == is_fair_mirror(draft, palace, copied) }
+  claim if succeeds and old @draft(index) is some(draft) {
+    @draft(index) == draft.mirrored(palace, copied)
+  }
+
   if not @sheets.has(index) { return }
   next = @sheets[index].draft.mirrored(palace, copied)
   @sheets[index].step_to(next)

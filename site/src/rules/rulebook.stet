@@ -1,7 +1,7 @@
 // README.md's rules, written out a second time for claims and tests to judge the code by. Nothing
 // here calls that code or uses its constants, so a slip there can't change both. Keep it that way.
 import ./plan { Doors, Piece, Pieces }
-import ./spot { Spot }
+import ./spot { Spot, Wing }
 
 fn piece_at(pieces: Pieces, column: Int, story: Int) -> Piece? {
   if 0 <= column <= 18 and 0 <= story <= 6 { pieces.get(Spot { column, story }) } else { none }
@@ -106,4 +106,21 @@ pub spec fn door_sets(jars: Int) -> Int { 2 + jars / 6 }
 
 pub spec fn most_jars(piece: Piece?) -> Int {
   if piece == :storeroom { 9 } else if piece == :hall { 3 } else if piece == :porch { 2 } else { 0 }
+}
+
+pub spec fn is_on_side(spot: Spot, wing: Wing) -> Bool {
+  if wing == :west { spot.column < 9 } else { spot.column > 9 }
+}
+
+// What a mirror leaves in a cell.
+pub spec fn mirrored_piece(pieces: Pieces, copied: Wing, spot: Spot) -> Piece? {
+  pieces.get(
+    if is_on_side(spot, copied) { spot } else { Spot { ..spot, column: 18 - spot.column } }
+  )
+}
+
+// What it leaves in a cell's east wall.
+pub spec fn mirrored_doors(doors: Map<Spot, Doors>, copied: Wing, west: Spot) -> Doors? {
+  if west.column == 18 { return none }
+  doors.get(if is_on_side(west, copied) { west } else { Spot { ..west, column: 17 - west.column } })
 }
