@@ -6,6 +6,7 @@ import ./helpers {
   tally,
 }
 import ./rules/island { Island }
+import ./rules/palace { Palace }
 import ./rules/plan { Plan }
 import ./rules/sketch { plan_from }
 
@@ -206,4 +207,22 @@ test "a draft that's out of date isn't mirrored" {
   choose(tab)
   expect readout(tab)[1].starts_with("Another tab has changed this palace")
   expect lights(tab, [west(1), 1]) == [none, 8]
+}
+
+test "the largest wing, with doors in every doorway, replaces another that's as large" {
+  set_time_limit(120s)
+  stories = "S S S S S S S . . . S|S|S|S|S|S|S\n".repeat(5)
+  var palace = Palace(plan_from(stories + "S S S S S S S . . .|S|S|S|S|S|S|S"))
+  for _ in 0..9 { palace.apply(:work) }
+  var island = Island()
+  island.take_in(1, palace, [])
+  island.visit(1)
+  tab = open_page()
+  tab.store(:unsent, "island", json.encode(island))
+  is_drafting = each(true, false)
+  if is_drafting { tab.click("Draft") }
+  choose(tab)
+  tab.click(if is_drafting { "Build it" } else { "Replace it" })
+  mirrored = "S|S|S|S|S|S|S . . . S|S|S|S|S|S|S\n".repeat(5) + "S|S|S|S|S|S|S|. . .|S|S|S|S|S|S|S"
+  expect saved_plan(tab) == plan_from(mirrored) and tally(tab) == "84 rooms, 0 frescoes, 630 jars"
 }
