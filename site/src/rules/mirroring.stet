@@ -79,6 +79,7 @@ pub proof fn copied_wing_keeps_its_light(
   require is_mirrored_from(copied, before.plan, after.plan) and is_on_side(spot, copied)
   claim share_a_wing(copied, before, after) and after.at(spot) == before.at(spot)
 
+  // It's at least as bright as it was, and it was at least as bright as it is.
   wing_is_as_bright(copied, before, after, spot)
   wing_is_as_bright(copied, after, before, spot)
 }
