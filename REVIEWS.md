@@ -69,3 +69,90 @@ Each of these was seen, and most look deliberate.
 - 40 palaces of 84 pieces, where a move took about 35 ms. The layout at 13 sizes of window.
 
 Only Chromium was tried, and its touch screen was emulated.
+
+## 2027-01-08, a second look (at 43f1789)
+
+This looked where the review above didn't, chiefly at what the browser does to the page. Four more bugs
+were found, all in the built page in Chromium. The code hasn't changed, so bugs 1 and 2 still stand, and
+the numbers go on from them.
+
+### Bugs, worst first
+
+**3. The Back button can bring back an older draft, and the next step then erases the newer one.**
+
+- Input, all in one tab, with the storage working:
+  1. On an empty Phaistos, choose Draft, and draft a hall in E1.
+  2. Go to another page. Then open the game again by its address, as a bookmark would.
+  3. Draft halls out to E7, so that the page says "2 bright, 5 dim and 0 dark".
+  4. Press Back twice, which returns to the game. Draft a hall in W1, and reload.
+- Right answer: the draft has 7 halls after Back, and 8 at the end. README.md says that each tab has its
+  own draft of each palace, which only goes when the tab is closed, and that the page says if it can't
+  be kept.
+- What it did: after Back it showed the draft of 1 hall. After the reload it had 2, and the other six
+  were gone, with no notice or question. Forward can still find them, but not once the player has gone
+  on to another page.
+- It reaches other palaces too. With no draft in step 1, Back shows Phaistos with no draft at all. Just
+  opening a draft of Knossos then erases the 7 halls drafted for Phaistos.
+- With Chromium's back/forward cache turned off, Back shows all 7. It's on by default.
+
+**4. A merge can put a tab's copy in place of another palace, and so spoil that one's draft.**
+
+- Input:
+  1. Found Phaistos, and leave it empty. Open a second tab, and go back to the first.
+  2. Fill the browser's storage. Build wells in E1 and E2, which can't be saved.
+  3. Go to the second tab, and free the storage. There, build a well in W1. Then found Malia, build a
+     well in its E1, and draft halls in its E1 to E7.
+  4. Go back to the first tab, and then to the second.
+- Right answer: by README.md's "Saving", the first tab's Phaistos is "kept whole as a further palace".
+  That's Zakros. Nobody made another move in Malia, so it has its one well, and its draft can be built.
+- What it did: it said "this tab's Phaistos is kept as Malia". There's no Zakros, and Malia has a well
+  in E2 that nobody built there. Its draft now says "Another tab has changed this palace", and can only
+  be built if the player takes down the very work that the merge was to keep.
+- It also happens if Malia is an empty court with a draft. It didn't when Phaistos had a piece in step 1.
+  Unlike bug 2, it needs no frescoes, and it's the other palace that gives way.
+
+**5. A double tap acts on a second cell if the first tap moves the picture, and that can be for good.**
+
+- Input: at 667 by 375, by touch, on an empty court, build porches in E1 and E2. Tap the middle of E3
+  twice, about 150 ms apart.
+- Right answer: 3 porches. A second tap on a piece that's just been built does nothing elsewhere, and the
+  player never aimed at E4.
+- What it did: it built porches in E3 and E4. Both were painted, so E4 can never be taken down.
+- With wells in E1 to E3, a double click on E3 with **Take down** took down E2 as well. That was with a
+  mouse at 1280 by 800, and by touch at 390 by 800.
+- No question is open here, so it isn't bug 1. But that one is also wider than it says, since the menu
+  of palaces does it. At 667 by 375, give Phaistos wells three high in E1 and E2, visit Knossos, pick
+  Hall, and tap **Phaistos** in the menu twice. Phaistos gains a hall that roofs over the wells of E2.
+
+**6. The palace vanishes when the browser's graphics restart.**
+
+- Input: with canvases drawn by the GPU, build a hall in E1, and wait for its fresco. Then have the GPU
+  process restart, as it does after a driver's reset. Here that was DevTools' `Browser.crashGpuProcess`,
+  with SwiftShader as the GPU.
+- Right answer: the picture comes back, since the browser restores each canvas and tells the page.
+- What it did: the bull ran on a blank ground, with no palace, court or landscape, and five of the tools
+  had lost their pictures. It was still so after 30 seconds. The palace came back at the next move, and
+  the tools only after a reload. Nothing saved was lost.
+
+### For the owner to decide
+
+- **A draft can blame a tab that doesn't exist.** With full storage, build a well, draft a hall beside
+  it, and reload in spite of the browser's question. The well is lost, as it warned. But the draft, which
+  was kept, can't be built, and says "Another tab has changed this palace".
+- **A new palace can start with a ship.** Earn The Grandstand, take the porches down before they're
+  painted, and choose **Found a new palace**. It stays in that same court, with 1 of 12 ships, so the
+  player can't start afresh until something is built there.
+
+### What else was tried, and held
+
+- About 400 moves in one of two to four real windows, with the porters at work and some windows slowed
+  up to six times. No move was lost, and no palace was added.
+- A killed browser whose newest save had to be put back: with three windows opening at once, with a
+  processor 20 times slower, and with that save held up for two seconds while the painters worked.
+- Storage blocked altogether, a frozen tab, and a tab that hears of others' saves after its own has failed.
+- Closing a menu or Rules by a tap outside it, a right click, and a drag that ends off the picture.
+- Keys with Caps Lock, from the number pad, with Shift for a digit, and after Undo has lost the focus.
+- 3,000 moves in one visit, which took about 3 MB, and a draft of 1,000 steps undone to its start.
+- Dark mode, a menu of 24 palaces on a sideways phone, and the saved picture of a palace six stories high.
+
+Only Chromium was tried, and its touch screen and keyboards were emulated.
