@@ -1,0 +1,164 @@
+// Two quick taps or clicks, when the first has changed what's under the second.
+import json
+import test_tabs { BrowserTab, css, open_blank_tab, role, wait }
+import ./camera { cell_height, cell_width, fit, left_of, top_of }
+import ./helpers { frame, stage, stored_island, tally }
+import ./rules/draft { Draft }
+import ./rules/island { Island }
+import ./rules/palace { Palace }
+import ./rules/plan { Plan }
+import ./rules/portfolio { Kept }
+import ./rules/sketch { plan_from }
+import ./rules/spot { Spot }
+
+with test_tabs
+
+table Device | width: Int | height: Int | is_touched: Bool {
+  sideways   | 667        | 375         | true
+  upright    | 390        | 800         | true
+  laptop     | 1280       | 800         | false
+}
+
+type Player { tab: BrowserTab, device: Device }
+
+// A point of the window.
+type Point = (F64, F64)
+
+fn play(device: Device, sketch: Str) -> Player {
+  var island = Island()
+  island.found_palace()
+  island.apply(1, :build_draft(Draft {
+    start: Plan(),
+    plan: plan_from(sketch),
+  })) catch :nothing_drafted {}
+
+  tab = open_blank_tab()
+  if device.is_touched { tab.add_touch_screen() }
+  tab.resize(device.width, device.height)
+  tab.visit("/")
+  tab.set_frame_rate(8)
+  tab.store(:unsent, "island", json.encode(island))
+  wait(frame)
+  Player { tab, device }
+}
+
+fn Player.built(self) -> Plan { json.decode<Island>(stored_island(@tab)).palaces[1].plan() }
+
+fn Player.drafted(self) -> Plan? {
+  json.decode<Kept>(try @tab.stored(:session, "drafts")).drafts.get(1)?.plan
+}
+
+fn Player.middle_of(self, target: Str) -> Point {
+  box = @tab.bounding_box(target)
+  (box.x + box.width / 2.0, box.y + box.height / 2.0)
+}
+
+// `east` is 1 for the cell beside the court.
+fn Player.cell(self, east: Int, story: Int = 0) -> Point {
+  (picture, spot) = (@tab.bounding_box(stage), Spot(10 + east, story))
+  camera = fit(@built(), picture.width, picture.height, drafted: @drafted())
+  (
+    picture.x + camera.x + (left_of(spot) + cell_width / 2.0) * camera.scale,
+    picture.y + camera.y + (top_of(spot) + cell_height / 2.0) * camera.scale,
+  )
+}
+
+fn Player.tap(self, point: Point) {
+  // A step may not name what's behind a dialog.
+  front = css(if @tab.count(css("dialog")) > 0 { "dialog" } else { "html" })
+  box = @tab.bounding_box(front)
+  (x, y) = (point.0 - box.x, point.1 - box.y)
+  if @device.is_touched {
+    @tab.finger_down(front, x, y)
+    @tab.finger_up()
+  } else {
+    @tab.point_at(front, x, y)
+    @tab.pointer_down()
+    @tab.pointer_up()
+  }
+}
+
+fn Player.tap_twice(self, point: Point) {
+  @tap(point)
+  wait(150ms)
+  @tap(point)
+}
+
+fn Player.choose(self, labels: [Str]) {
+  for label in labels {
+    @tap(@middle_of(label))
+    wait(frame)
+  }
+}
+
+const five_wells = """
+  . . . . W
+  . . . . W
+  W . . . W W
+  """
+
+test "a double tap on Replace it only mirrors" {
+  set_time_limit(120s)
+  player = play(:sideways, five_wells)
+  player.choose(["Hall", "Mirror", "Copy east to west"])
+  player.tap_twice(player.middle_of("Replace it"))
+  expect player.built() == plan_from(five_wells).mirrored(:east)
+  expect player.built().pieces.size == 8
+  player.tab.set_frame_rate(1)
+  wait(10s)
+  expect tally(player.tab) == "0 rooms, 0 frescoes, 0 jars"
+}
+
+test "a double tap on Discard the draft leaves the palace as it is" {
+  set_time_limit(120s)
+  player = play(:sideways, five_wells)
+  player.choose(["Draft", "Hall"])
+  player.tap(player.cell(1, story: 3))
+  wait(frame)
+  player.choose(["Discard"])
+  player.tap_twice(player.middle_of("Discard the draft"))
+  expect player.drafted() is none and player.built() == plan_from(five_wells)
+}
+
+test "a double tap in the menu of palaces only visits, and a tap a second later builds" {
+  set_time_limit(120s)
+  six_wells = ". . . W W\n".repeat(3).trim()
+  player = play(:sideways, six_wells)
+  player.choose(["Phaistos", "Knossos", "Hall", "Knossos"])
+  item = player.middle_of(role(:menuitemradio, "Phaistos"))
+  player.tap_twice(item)
+  expect player.tab.is_visible("Phaistos") and player.built() == plan_from(six_wells)
+  wait(1s)
+  player.tap(item)
+  expect player.built() == plan_from(". . . . H\n{six_wells}")
+}
+
+test "a double tap that widens the picture builds one porch" {
+  set_time_limit(120s)
+  player = play(:sideways, ". . . P P")
+  player.choose(["Porch"])
+  player.tap_twice(player.cell(3))
+  expect player.built() == plan_from(". . . P P P")
+}
+
+test "a double click that narrows the picture takes down one well" {
+  set_time_limit(120s)
+  player = play(:laptop, ". . . W W W")
+  player.choose(["Take down"])
+  player.tap_twice(player.cell(3))
+  expect player.built() == plan_from(". . . W W")
+}
+
+test "quick clicks build in two cells, and turn the same doors twice" {
+  set_time_limit(120s)
+  player = play(:laptop, ". . .")
+  player.choose(["Hall"])
+  player.tap(player.cell(1))
+  wait(150ms)
+  player.tap(player.cell(2))
+  expect player.built() == plan_from(". . . H H")
+  player.choose(["Doors"])
+  (west, east) = (player.cell(1), player.cell(2))
+  player.tap_twice(((west.0 + east.0) / 2.0, west.1))
+  expect player.built() == plan_from(". . . H|H")
+}
