@@ -162,3 +162,80 @@ test "quick clicks build in two cells, and turn the same doors twice" {
   player.tap_twice(((west.0 + east.0) / 2.0, west.1))
   expect player.built() == plan_from(". . . H|H")
 }
+
+fn Player.plans(self) -> (Plan, Plan?) { (@built(), @drafted()) }
+
+// A finger seldom comes down on the very same point.
+fn Player.tap_again(self, point: Point) {
+  wait(150ms)
+  @tap((point.0 + 3.0, point.1 - 3.0))
+}
+
+test "a wing is built out and up, and taken down, by double taps that each change one cell" {
+  set_time_limit(240s)
+  player = play(each(Device.all), ". . .")
+  if each(true, false) { player.choose(["Draft"]) }
+  cells = List.filled_by(12, step => (min(step + 1, 7), max(step - 6, 0)))
+  var plan = Plan()
+  for (tool, order) in [("Light well", cells), ("Take down", cells.reversed())] {
+    player.choose([tool])
+    for (east, story) in order {
+      point = player.cell(east, story: story)
+      player.tap(point)
+      player.tap_again(point)
+      spot = Spot(10 + east, story)
+      if tool == "Take down" { plan.take_down(spot) } else { plan.build(spot, :well) }
+      expect (player.drafted() else player.built()) == plan
+      wait(500ms)
+    }
+  }
+}
+
+// The wings differ by one well, and a hall would change any cell of either.
+const walls_of_wells =
+  "W W W W W W W . . . W W W W W W .\n" + "W W W W W W W . . . W W W W W W W\n".repeat(5)
+
+// Opens each question, menu and panel in turn, and closes it in each way that a tap can.
+test "whatever a tap closes, a second one changes nothing more" {
+  set_time_limit(240s)
+  (opening, closing) = each(
+    ("Mirror, Copy east to west", "Replace it"),
+    ("Mirror, Copy east to west", "Keep it"),
+    ("Draft, a cell, Discard", "Discard the draft"),
+    ("Draft, a cell, Discard", "Keep it"),
+    ("Draft, Phaistos", "Found a new palace"),
+    ("Phaistos", "a cell"),
+    ("Mirror", "a cell"),
+    ("Rules", "a far cell"),
+    ("Draft, Rules", "a far cell"),
+    ("Draft, 0 of 12 ships", "a far cell"),
+    ("Draft, a cell, Rules", "Build it"),
+    ("Draft, a cell, Phaistos", "Build it"),
+    ("Draft, a cell, Mirror", "Undo"),
+    ("Draft, a cell, Undo, Phaistos", "Redo"),
+    ("Draft, a cell", "Build it"),
+    ("Draft", "Discard"),
+  )
+
+  player = play(each(Device.sideways, Device.laptop), walls_of_wells)
+  player.choose(["Hall"])
+  for step in opening.split_text(", ") {
+    player.tap(player.place_of(step))
+    wait(500ms)
+  }
+
+  point = player.place_of(closing)
+  player.tap(point)
+  wait(125ms)
+  once = player.plans()
+  player.tap_again(point)
+  expect player.plans() == once
+}
+
+fn Player.place_of(self, name: Str) -> Point {
+  match name {
+    "a cell" => @cell(2)
+    "a far cell" => @cell(7)
+    else => @middle_of(name)
+  }
+}
