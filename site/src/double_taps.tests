@@ -36,7 +36,7 @@ fn play(device: Device, sketch: Str) -> Player {
   if device.is_touched { tab.add_touch_screen() }
   tab.resize(device.width, device.height)
   tab.visit("/")
-  tab.set_frame_rate(8)
+  tab.set_frame_rate(4)
   tab.store(:unsent, "island", json.encode(island))
   wait(frame)
   Player { tab, device }
@@ -172,9 +172,10 @@ fn Player.tap_again(self, point: Point) {
 }
 
 test "a wing is built out and up, and taken down, by double taps that each change one cell" {
-  set_time_limit(240s)
+  set_time_limit(10m)
   player = play(each(Device.all), ". . .")
   if each(true, false) { player.choose(["Draft"]) }
+  player.tab.set_frame_rate(1)
   cells = List.filled_by(12, step => (min(step + 1, 7), max(step - 6, 0)))
   var plan = Plan()
   for (tool, order) in [("Light well", cells), ("Take down", cells.reversed())] {
@@ -197,7 +198,7 @@ const walls_of_wells =
 
 // Opens each question, menu and panel in turn, and closes it in each way that a tap can.
 test "whatever a tap closes, a second one changes nothing more" {
-  set_time_limit(240s)
+  set_time_limit(10m)
   (opening, closing) = each(
     ("Mirror, Copy east to west", "Replace it"),
     ("Mirror, Copy east to west", "Keep it"),
@@ -221,12 +222,11 @@ test "whatever a tap closes, a second one changes nothing more" {
   player.choose(["Hall"])
   for step in opening.split_text(", ") {
     player.tap(player.place_of(step))
-    wait(500ms)
+    wait(frame)
   }
 
   point = player.place_of(closing)
   player.tap(point)
-  wait(125ms)
   once = player.plans()
   player.tap_again(point)
   expect player.plans() == once
@@ -238,4 +238,51 @@ fn Player.place_of(self, name: Str) -> Point {
     "a far cell" => @cell(7)
     else => @middle_of(name)
   }
+}
+
+test "the second tap is ignored for half a second, within 24 pixels, even after a third" {
+  set_time_limit(120s)
+  (pauses, slip, is_ignored) = each(
+    (List.filled(1, 490ms), 23.0, true),
+    (List.filled(2, 200ms), 0.0, true),
+    (List.filled(1, 510ms), 0.0, false),
+    (List.filled(2, 300ms), 0.0, false),
+    (List.filled(1, 150ms), 25.0, false),
+  )
+
+  player = play(:sideways, walls_of_wells)
+  player.choose(["Hall", "Phaistos"])
+  (x, y) = player.cell(2)
+  player.tap((x, y))
+  for pause in pauses {
+    wait(pause)
+    player.tap((x + slip, y))
+  }
+
+  expect (player.built() == plan_from(walls_of_wells)) == is_ignored
+}
+
+test "a double click that dismisses a toast builds nothing behind it" {
+  set_time_limit(120s)
+  player = play(:laptop, walls_of_wells)
+  player.tab.store(:session, "drafts", "rubble")
+  player.tab.reload()
+  player.tab.set_frame_rate(4)
+  player.choose(["Hall", "Zoom in"])
+  button = player.middle_of(css(".toast button"))
+  player.tap_twice(button)
+  expect player.built() == plan_from(walls_of_wells)
+  wait(1s)
+  player.tap(button)
+  expect player.built() != plan_from(walls_of_wells)
+}
+
+test "two quick taps on Undo take back two steps, though the first moves the picture" {
+  set_time_limit(120s)
+  player = play(:sideways, ". . . W W W")
+  player.choose(["Draft", "Light well"])
+  for east in [4, 5] { player.tap(player.cell(east)) }
+  expect player.drafted() == plan_from(". . . W W W W W")
+  player.tap_twice(player.middle_of("Undo"))
+  expect player.drafted() == player.built()
 }

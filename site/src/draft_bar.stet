@@ -4,6 +4,7 @@ import ./builder
 import ./drafts
 import ./palaces
 import ./rules/forecast { frescoes_shaded, rooms_in }
+import ./taps
 import ./words { refusal_reason }
 
 pub view DraftBar() {
@@ -19,11 +20,19 @@ pub view DraftBar() {
       }
     </div>
     <div class="buttons">
-      <button aria-label="Undo" disabled={not drafts.can_undo} on.click={builder.undo()}>
+      <button
+        aria-label="Undo"
+        disabled={not drafts.can_undo}
+        on.click={if not taps.is_stray_click(event) { builder.undo() }}
+      >
         <Icon name={icons.undo_2}/>
         <span>"Undo"</span>
       </button>
-      <button aria-label="Redo" disabled={not drafts.can_redo} on.click={builder.redo()}>
+      <button
+        aria-label="Redo"
+        disabled={not drafts.can_redo}
+        on.click={if not taps.is_stray_click(event) { builder.redo() }}
+      >
         <Icon name={icons.redo_2}/>
         <span>"Redo"</span>
       </button>
@@ -31,7 +40,7 @@ pub view DraftBar() {
       <button
         class="build"
         disabled={drafts.objection is not none}
-        on.click={builder.build_draft()}
+        on.click={if not taps.is_stray_click(event) { builder.build_draft() }}
       >
         "Build it"
       </button>

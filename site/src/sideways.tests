@@ -184,7 +184,9 @@ fn tap_cell(tab: BrowserTab, spot: Spot, plan: Plan, drafted: Plan?) {
     camera.y + (top_of(spot) + cell_height / 2.0) * camera.scale,
   )
   tab.finger_up()
-  wait(frame)
+
+  // Once the picture has widened, the next cell can be close enough to make a double tap.
+  wait(600ms)
 }
 
 test "on a phone held either way, seven halls can be mirrored by touch, or by keys alone" {

@@ -10,9 +10,13 @@ import ./builder
 import ./drafts
 import ./guides { draw_guides }
 import ./palaces
+import ./taps
 import ./viewport
 
 var pointers = gestures.Pointers()
+
+// The second half of a double tap may still pan the picture, even when it mustn't use the tool.
+var is_press_stray = false
 
 live still = Still {
   frame: viewport.frame,
@@ -47,13 +51,18 @@ fn animate(canvas: HTMLCanvasElement) {
   }
 }
 
+fn press_pointer(event: PointerEvent) {
+  @is_press_stray = taps.is_stray_press(event)
+  @pointers.press(event)
+}
+
 fn move_pointer(event: PointerEvent) {
   if @pointers.move(event) is some(motion) { viewport.follow(motion) }
   aiming.point(event)
 }
 
 fn lift_pointer(event: PointerEvent) {
-  if not @pointers.lift(event) { return }
+  if not @pointers.lift(event) or @is_press_stray { return }
   aiming.point(event)
   builder.use_tool()
 }
@@ -66,7 +75,7 @@ fn turn_wheel(event: PointerEvent) {
 pub view Stage() {
   live subject = if drafts.is_open { "A draft of {palaces.name}" } else { palaces.name }
 
-  <div class="stage">
+  <div class="stage" on.mount={taps.listen()}>
     <canvas id="still" aria-hidden="true" on.mount={await keep_painted(element)}></canvas>
     <canvas
       id="moving"
@@ -76,7 +85,7 @@ pub view Stage() {
       on.keydown.enter.prevent={if not event.repeat { builder.use_tool() }}
       on.keydown.space.prevent={if not event.repeat { builder.use_tool() }}
       on.mount={await animate(element)}
-      on.pointerdown={if event.button == 0 { @pointers.press(event) }}
+      on.pointerdown={if event.button == 0 { press_pointer(event) }}
       on.pointermove={move_pointer(event)}
       on.pointerup={lift_pointer(event)}
       on.pointercancel={@pointers.cancel(event)}
