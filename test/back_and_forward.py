@@ -69,6 +69,39 @@ def another_palaces_draft_erases_nothing(tab, game, elsewhere):
     expect_draft(tab, "2 bright, 5 dim and 0 dark")
 
 
+def each_page_has_the_others_steps(tab, game, elsewhere):
+    tab.click("Draft")
+    tab.visit(elsewhere)
+    tab.visit(game)
+    for cell, way in [(1, BACK), (2, FORWARD), (3, BACK)]:
+        draft_halls(tab, cell)
+        counts = f"{min(cell, 2)} bright, {max(cell - 2, 0)} dim and 0 dark"
+        expect_draft(tab, counts)
+        tab.go(way, way)
+        expect_draft(tab, counts)
+
+
+def a_closed_draft_stays_closed(tab, game, elsewhere):
+    for closing in [["Discard", "Discard the draft"], ["Build it"]]:
+        tab.click("Draft")
+        draft_halls(tab, 1)
+        tab.visit(elsewhere)
+        tab.visit(game)
+        tab.click(*closing)
+        expect_draft(tab, None)
+        tab.go(BACK, BACK)
+        expect_draft(tab, None)
+    tab.expect("""document.querySelector(".tally li").textContent""", "1 room")
+
+
+CASES = [
+    back_shows_the_newer_draft,
+    another_palaces_draft_erases_nothing,
+    each_page_has_the_others_steps,
+    a_closed_draft_stays_closed,
+]
+
+
 def main():
     if not chromium.find():
         with open(os.environ["SKIP_FILE"], "w") as reason:
@@ -77,8 +110,10 @@ def main():
 
     port = serve_site()
     game = f"http://127.0.0.1:{port}/"
-    for case in [back_shows_the_newer_draft, another_palaces_draft_erases_nothing]:
-        for elsewhere in [f"{game}icon.svg"]:
+
+    # After a page of another site, Chromium opens the game in a new process.
+    for elsewhere in [f"{game}icon.svg", f"http://localhost:{port}/icon.svg"]:
+        for case in CASES:
             print(case.__name__, "by way of", elsewhere, flush=True)
             with chromium.Chromium() as tab:
                 tab.open_tab()

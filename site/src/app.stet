@@ -17,6 +17,9 @@ import ./workbench { Workbench }
 claim never uses Storage.set except [palaces.save, drafts.keep]
 claim before palaces.save() { palaces.catch_up returned _ or palaces.take_up returned _ }
 
+// A page that Back or Forward has woken may have older drafts than the storage, so it looks first.
+claim before drafts.keep() { Storage.get(area: :session) returned _ }
+
 // The rulebook can only judge the code while the code doesn't lean on it. The exception is for
 // Plan's claim about doors, which is tested whenever a save is read.
 claim never uses rulebook.loss
