@@ -111,12 +111,16 @@ def main():
     port = serve_site()
     game = f"http://127.0.0.1:{port}/"
 
-    # After a page of another site, Chromium opens the game in a new process.
-    for elsewhere in [f"{game}icon.svg", f"http://localhost:{port}/icon.svg"]:
+    # After a page of another site, Chromium opens the game in a new process. Without messages, it
+    # stands in for a browser that never drops a sleeping page.
+    same_site, other_site = f"{game}icon.svg", f"http://localhost:{port}/icon.svg"
+    for elsewhere, has_messages in [(same_site, True), (other_site, True), (same_site, False)]:
         for case in CASES:
-            print(case.__name__, "by way of", elsewhere, flush=True)
+            print(case.__name__, "by way of", elsewhere, "with messages:", has_messages, flush=True)
             with chromium.Chromium() as tab:
                 tab.open_tab()
+                if not has_messages:
+                    tab.run_in_each_page("BroadcastChannel.prototype.postMessage = () => {}")
                 tab.visit(game)
                 tab.click("Build your own")
                 case(tab, game, elsewhere)

@@ -1,4 +1,5 @@
 // This tab's drafts. While the palace on show has one, the picture and the tools go by that.
+import browser
 import json
 import router
 import widgets/dialog
@@ -13,8 +14,13 @@ import ./rules/spot { Wing }
 
 const storage_key = "drafts"
 
-var portfolio = Portfolio(kept: read_kept() else Kept {})
+var portfolio = Portfolio(kept: kept_in(stored_text()) else Kept {})
 var is_unkept = false
+
+// The storage's text, as this page last read or wrote it.
+var known_text = stored_text()
+
+var channel: BroadcastChannel? = none
 
 pub live current = @portfolio.draft(palaces.shown)
 pub live is_open = @current is not none
@@ -34,9 +40,23 @@ pub fn pictured_after(change: Change) -> Palace {
   palaces.palace.as_drafted(draft.after(palaces.palace, change))
 }
 
+fn stored_text() -> Text? { Storage.get(:session, storage_key) }
+
 // Returns none if there are drafts that can't be read.
-fn read_kept() -> Kept? {
-  json.try_decode<Kept>(Storage.get(:session, storage_key) else return Kept {})
+fn kept_in(stored: Text?) -> Kept? { json.try_decode<Kept>(stored else return Kept {}) }
+
+// A tab's history can hold the game more than once, and Back or Forward wakes each page as it was
+// left. This takes up what the others have drafted since, along with the save that they drafted on.
+fn catch_up() {
+  if stored_text() == @known_text { return }
+  _ = palaces.catch_up()
+  _ = take_up_newer()
+}
+
+// Returns the palaces whose drafts were replaced.
+fn take_up_newer() -> List<Size> {
+  known = kept_in(replace(edit @known_text, stored_text())) else Kept {}
+  @portfolio.catch_up(known, kept_in(@known_text) else return [])
 }
 
 // The session's storage is this tab's alone. The last draft's text is removed and not written over,
@@ -47,11 +67,15 @@ fn keep() {
   kept = @portfolio.kept()
   text = if kept.drafts.is_empty() { none } else { some(json.encode(kept)) }
   @is_unkept = not Storage.set(:session, storage_key, text) and text is not none
+  if @is_unkept or text == @known_text { return }
+  @known_text = text
+  if @channel is some(others) { others.post_message(none) }
 }
 
 pub fn open() {
   claim palaces.save never called
 
+  catch_up()
   @portfolio.open(palaces.shown, palaces.palace)
   keep()
 }
@@ -59,6 +83,7 @@ pub fn open() {
 pub fn take_step(step: Change) {
   claim palaces.save never called
 
+  catch_up()
   @portfolio.take_step(palaces.shown, palaces.palace, step)
   keep()
 }
@@ -66,6 +91,7 @@ pub fn take_step(step: Change) {
 pub fn mirror(copied: Wing) {
   claim palaces.save never called
 
+  catch_up()
   @portfolio.mirror(palaces.shown, palaces.palace, copied)
   keep()
 }
@@ -73,6 +99,7 @@ pub fn mirror(copied: Wing) {
 pub fn undo() {
   claim palaces.save never called
 
+  catch_up()
   @portfolio.undo(palaces.shown, palaces.palace)
   keep()
 }
@@ -80,12 +107,16 @@ pub fn undo() {
 pub fn redo() {
   claim palaces.save never called
 
+  catch_up()
   @portfolio.redo(palaces.shown, palaces.palace)
   keep()
 }
 
 // The page may stay with the other tab's palace, so the player is told where the draft is.
-pub fn follow(homes: Homes) {
+pub fn follow(moved: Homes) {
+  // What another page has drafted since was drawn on the save's palaces, which stay where they are.
+  newer = take_up_newer()
+  homes = moved.filter((index, home) => not newer.has(index) and not newer.has(home))
   for index, home in homes {
     if @portfolio.draft(index) is not none {
       toasts.show(
@@ -106,6 +137,7 @@ fn close(index: Size) {
 
 // A refusal needs no answer here, since the page always shows the objection.
 pub fn build() {
+  catch_up()
   draft = copy @current else return
   index = palaces.apply(:build_draft(draft)) catch _ { return }
   close(index)
@@ -127,6 +159,7 @@ pub fn discard() {
   }
 
   // Another tab may have put another palace on show meanwhile.
+  catch_up()
   if @portfolio.draft(index) == draft { close(index) }
 }
 
@@ -135,8 +168,26 @@ task keep_trying {
 
   loop {
     await sleep(500ms)
+    catch_up()
     keep()
   }
+}
+
+task catch_up_on_waking {
+  loop {
+    await Window.wait_for(["pageshow"])
+    catch_up()
+  }
+}
+
+// If a visit to another site lies between two of a tab's pages, Chromium gives each its own copy of
+// the session's storage, and the sleeping one's never learns of later drafts. But it drops a
+// sleeping page that's sent a message, and loads it afresh. So each page listens, and `keep` sends
+// one.
+task listen_for_newer_drafts {
+  others = BroadcastChannel(storage_key)
+  @channel = others
+  loop { _ = await others.next_message() }
 }
 
 task guard_unkept_drafts {
@@ -158,7 +209,7 @@ task report_unkept_drafts {
 }
 
 task report_unreadable_drafts {
-  if read_kept() is none {
+  if kept_in(@known_text) is none {
     toasts.show("This tab's drafts couldn't be read.", kind: :error)
   }
 }

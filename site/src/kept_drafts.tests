@@ -5,7 +5,10 @@ import ./helpers {
   at, draft_on_empty_court, forecast, lights, open_empty_court, open_page, readout, stored_island,
   tally, verdict,
 }
+import ./rules/draft { Draft }
 import ./rules/island { Island }
+import ./rules/portfolio { Kept }
+import ./rules/sketch { plan_from }
 import ./rules/spot { Spot }
 
 with test_tabs
@@ -172,4 +175,45 @@ test "a kept draft that the masons would refuse isn't read, and the page says so
   tab.store(:session, "drafts", kept.replace(`"column":12`, `"column":14`))
   reload(tab)
   expect not has_draft(tab) and tab.is_visible("This tab's drafts couldn't be read.")
+}
+
+fn kept_drafts(tab: BrowserTab) -> Map<Size, Draft> {
+  json.decode<Kept>(tab.stored(:session, "drafts") else return Map()).drafts
+}
+
+// As another page in the tab's history would, while this one slept.
+fn draft_in_another_page(tab: BrowserTab, index: Size, draft: Draft) {
+  var drafts = kept_drafts(tab)
+  drafts[index] = draft
+  tab.store(:session, "drafts", json.encode(Kept { drafts }), is_heard: false)
+}
+
+test "steps that couldn't be kept stay, beside another page's newer draft of another palace" {
+  set_time_limit(120s)
+  tab = draft_on_empty_court()
+  tab.set_storage_full(true)
+  at(tab, "Hall", 1)
+  tab.set_storage_full(false)
+  newer = Draft { start: Island().palaces[0].plan(), plan: plan_from(". . . P") }
+  draft_in_another_page(tab, 0, newer)
+  wait(1s)
+  expect kept_drafts(tab)[0] == newer and kept_drafts(tab)[1].plan == plan_from(". . . H")
+}
+
+test "another page's newer draft stays with the save's palace, when this page's is kept apart" {
+  set_time_limit(120s)
+  tab = open_empty_court()
+  var newest = json.decode<Island>(stored_island(tab))
+  tab.set_storage_full(true)
+  at(tab, "Porch", 1)
+  tab.click("Draft")
+  tab.set_storage_full(false)
+  newest.apply(1, :build(Spot(11, 0), :well))
+  tab.store(:unsent, "island", json.encode(newest), is_heard: false)
+  newer = Draft { start: plan_from(". . . W"), plan: plan_from(". . . W H") }
+  draft_in_another_page(tab, 1, newer)
+  tab.press("shift+b")
+  wait(1s)
+  expect tab.screen().contains("kept as Malia")
+  expect kept_drafts(tab).keys() == [1] and kept_drafts(tab)[1] == newer
 }

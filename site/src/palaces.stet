@@ -61,7 +61,7 @@ fn hear_a_save() {
 }
 
 // Takes up any save that the slot hasn't told of, as it doesn't once one of its own has failed.
-fn catch_up() -> Homes {
+pub fn catch_up() -> Homes {
   text = stored_text()
   if text == @known_text { return Homes() }
   take_up(found_in(text))

@@ -63,6 +63,10 @@ class Chromium:
     def evaluate(self, expression):
         return self.call("Runtime.evaluate", expression=expression)["result"].get("value")
 
+    def run_in_each_page(self, source):
+        self.call("Page.enable")
+        self.call("Page.addScriptToEvaluateOnNewDocument", source=source)
+
     def expect(self, expression, wanted):
         """Waits for an expression to have a value. It has none while the page is being replaced."""
         deadline = time.monotonic() + PATIENCE_SECONDS

@@ -52,6 +52,40 @@ pub fn Portfolio.close(edit self, index: Size) {
   @sheets.swap_remove(index)
 }
 
+// Takes up each draft that another page of this tab has opened, changed or closed since `known` was
+// kept, and returns their palaces. Any other stays, since it may have steps that couldn't be kept.
+pub fn Portfolio.catch_up(edit self, known: Kept, newest: Kept) -> List<Size> {
+  claim every index: Size {
+    draft = newest.drafts.get(index)
+    if draft == known.drafts.get(index) {
+      not result.has(index) and identical(@sheets.get(index), old @sheets.get(index))
+    } else {
+      result.has(index) and @draft(index) == draft
+    }
+  }
+
+  changed = (known.drafts.keys() + newest.drafts.keys()).filter(
+    index => newest.drafts.get(index) != known.drafts.get(index)
+  )
+  for done, index in changed {
+    invariant every other: Size {
+      if changed[..done].has(other) {
+        @draft(other) == newest.drafts.get(other)
+      } else {
+        identical(@sheets.get(other), old @sheets.get(other))
+      }
+    }
+
+    if newest.drafts.get(index) is some(draft) {
+      @sheets[index] = Sheet { draft }
+    } else {
+      @close(index)
+    }
+  }
+
+  changed
+}
+
 // Each draft goes where a merge has put its palace, which may be a place that another has just
 // left.
 pub fn Portfolio.follow(edit self, homes: Homes) {
