@@ -1,8 +1,11 @@
 // What becomes of the work that several tabs do while the storage is full.
 import json
 import test_tabs { BrowserTab, wait }
-import ./helpers { not_saved, open_empty_court, open_page, press_all, stored_island, tally }
+import ./helpers {
+  at, not_saved, open_empty_court, open_page, press_all, stored_island, tally, verdict,
+}
 import ./rules/island { Island }
+import ./rules/sketch { plan_from }
 
 with test_tabs
 
@@ -133,4 +136,78 @@ test "a move that's made as room is found goes to the tab's own palace, wherever
   press_all(second, "right enter")
   expect saved_palaces(second) == ["hall bare", "porch bare, porch bare"]
   expect second.is_visible("Another tab saved first, so this tab's Phaistos is kept as Malia.")
+}
+
+fn switch(from: BrowserTab, to: BrowserTab) {
+  from.hide()
+  to.show()
+  wait(1s)
+}
+
+// The rooms, frescoes, jars and ships of each saved palace after Knossos.
+fn saved_counts(tab: BrowserTab) -> List<(Int, Int, Int, Int)> {
+  island = json.decode<Island>(stored_island(tab))
+  List.filled_by(island.palaces.size - 1, before => {
+    (palace, ships) = (island.palaces[before + 1], island.ships(before + 1))
+    (
+      Int(palace.plan().rooms().size),
+      Int(palace.frescoes.size),
+      palace.jar_count(),
+      Int(ships.size),
+    )
+  })
+}
+
+test "a tab's palace isn't taken for another that has the same frescoes and latest moves" {
+  set_time_limit(240s)
+  first = open_empty_court()
+  first.set_frame_rate(1)
+  press_all(first, "right enter 3 right enter right enter up enter")
+  wait(8s)
+  expect saved_counts(first) == [(4, 1, 9, 2)]
+  second = open_page()
+  second.set_frame_rate(1)
+  switch(second, first)
+  first.set_storage_full(true)
+  at(first, "Hall", -3)
+  wait(7s)
+
+  switch(first, second)
+  second.set_storage_full(false)
+  at(second, "Light well", 4)
+  for label in ["Phaistos", "Found a new palace"] { second.click(label) }
+  for east in [1, -3] { at(second, "Hall", east) }
+  wait(8s)
+
+  switch(second, first)
+  expect first.is_visible("Another tab saved first, so this tab's Phaistos is kept as Zakros.")
+  for _ in 0..2 {
+    expect first.is_visible("Zakros") and tally(first) == "5 rooms, 2 frescoes, 9 jars"
+    expect saved_counts(first) == [(4, 1, 9, 2), (2, 2, 0, 1), (5, 2, 9, 2)]
+    expect json.decode<Island>(stored_island(first)).palaces[1].plan().pieces.size == 5
+    first.reload()
+  }
+}
+
+test "a tab's palace doesn't take the place of a smaller one, and spoil its draft" {
+  set_time_limit(120s)
+  (first, second) = (open_empty_court(), open_page())
+  for tab in [first, second] { tab.set_frame_rate(1) }
+  switch(second, first)
+  first.set_storage_full(true)
+  press_all(first, "5 right enter right enter")
+
+  switch(first, second)
+  second.set_storage_full(false)
+  at(second, "Light well", -3)
+  for label in ["Phaistos", "Found a new palace"] { second.click(label) }
+  at(second, "Light well", 1)
+  press_all(second, "d 2 enter")
+
+  switch(second, first)
+  expect json.decode<Island>(stored_island(first)).palaces[1..].map(palace => copy palace.plan())
+    == ["W . . .", ". . . W", ". . . W W"].map(sketch => plan_from(sketch))
+  switch(first, second)
+  for label in ["Zakros", "Malia"] { second.click(label) }
+  expect verdict(second).starts_with("Ready to build.")
 }
