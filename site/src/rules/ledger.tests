@@ -4,10 +4,10 @@ import ./spot { Spot }
 // Three windows on one storage. Each only reads another's save when it's told to hear.
 type Desk { windows: List<Ledger>, stored: Island }
 
-fn Desk.new() -> Desk {
+fn Desk.new(storerooms: Int = 2) -> Desk {
   var island = Island()
   island.found_palace()
-  for story in 0..2 { island.apply(1, :build(Spot(11, story), :storeroom)) }
+  for story in 0..storerooms { island.apply(1, :build(Spot(11, story), :storeroom)) }
   Desk {
     windows: List.filled_by(3, window => Ledger(:saved(island), u32(window * 1_000_000))),
     stored: island,
@@ -105,4 +105,102 @@ test "two moves by hand at the same moment are both kept" {
   desk.settle()
   expect desk.stored.palaces[1..].map(palace => palace.plan().pieces[Spot(12, 0)])
     == [:porch, :hall]
+}
+
+// Which palace is which, as someone who had watched every window would know.
+type Known { number: Int, copy_of: Int? = none }
+
+// A desk, and what's known of each palace in each window and in the storage.
+type Watch { desk: Desk, windows: List<List<Known>>, stored: List<Known>, last_number: Int = 1 }
+
+fn Watch.new() -> Watch {
+  known = List.filled_by(2, number => Known { number })
+  Watch { desk: Desk(storerooms: 0), windows: List.filled(3, known), stored: known }
+}
+
+fn Watch.name_another(edit self, copy_of: Int?) -> Known {
+  @last_number += 1
+  Known { number: @last_number, copy_of }
+}
+
+fn Watch.save(edit self, window: Size) {
+  @desk.save(window)
+  @stored = @windows[window]
+}
+
+fn Watch.hear(edit self, window: Size) {
+  (mine, newest) = (copy @windows[window], copy @desk.stored)
+  had_work = @desk.windows[window].has_unsaved_work()
+  moved = @desk.windows[window].catch_up(:saved(newest))
+  @windows[window] = @stored
+  if not had_work and not @desk.windows[window].has_unsaved_work() { return }
+
+  homes = List.filled_by(mine.size, index => (moved.get(index) else index, copy mine[index]))
+  for (home, known) in homes.sorted_by(pair => pair.0) {
+    if @stored.get(home) is some(joined) {
+      is_a_copy =
+        joined.copy_of is some(source) and (source == known.number or source == known.copy_of)
+      expect joined == known or is_a_copy
+    } else {
+      added = if @stored.has(known) { @name_another(known.number) } else { copy known }
+      @windows[window].push(added)
+    }
+  }
+
+  island = @desk.windows[window].island
+  for place, palace in newest.palaces {
+    if homes.any(pair => pair.0 == place) { continue }
+    expect island.palaces[place] == palace and island.ships(place) == newest.ships(place)
+  }
+}
+
+// There are few cells, so that different palaces are often alike.
+type Wall = west | east
+type Deed = build(Wall, Piece) | take_down(Wall) | paint | found | visit_phaistos | nothing
+type Turn { window: Side, hears_first: Bool, deed: Deed, has_room: Bool }
+
+table beside_the_court(wall: Wall) -> Spot {
+  :west => Spot(7, 0)
+  :east => Spot(11, 0)
+}
+
+fn Watch.play(edit self, turn: Turn) {
+  if turn.hears_first { @hear(turn.window) }
+  edit ledger = @desk.windows[turn.window]
+  shown = ledger.island.shown
+  match turn.deed {
+    :build(wall, piece) => ledger.apply(shown, :build(beside_the_court(wall), piece))
+    :take_down(wall) => ledger.apply(shown, :take_down(beside_the_court(wall)))
+    :paint => for _ in 0..14 { ledger.apply(shown, :work) }
+    :found => ledger.found_palace()
+    :visit_phaistos => ledger.visit(1)
+    :nothing => {}
+  } catch _ {}
+
+  if not turn.has_room { ledger.note_failure() }
+  if ledger.island.palaces.size > @windows[turn.window].size {
+    founded = @name_another(none)
+    @windows[turn.window].push(founded)
+  }
+
+  if turn.has_room { @save(turn.window) }
+}
+
+// Every window finds room, and hears of every save, until they all agree.
+fn Watch.settle(edit self) {
+  for window in [0, 1, 2, 0, 1, 2, 0, 1] {
+    @hear(window)
+    if @desk.windows[window].has_unsaved_work() { @save(window) }
+  }
+
+  expect @desk.windows.all(ledger => ledger.island == @desk.stored)
+}
+
+test "a window's palace only joins itself or a copy of itself, and leaves the others alone" (
+  turns: [Turn; 16],
+) {
+  set_time_limit(240s)
+  var watch = Watch()
+  for turn in turns { watch.play(turn) }
+  watch.settle()
 }
