@@ -10,6 +10,7 @@ import ./rules/plan { Plan }
 import ./rules/portfolio { Kept }
 import ./rules/sketch { plan_from }
 import ./rules/spot { Spot }
+import ./rules/version { Work }
 
 with test_tabs
 
@@ -26,7 +27,7 @@ type Point = (F64, F64)
 
 fn play(device: Device, sketch: Str) -> Player {
   var island = Island()
-  island.found_palace()
+  island.found_palace(Work { tab: 0, number: 1 })
   island.apply(1, :build_draft(Draft {
     start: Plan(),
     plan: plan_from(sketch),

@@ -215,7 +215,7 @@ test "the largest wing, with doors in every doorway, replaces another that's as 
   var palace = Palace(plan_from(stories + "S S S S S S S . . .|S|S|S|S|S|S|S"))
   for _ in 0..9 { palace.apply(:work) }
   var island = Island()
-  island.take_in(1, palace, [])
+  island.take_in(1, palace, [], island.identity(1))
   island.visit(1)
   tab = open_page()
   tab.store(:unsent, "island", json.encode(island))

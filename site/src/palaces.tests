@@ -3,6 +3,7 @@ import test_tabs { BrowserTab, wait }
 import ./helpers { not_saved, open_empty_court, open_page, press_all, stored_island, tally }
 import ./rules/spot { Spot }
 import ./rules/commissions { Commission }
+import ./rules/version { Work }
 
 with test_tabs
 
@@ -59,7 +60,7 @@ test "whatever a tab has missed, a move announces just the ships that its own pa
   press_all(tab, "right enter right enter right enter 6")
   var newest = json.decode<Island>(stored_island(tab))
   match each(0..3) {
-    0 => newest.found_palace()
+    0 => newest.found_palace(Work { tab: 0, number: 1 })
     1 => newest.visit(0)
     else => newest.apply(0, :build(Spot(15, 4), :hall))
   }

@@ -6,12 +6,13 @@ import ./helpers { frame, not_saved, press_all, stage, stored_island, verdict }
 import ./rules/island { Island }
 import ./rules/plan { Piece, Plan }
 import ./rules/spot { Spot, all_spots }
+import ./rules/version { Work }
 
 with test_tabs
 
 fn with_full_wings(stories: Int) -> Island {
   var island = Island()
-  island.found_palace()
+  island.found_palace(Work { tab: 0, number: 1 })
   for story in 0..stories {
     for reach in 0..7 {
       for column in [7 - reach, 11 + reach] { island.apply(1, :build(Spot(column, story), :hall)) }

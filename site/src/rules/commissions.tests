@@ -5,6 +5,7 @@ import ./palace { Change }
 import ./plan { Piece, Plan }
 import ./rulebook
 import ./sketch { plan_from }
+import ./version { Work }
 
 fn settled(sketch: Str) -> Palace {
   var palace = Palace(plan_from(sketch))
@@ -181,7 +182,7 @@ fn shut_up_dim_rooms(edit island: Island) {
 test "one palace can earn every commission, by moves that a player can make" {
   set_time_limit(120s)
   var island = Island()
-  island.found_palace()
+  island.found_palace(Work { tab: 0, number: 1 })
 
   // The west wing has storerooms to pay for doors, and a deep well.
   for at, piece in [Piece.porch, :storeroom, :storeroom, :storeroom, :porch, :well, :porch] {

@@ -3,10 +3,11 @@
 import fnv
 import json { Json }
 import ./commissions { Commission }
+import ./identity { Identity, PalaceId }
 import ./knossos { knossos }
 import ./palace { Change, Palace, is_fair, keeps_frescoes }
 import ./plan { Plan }
-import ./version { Version }
+import ./version { Version, Work }
 
 const names = [
   "Knossos", "Phaistos", "Malia", "Zakros", "Gournia", "Kydonia", "Archanes", "Galatas",
@@ -18,11 +19,13 @@ pub type Island {
   // A commission that a palace has once met stays earned, whatever is built later.
   earned: Set<(Size, Commission)> = Set(),
   stamp: Version? = none,
+  identities: Map<Size, Identity> = Map(),
 }
   claim @shown < @palaces.size
   // These cover any method that's added later, too.
   claim every method { keeps_all_frescoes(old self, self) }
   claim every method { keeps_all_ships(old self, self) }
+  claim every method { keeps_all_identities(old self, self) }
   claim every method except [take_in] { gives_only_earned_ships(old self, self) }
 
 pub Island is Json
@@ -46,6 +49,10 @@ pub spec fn keeps_all_frescoes(before: Island, after: Island) -> Bool {
 
 pub spec fn keeps_all_ships(before: Island, after: Island) -> Bool {
   every ship in before.earned { after.earned.has(ship) }
+}
+
+pub spec fn keeps_all_identities(before: Island, after: Island) -> Bool {
+  every index in 0..before.palaces.size { after.identity(index) == before.identity(index) }
 }
 
 pub spec fn gives_only_earned_ships(before: Island, after: Island) -> Bool {
@@ -113,6 +120,12 @@ fn Island.award_commissions(edit self, index: Size) {
   @earned.extend(@owed(index).map(commission => (index, commission)))
 }
 
+pub fn Island.identity(self, index: Size) -> Identity {
+  @identities.get(index) else Identity { id: PalaceId { place: index } }
+}
+
+pub fn Island.id(self, index: Size) -> PalaceId { @identity(index).id }
+
 pub fn Island.has_earned(self, index: Size, commission: Commission) -> Bool {
   @earned.has((index, commission))
 }
@@ -146,24 +159,34 @@ pub fn Island.visit(edit self, index: Size) {
 }
 
 // Goes to an empty court, and only adds one if there's none.
-pub fn Island.found_palace(edit self) {
+pub fn Island.found_palace(edit self, work: Work) {
   claim never panics
   spec count = old @palaces.size
   claim count <= @palaces.size <= count + 1 and identical(@palaces[..count], old @palaces[..])
   claim identical(@earned, old @earned)
   claim @palaces[@shown].plan().pieces.is_empty()
+  claim if @palaces.size > count {
+    @id(count).added_by == work and @identity(count).copy_of is none
+  }
 
   if @palaces.find_where(palace => palace.plan().pieces.is_empty()) is some(index) {
     @shown = index
   } else {
     @palaces.push(Palace(Plan()))
     @shown = @palaces.size - 1
+    @identities[@shown] = Identity { id: PalaceId { added_by: work, place: @shown } }
   }
 }
 
-// Puts another tab's palace at `home`, which may be a further place, with the ships that it earned
-// in that tab.
-pub fn Island.take_in(edit self, home: Size, take palace: Palace, ships: [Commission]) {
+// Puts another tab's palace at `home`, with the ships that it earned in that tab. If that's a
+// further place, it's known there by `identity`.
+pub fn Island.take_in(
+  edit self,
+  home: Size,
+  take palace: Palace,
+  ships: [Commission],
+  identity: Identity,
+) {
   proved require home == @palaces.size
     or (home < @palaces.size and keeps_frescoes(@palaces[home], palace))
   claim @palaces.size == max(old @palaces.size, home + 1) and @shown == old @shown
@@ -178,7 +201,15 @@ pub fn Island.take_in(edit self, home: Size, take palace: Palace, ships: [Commis
     }
   }
 
-  if home < @palaces.size { @palaces[home] = palace } else { @palaces.push(palace) }
+  claim if home == old @palaces.size { @identity(home) == identity }
+
+  if home < @palaces.size {
+    @palaces[home] = palace
+  } else {
+    @palaces.push(palace)
+    @identities[home] = identity
+  }
+
   @earned.extend(ships.map(commission => (home, commission)))
 }
 

@@ -2,10 +2,10 @@ import ./spot { Spot }
 
 test "founding twice in a row adds only one court" {
   var island = Island()
-  for _ in 0..2 { island.found_palace() }
+  for number in 1..=2 { island.found_palace(Work { tab: 0, number }) }
   expect island.palaces.size == 2 and island.shown == 1
   island.apply(1, :build(Spot(11, 0), :hall))
-  island.found_palace()
+  island.found_palace(Work { tab: 0, number: 4 })
   expect island.palaces.size == 3 and island.shown == 2
 }
 

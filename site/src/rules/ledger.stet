@@ -4,7 +4,7 @@ import ./commissions { Commission }
 import ./island { Island, gives_only_earned_ships, keeps_all_frescoes, keeps_all_ships }
 import ./merging { Homes, Outline, merge }
 import ./palace { Change, is_fair, keeps_frescoes }
-import ./version { TabId, Version }
+import ./version { TabId, Version, Work }
 
 // What's in the storage.
 pub type Found = nothing | unreadable | saved(Island)
@@ -68,7 +68,8 @@ pub fn Ledger.visit(edit self, index: Size) { @take_step(:visit, island => islan
 pub fn Ledger.found_palace(edit self) {
   claim @may_save() and @has_unsaved_work()
 
-  @take_step(:building, island => island.found_palace())
+  work = @next_work()
+  @take_step(:building, island => island.found_palace(work))
 }
 
 fn Ledger.take_step<E>(edit self, kind: StepKind, step: pure fn(edit Island) fails E) {
@@ -84,6 +85,8 @@ fn Ledger.take_step<E>(edit self, kind: StepKind, step: pure fn(edit Island) fai
   if @unsaved_since is none { @unsaved_since = Outline(before) }
   @count_work(before.version(), is_a_move: true)
 }
+
+fn Ledger.next_work(self) -> Work { Work { tab: @tab, number: @work_count + 1 } }
 
 fn Ledger.count_work(edit self, take version: Version, is_a_move: Bool) {
   @work_count += 1
@@ -143,7 +146,7 @@ pub fn Ledger.catch_up(edit self, take found: Found) -> Homes {
     return Homes()
   }
 
-  merged = merge(@common_start(theirs), @island, newest)
+  merged = merge(@common_start(theirs), @island, newest, @next_work())
   moved = merged.homes.filter((index, home) => home != index)
   version = theirs.version.joined_with(@island.version())
   @island = merged.island

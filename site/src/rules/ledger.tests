@@ -6,7 +6,7 @@ type Desk { windows: List<Ledger>, stored: Island }
 
 fn Desk.new(storerooms: Int = 2) -> Desk {
   var island = Island()
-  island.found_palace()
+  island.found_palace(Work { tab: 7, number: 1 })
   for story in 0..storerooms { island.apply(1, :build(Spot(11, story), :storeroom)) }
   Desk {
     windows: List.filled_by(3, window => Ledger(:saved(island), u32(window * 1_000_000))),

@@ -1,24 +1,27 @@
 // Brings a tab's work into a save that was made without it.
 import ./commissions { Commission }
-import ./island { Island, keeps_all_frescoes, keeps_all_ships }
+import ./identity { Identity, PalaceId }
+import ./island { Island, keeps_all_frescoes, keeps_all_identities, keeps_all_ships }
 import ./joining { join, keeps_moves }
 import ./palace { Palace, keeps_frescoes }
 import ./plan { Plan }
-import ./version { Version }
+import ./version { Version, Work }
 
 // As much of an island as it takes to tell what the player has done since.
-pub data Outline { plans: List<Plan>, shown: Size, version: Version }
+pub data Outline { plans: Map<PalaceId, Plan>, shown: Size, version: Version }
 
 pub fn Outline.new(island: Island) -> Outline {
   Outline {
-    plans: island.palaces.map(palace => copy palace.plan()),
+    plans: Map.of(indexes(island), index => (island.id(index), copy island.palaces[index].plan())),
     shown: island.shown,
     version: island.version(),
   }
 }
 
+fn Outline.has(self, id: PalaceId) -> Bool { @plans.has(id) }
+
 // A palace that was founded later began as an empty court.
-fn Outline.plan(self, index: Size) -> Plan { @plans.get(index) else Plan() }
+fn Outline.plan(self, id: PalaceId) -> Plan { @plans.get(id) else Plan() }
 
 // Where a tab's palaces now are, by where they were.
 pub type Homes = Map<Size, Size>
@@ -29,7 +32,7 @@ pub data Merged { island: Island, homes: Homes = Map() }
 spec fn is_kept(start: Outline, mine: Island, index: Size, island: Island, home: Size) -> Bool {
   index < mine.palaces.size
     and home < island.palaces.size
-    and keeps_work(start.plan(index), mine.palaces[index], island.palaces[home])
+    and keeps_work(start.plan(mine.id(index)), mine.palaces[index], island.palaces[home])
     and every commission: Commission {
       if mine.has_earned(index, commission) { island.has_earned(home, commission) }
     }
@@ -67,8 +70,28 @@ spec fn invents_no_ship(mine: Island, newest: Island, merged: Merged) -> Bool {
   }
 }
 
-// Both `mine` and `newest` grew from `start`.
-pub fn merge(start: Outline, mine: Island, newest: Island) -> Merged {
+// Each of the tab's palaces is now that same palace, or a copy of it that's new since the start.
+// Two such copies of one palace are copies of each other.
+spec fn mixes_up_no_palace(start: Outline, mine: Island, newest: Island, merged: Merged) -> Bool {
+  every index, home in merged.homes {
+    (before, after) = (mine.identity(index), merged.island.identity(home))
+    is_new = home >= newest.palaces.size or not start.plans.has(after.id)
+    are_both_copies = before.copy_of is not none
+      and after.copy_of == before.copy_of
+      and not start.plans.has(before.id)
+    after.id == before.id or (is_new and (after.copy_of == before.id or are_both_copies))
+  }
+}
+
+spec fn leaves_the_others_alone(newest: Island, merged: Merged) -> Bool {
+  every place in 0..newest.palaces.size {
+    is_a_home = any _, home in merged.homes { home == place }
+    is_a_home or identical(merged.island.palaces.get(place), newest.palaces.get(place))
+  }
+}
+
+// Both `mine` and `newest` grew from `start`. Any copy that has to be kept is added by `work`.
+pub fn merge(start: Outline, mine: Island, newest: Island, work: Work) -> Merged {
   // Nothing of either is lost, and no two of the tab's palaces become one.
   claim keeps_in_place(start, newest, result.island)
   claim every index in 0..mine.palaces.size { result.homes.has(index) }
@@ -77,19 +100,19 @@ pub fn merge(start: Outline, mine: Island, newest: Island) -> Merged {
   claim adds_whole_palaces(mine, newest, result)
   claim invents_no_ship(mine, newest, result)
 
+  // No work goes to a different palace, however alike they look.
+  claim keeps_all_identities(newest, result.island)
+  claim mixes_up_no_palace(start, mine, newest, result)
+  claim leaves_the_others_alone(newest, result)
+
   // A tab that has nothing new adds no palace, and changes none.
-  spec has_nothing_new =
-    mine.palaces.size <= start.plans.size and keeps_in_place(start, mine, newest)
+  spec has_nothing_new = keeps_in_place(start, mine, newest)
+    and every index in 0..mine.palaces.size { place_of(newest, mine.id(index)) == index }
+
   claim if has_nothing_new { identical(result.island.palaces, newest.palaces) }
 
-  newcomers = indexes(newest).filter(index => index >= start.plans.size)
-
-  // A palace that has a twin in the save goes first, so that no other takes that place. Then come
-  // those that the tab founded, so that they keep their names if they can.
-  order = indexes(mine).sorted_by(index => {
-    plan = mine.palaces[index].plan()
-    (newcomers.all(other => newest.palaces[other].plan() != plan), index < start.plans.size)
-  })
+  // The palaces that the tab added go first, so that they keep their names if they can.
+  order = indexes(mine).sorted_by(index => start.has(mine.id(index)))
 
   prove order.all_distinct(index => index)
   var merged = Merged { island: newest }
@@ -97,25 +120,34 @@ pub fn merge(start: Outline, mine: Island, newest: Island) -> Merged {
     invariant keeps_in_place(start, newest, merged.island)
     invariant every placed: Size { merged.homes.has(placed) == order[..done].has(placed) }
     invariant every placed, home in merged.homes {
-      is_kept(start, mine, placed, merged.island, home)
-        and (home == placed or home >= min(start.plans.size, newest.palaces.size))
+      is_kept(start, mine, placed, merged.island, home) and (home == placed or not has_nothing_new)
     }
 
     invariant are_apart(merged.homes) and invents_no_ship(mine, newest, merged)
     invariant adds_whole_palaces(mine, newest, merged)
+    invariant keeps_all_identities(newest, merged.island)
+    invariant mixes_up_no_palace(start, mine, newest, merged)
+    invariant leaves_the_others_alone(newest, merged)
     invariant if has_nothing_new { identical(merged.island.palaces, newest.palaces) }
 
     prove not merged.homes.has(index)
-    vacant = indexes(newest)
-      .filter(other => other == index or other >= start.plans.size)
-      .filter(other => merged.homes.all((_, home) => home != other))
+    identity = mine.identity(index)
+    saved_at = place_of(newest, identity.id)
+    vacant = indexes(newest).filter(other => merged.homes.all((_, home) => home != other))
+    itself = if saved_at is some(place) and vacant.has(place) { saved_at } else { none }
+    copies = vacant.filter(other => is_recent_copy(start, newest.identity(other), identity))
     prove if has_nothing_new { is_kept(start, mine, index, newest, index) }
     prove if has_nothing_new { indexes(newest)[index] == index }
-    prove if has_nothing_new { vacant.has(index) }
-    (home, palace) = find_home(start, index, mine.palaces[index], merged.island, vacant)
+    prove if has_nothing_new { itself == index }
+    (home, palace) =
+      find_home(start.plan(identity.id), mine.palaces[index], merged.island, itself, copies)
     prove every _, taken in merged.homes { taken != home }
     prove if has_nothing_new { home == index and identical(palace, newest.palaces[index]) }
-    merged.island.take_in(home, palace, mine.ships(index))
+
+    // A palace that the save lacks is still itself, and one that it has is now there twice.
+    as_a_copy = Identity { id: PalaceId { added_by: work, place: home }, copy_of: identity.id }
+    known_as = if saved_at is none { identity } else { as_a_copy }
+    merged.island.take_in(home, palace, mine.ships(index), known_as)
     merged.homes[index] = home
     prove is_kept(start, mine, index, merged.island, home)
   }
@@ -124,7 +156,7 @@ pub fn merge(start: Outline, mine: Island, newest: Island) -> Merged {
   // Otherwise the other tab's visit comes before this one's.
   shown = merged.homes[mine.shown]
   has_moved = shown != mine.shown and newest.palaces.get(shown) != merged.island.palaces[shown]
-  has_built = start.plans.get(mine.shown) != mine.palaces[mine.shown].plan()
+  has_built = start.plans.get(mine.id(mine.shown)) != mine.palaces[mine.shown].plan()
   has_visited = mine.shown != start.shown
   if (has_moved and has_built) or (has_visited and newest.shown == start.shown) {
     merged.island.visit(shown)
@@ -135,44 +167,52 @@ pub fn merge(start: Outline, mine: Island, newest: Island) -> Merged {
 
 fn indexes(island: Island) -> List<Size> { List.filled_by(island.palaces.size, index => index) }
 
-// Where a palace goes, and what will then stand there. The `vacant` palaces are its own copy, and
-// those that have come since the start, which may be this same work as a third tab saved it.
+fn place_of(island: Island, id: PalaceId) -> Size? {
+  indexes(island).first_where(index => island.id(index) == id)
+}
+
+// A copy that's been kept since the start may be this same work, as a third tab saved it. If the
+// tab's palace is itself such a copy, so may another of the same original.
+fn is_recent_copy(start: Outline, theirs: Identity, mine: Identity) -> Bool {
+  original = theirs.copy_of else return false
+  not start.has(theirs.id)
+    and (original == mine.id or (original == mine.copy_of and not start.has(mine.id)))
+}
+
+// Where a palace goes, and what will then stand there. It may join `itself` or one of its `copies`.
 fn find_home(
-  start: Outline,
-  index: Size,
+  start: Plan,
   mine: Palace,
   island: Island,
-  vacant: [Size],
+  itself: Size?,
+  copies: [Size],
 ) -> (Size, Palace) {
-  proved require every other in vacant {
-    other < island.palaces.size and (other == index or other >= start.plans.size)
-  }
+  proved require if itself is some(place) { place < island.palaces.size }
+  proved require every place in copies { place < island.palaces.size }
 
-  spec is_shared = index < start.plans.size and vacant.has(index)
-  claim keeps_work(start.plan(index), mine, result.1)
+  claim keeps_work(start, mine, result.1)
   claim if result.0 == island.palaces.size {
     identical(result.1, mine)
   } else {
-    vacant.has(result.0) and keeps_work(start.plan(result.0), island.palaces[result.0], result.1)
+    (result.0 == itself and keeps_work(start, island.palaces[result.0], result.1))
+      or (copies.has(result.0) and keeps_work(Plan(), island.palaces[result.0], result.1))
   }
 
-  claim if is_shared and keeps_work(start.plan(index), mine, island.palaces[index]) {
-    result.0 == index and identical(result.1, island.palaces[index])
+  claim if itself is some(place) and keeps_work(start, mine, island.palaces[place]) {
+    result.0 == place and identical(result.1, island.palaces[place])
   }
 
-  (own_start, either_start) = ([start.plan(index)], [start.plan(index), Plan()])
-  if index < start.plans.size and vacant.has(index) {
-    if join(own_start, mine, island.palaces[index]) is some(joined) { return (index, joined) }
+  (own_start, either_start) = ([copy start], [copy start, Plan()])
+  if itself is some(home) {
+    if join(own_start, mine, island.palaces[home]) is some(joined) { return (home, joined) }
   }
 
-  likeliest_first =
-    vacant.sorted_by(other => (island.palaces[other].plan() != mine.plan(), other != index))
-  for home in likeliest_first {
-    // A copy that's been rebuilt since is known by its frescoes. Any other palace may have grown
-    // from an empty court.
+  for home in copies.sorted_by(place => island.palaces[place].plan() != mine.plan()) {
+    // One that has all this palace's frescoes may have been rebuilt since. Any other may have
+    // parted from it before the start, so all that stands in it counts as a move.
     theirs = island.palaces[home]
-    is_a_copy = not mine.frescoes.is_empty() and join(own_start, mine, theirs) == theirs
-    if is_a_copy { return (home, theirs) }
+    has_it_all = not mine.frescoes.is_empty() and join(own_start, mine, theirs) == theirs
+    if has_it_all { return (home, theirs) }
     if join(either_start, mine, theirs) is some(joined) { return (home, joined) }
   }
 

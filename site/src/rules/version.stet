@@ -4,7 +4,10 @@
 // A tab draws its id at random as it opens.
 pub type TabId = u32
 
-// Each tab numbers its work from 1. This has the latest number from each.
+// Each tab numbers its work from 1.
+pub data Work { tab: TabId, number: Int }
+
+// The latest number from each tab.
 pub type Latest = Map<TabId, Int>
 
 // Saves whose `origin` differs didn't grow from the same one. Visits and foundings count as moves.
