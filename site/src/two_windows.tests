@@ -4,6 +4,7 @@ import test_tabs { BrowserTab, open_tab, wait }
 import ./helpers { open_empty_court, open_page, press_all, stored_island, tally }
 import ./rules/island { Island }
 import ./rules/plan { Doors }
+import ./rules/sketch { plan_from }
 import ./rules/spot { Spot }
 
 with test_tabs
@@ -78,6 +79,43 @@ test "two windows that find room at the same moment both keep their work" {
   wait(500ms)
   tab.store(:unsent, "island", stored_island(late))
   expect saved_island(tab).palaces[1..].map(palace => palace.frescoes.values()) == [[9], [8]]
+}
+
+// The tab has finished and saved a hall's fresco, and the late window still has the hall bare.
+fn paint_ahead_of_a_late_window() -> (BrowserTab, BrowserTab) {
+  tab = open_empty_court()
+  tab.set_frame_rate(1)
+  press_all(tab, "right enter")
+  bare = stored_island(tab)
+  wait(7s)
+  expect tally(tab) == "1 room, 1 fresco, 0 jars" and tab.is_visible("1 of 12 ships")
+  (tab, open_late_window(bare))
+}
+
+test "a fresco and its ship are kept as a further palace, if a late window takes the room down" {
+  set_time_limit(120s)
+  (tab, late) = paint_ahead_of_a_late_window()
+  press_all(late, "7 right enter")
+  tab.store(:unsent, "island", stored_island(late))
+  expect tab.is_visible("Another tab saved first, so this tab's Phaistos is kept as Malia.")
+  for _ in 0..2 {
+    expect tally(tab) == "0 rooms, 0 frescoes, 0 jars" and tab.is_visible("0 of 12 ships")
+    for label in ["Phaistos", "Malia"] { tab.click(label) }
+    expect tally(tab) == "1 room, 1 fresco, 0 jars" and tab.is_visible("1 of 12 ships")
+    for label in ["Malia", "Phaistos"] { tab.click(label) }
+    tab.reload()
+  }
+}
+
+test "a fresco and its ship come back at once, if a late window builds beside them" {
+  set_time_limit(120s)
+  (tab, late) = paint_ahead_of_a_late_window()
+  press_all(late, "5 right left left left left enter")
+  tab.store(:unsent, "island", stored_island(late))
+  expect tally(tab) == "1 room, 1 fresco, 0 jars" and tab.is_visible("1 of 12 ships")
+  saved = saved_island(tab)
+  expect saved.palaces.size == 2 and saved.palaces[1].plan() == plan_from("W . . . H")
+  expect saved.palaces[1].frescoes.size == 1 and saved.ships(1) == [:first_light]
 }
 
 test "two hundred moves in one of two windows all stay" {
