@@ -29,6 +29,14 @@ pub type Ledger {
   claim every pub method except [catch_up, note_saved] {
     if old @has_unsaved_work() { @has_unsaved_work() }
   }
+  // A new fresco or ship counts as work, as a move does.
+  claim every pub method except [catch_up] {
+    @has_unsaved_work() or not @may_save() or gains_nothing(old @island, @island)
+  }
+
+spec fn gains_nothing(before: Island, after: Island) -> Bool {
+  keeps_all_frescoes(after, before) and keeps_all_ships(after, before)
+}
 
 pub fn Ledger.new(take found: Found, tab: TabId) -> Ledger {
   claim result.may_save() == (found is not :unreadable)

@@ -1,3 +1,5 @@
+import random
+import ./light { Brightness }
 import ./plan { Doors, Piece }
 import ./spot { Spot }
 
@@ -108,19 +110,23 @@ test "two moves by hand at the same moment are both kept" {
 }
 
 // Which palace is which, as someone who had watched every window would know.
-type Known { number: Int, copy_of: Int? = none }
+type Known { number: Int, founded_as: Int, copy_of: Int? = none }
 
 // A desk, and what's known of each palace in each window and in the storage.
 type Watch { desk: Desk, windows: List<List<Known>>, stored: List<Known>, last_number: Int = 1 }
 
 fn Watch.new() -> Watch {
-  known = List.filled_by(2, number => Known { number })
+  known = List.filled_by(2, number => Known { number, founded_as: number })
   Watch { desk: Desk(storerooms: 0), windows: List.filled(3, known), stored: known }
 }
 
-fn Watch.name_another(edit self, copy_of: Int?) -> Known {
+fn Watch.name_another(edit self, original: Known?) -> Known {
   @last_number += 1
-  Known { number: @last_number, copy_of }
+  Known {
+    number: @last_number,
+    founded_as: original?.founded_as else @last_number,
+    copy_of: original?.number,
+  }
 }
 
 fn Watch.save(edit self, window: Size) {
@@ -142,7 +148,7 @@ fn Watch.hear(edit self, window: Size) {
         joined.copy_of is some(source) and (source == known.number or source == known.copy_of)
       expect joined == known or is_a_copy
     } else {
-      added = if @stored.has(known) { @name_another(known.number) } else { copy known }
+      added = if @stored.has(known) { @name_another(known) } else { copy known }
       @windows[window].push(added)
     }
   }
@@ -162,6 +168,30 @@ type Turn { window: Side, hears_first: Bool, deed: Deed, has_room: Bool }
 table beside_the_court(wall: Wall) -> Spot {
   :west => Spot(7, 0)
   :east => Spot(11, 0)
+}
+
+// Generated turns are mostly alike, and seldom let one window build, another paint and a third
+// save.
+fn drawn_turns(seed: u32) -> List<Turn> {
+  var dice = random.new(seed)
+  List.filled_by(24, _ => {
+    wall = Wall.all[dice.below(2)]
+    deed: Deed = match dice.below(10) {
+      0..=2 => :build(wall, Piece.all[dice.below(Piece.all.size)])
+      3 => :take_down(wall)
+      4..=6 => :paint
+      7 => :found
+      8 => :visit_phaistos
+      else => :nothing
+    }
+
+    Turn {
+      window: dice.below(3),
+      hears_first: dice.below(3) > 0,
+      deed,
+      has_room: dice.below(4) > 0,
+    }
+  })
 }
 
 fn Watch.play(edit self, turn: Turn) {
@@ -197,10 +227,55 @@ fn Watch.settle(edit self) {
 }
 
 test "a window's palace only joins itself or a copy of itself, and leaves the others alone" (
-  turns: [Turn; 16],
+  seed: u32,
 ) {
   set_time_limit(240s)
   var watch = Watch()
-  for turn in turns { watch.play(turn) }
+  for turn in drawn_turns(seed) { watch.play(turn) }
   watch.settle()
+}
+
+type Treasure = fresco(Spot, Brightness) | ship(Commission)
+
+// Each fresco and ship, with the founding that its palace goes back to.
+fn treasures(island: Island, known: [Known]) -> List<(Int, Treasure)> {
+  var found = List<(Int, Treasure)>()
+  for index, palace in island.palaces {
+    founding = known[index].founded_as
+    for spot, light in palace.frescoes { found.push((founding, :fresco(spot, light))) }
+    for ship in island.ships(index) { found.push((founding, :ship(ship))) }
+  }
+
+  found
+}
+
+test "every fresco and ship that a window has shown is saved in the end, and no other" (seed: u32) {
+  set_time_limit(240s)
+  var watch = Watch(), shown = Set<(Int, Treasure)>()
+  for turn in drawn_turns(seed) {
+    watch.play(turn)
+    shown.extend(treasures(watch.desk.windows[turn.window].island, watch.windows[turn.window]))
+  }
+
+  watch.settle()
+  expect Set.of(treasures(watch.desk.stored, watch.stored)) == shown
+}
+
+test "windows that are left to paint add no palace, however late each hears" (seed: u32) {
+  set_time_limit(240s)
+  var desk = Desk()
+  for column in [7, 6] {
+    for story in 0..2 { desk.apply(0, :build(Spot(column, story), :porch)) }
+  }
+
+  desk.settle()
+  var dice = random.new(seed)
+  for _ in 0..80 {
+    window = dice.below(3)
+    if dice.below(2) == 0 { desk.hear(window) }
+    desk.apply(window, :work)
+  }
+
+  desk.settle()
+  expect desk.stored.palaces.size == 2
 }
