@@ -89,9 +89,12 @@ fn Ledger.take_step<E>(edit self, kind: StepKind, step: pure fn(edit Island) fai
   if kind == :building { @spares_the_save = false }
 
   // Until the player builds in it, a fresh start only stands in for a save that can't be read.
-  if kind == :beat or @spares_the_save { return }
+  if @spares_the_save { return }
+
+  // Strokes and jars that are written over are just worked again, but a fresco or ship may not be.
+  if kind == :beat and @island.has_same_frescoes_and_ships(before) { return }
   if @unsaved_since is none { @unsaved_since = Outline(before) }
-  @count_work(before.version(), is_a_move: true)
+  @count_work(before.version(), is_a_move: kind != :beat)
 }
 
 fn Ledger.next_work(self) -> Work { Work { tab: @tab, number: @work_count + 1 } }
