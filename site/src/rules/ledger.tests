@@ -109,6 +109,25 @@ test "two moves by hand at the same moment are both kept" {
     == [:porch, :hall]
 }
 
+test "two windows' work stays, though a third that heard of neither builds too" {
+  var desk = Desk()
+  desk.apply(0, :build(Spot(7, 0), :hall))
+  desk.hear(1)
+  if each(true, false) {
+    desk.apply(1, :build(Spot(6, 0), :hall))
+  } else {
+    for _ in 0..14 { desk.apply(1, :work) }
+  }
+
+  done = copy desk.stored.palaces[1]
+  desk.apply(2, :build(Spot(12, 0), :well))
+  desk.hear(1)
+  desk.settle()
+  expect desk.stored.palaces.any(palace => {
+    palace.plan() == done.plan() and palace.frescoes == done.frescoes
+  })
+}
+
 // Which palace is which, as someone who had watched every window would know.
 type Known { number: Int, founded_as: Int, copy_of: Int? = none }
 
@@ -278,4 +297,32 @@ test "windows that are left to paint add no palace, however late each hears" (se
 
   desk.settle()
   expect desk.stored.palaces.size == 2
+}
+
+// Each piece, with the founding that its palace goes back to.
+fn pieces(island: Island, known: [Known]) -> List<(Int, Spot, Piece)> {
+  var found = List<(Int, Spot, Piece)>()
+  for index, palace in island.palaces {
+    for spot, piece in palace.plan().pieces { found.push((known[index].founded_as, spot, piece)) }
+  }
+
+  found
+}
+
+test "every piece that's built in an empty cell is saved in the end, and no other" (seed: u32) {
+  set_time_limit(240s)
+  var watch = Watch(), built = Set<(Int, Spot, Piece)>()
+  for turn in drawn_turns(seed) {
+    if turn.hears_first { watch.hear(turn.window) }
+    island = copy watch.desk.windows[turn.window].island
+    if turn.deed is :build(wall, _) | :take_down(wall) {
+      if island.palaces[island.shown].plan().pieces.has(beside_the_court(wall)) { continue }
+    }
+
+    watch.play(Turn { ..turn, hears_first: false })
+    built.extend(pieces(watch.desk.windows[turn.window].island, watch.windows[turn.window]))
+  }
+
+  watch.settle()
+  expect Set.of(pieces(watch.desk.stored, watch.stored)) == built
 }
