@@ -157,9 +157,16 @@ pub fn Ledger.catch_up(edit self, take found: Found) -> Homes {
     return Homes()
   }
 
-  merged = merge(@common_start(theirs), @island, newest, @next_work())
+  // With no start in common, only this tab's own moves are sure to be kept. The version then says
+  // no more than that, so that the other tabs bring back theirs.
+  (start, kept) = match @common_start(theirs) {
+    some(common) => (common, @island.version())
+    none => (@start_of_missing_moves(theirs), @island.version().only_of(@tab))
+  }
+
+  merged = merge(start, @island, newest, @next_work())
   moved = merged.homes.filter((index, home) => home != index)
-  version = theirs.version.joined_with(@island.version())
+  version = theirs.version.joined_with(kept)
   @island = merged.island
   @unsaved_since = none
   if was_written_over or @island != newest {
@@ -170,9 +177,8 @@ pub fn Ledger.catch_up(edit self, take found: Found) -> Homes {
   moved
 }
 
-// The latest save that this tab knows of, whose moves are in both its island and theirs. If the two
-// are unrelated, the tab's work is whatever it hasn't saved.
-fn Ledger.common_start(self, theirs: Outline) -> Outline {
+// The latest save that this tab knows of, whose moves are in both its island and theirs.
+fn Ledger.common_start(self, theirs: Outline) -> Outline? {
   mine = Outline(@island)
   own_start = @unsaved_since else mine
   var common: Outline? = none
@@ -182,5 +188,14 @@ fn Ledger.common_start(self, theirs: Outline) -> Outline {
     if is_shared and common?.version.has_moves_of(save.version) != true { common = save }
   }
 
-  common else own_start
+  common
+}
+
+// The save from before the first of this tab's moves that theirs lacks. If the two are unrelated,
+// the tab's work is whatever it hasn't saved.
+fn Ledger.start_of_missing_moves(self, theirs: Outline) -> Outline {
+  own_start = @unsaved_since else Outline(@island)
+  starts = @earlier_starts + [own_start]
+  starts.last_where(start => theirs.version.has_moves_of(start.version.only_of(@tab)))
+    else own_start
 }

@@ -25,6 +25,14 @@ fn reaches(latest: Latest, other: Latest) -> Bool {
   other.all((tab, number) => (latest.get(tab) else 0) >= number)
 }
 
+pub fn Version.only_of(self, tab: TabId) -> Version {
+  Version {
+    ..self,
+    moves: @moves.filter((other, _) => other == tab),
+    late_beats: @late_beats.filter((other, _) => other == tab),
+  }
+}
+
 pub fn Version.joined_with(self, other: Version) -> Version {
   Version {
     ..self,
