@@ -137,7 +137,9 @@ pub fn Island.ships(self, index: Size) -> List<Commission> {
 pub fn Island.has_same_frescoes_and_ships(self, other: Island) -> Bool {
   @earned == other.earned
     and @palaces.size == other.palaces.size
-    and every index in 0..@palaces.size { @palaces[index].frescoes == other.palaces[index].frescoes }
+    and every index in 0..@palaces.size {
+      @palaces[index].frescoes == other.palaces[index].frescoes
+    }
 }
 
 // A palace that was saved under other rules can meet a commission that it hasn't earned.

@@ -28,6 +28,8 @@ pub type Homes = Map<Size, Size>
 
 pub data Merged { island: Island, homes: Homes = Map() }
 
+fn Merged.is_vacant(self, place: Size) -> Bool { @homes.all((_, home) => home != place) }
+
 // The palace at `home` has every fresco, ship and move of the tab's palace at `index`.
 spec fn is_kept(start: Outline, mine: Island, index: Size, island: Island, home: Size) -> Bool {
   index < mine.palaces.size
@@ -133,11 +135,12 @@ pub fn merge(start: Outline, mine: Island, newest: Island, work: Work) -> Merged
     prove not merged.homes.has(index)
     identity = mine.identity(index)
     saved_at = place_of(newest, identity.id)
-    vacant = indexes(newest).filter(other => merged.homes.all((_, home) => home != other))
-    itself = if saved_at is some(place) and vacant.has(place) { saved_at } else { none }
-    copies = vacant.filter(other => is_recent_copy(start, newest.identity(other), identity))
+    itself = if saved_at is some(place) and merged.is_vacant(place) { saved_at } else { none }
+    copies = indexes(newest).filter(other => {
+      is_recent_copy(start, newest.identity(other), identity) and merged.is_vacant(other)
+    })
+
     prove if has_nothing_new { is_kept(start, mine, index, newest, index) }
-    prove if has_nothing_new { indexes(newest)[index] == index }
     prove if has_nothing_new { itself == index }
     (home, palace) =
       find_home(start.plan(identity.id), mine.palaces[index], merged.island, itself, copies)

@@ -1,5 +1,6 @@
 // How much of each tab's work a save has in it. A beat is only counted, in `late_beats`, if it had
-// to wait for room or brought a fresco or ship, since any other that's written over is worked again.
+// to wait for room or brought a fresco or ship, since any other that's written over is worked
+// again.
 
 // A tab draws its id at random as it opens.
 pub type TabId = u32
