@@ -3,7 +3,7 @@ import json
 import test_tabs { BrowserTab, css, open_tab, role, wait }
 import ./helpers {
   at, draft_on_empty_court, forecast, lights, open_empty_court, press_all, readout, stored_island,
-  tally, verdict,
+  tally, verdict, without_beats,
 }
 import ./rules/island { Island }
 import ./rules/palace { Palace }
@@ -152,7 +152,8 @@ test "the real palace works on beat for beat, just as it does in a browser with 
   for keys in ["right right enter", "control+z", "right enter enter", "5 left up up up enter"] {
     press_all(tab, keys)
     wait(3s)
-    expect stored_island(tab) == stored_island(plain) and tally(tab) == tally(plain)
+    expect without_beats(stored_island(tab)) == without_beats(stored_island(plain))
+    expect tally(tab) == tally(plain)
   }
 
   expect tally(tab) != first and tab.is_enabled("Undo")

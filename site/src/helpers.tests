@@ -1,6 +1,8 @@
 // Steps that the page tests share.
+import json
 import test_tabs { BrowserTab, TestColor, css, open_tab, wait }
 import ./camera { fit }
+import ./rules/island { Island }
 import ./rules/sketch { plan_from }
 
 pub const stage = css("#moving")
@@ -57,6 +59,14 @@ pub fn readout(tab: BrowserTab) -> List<Text> { tab.texts(css(".readout > *")) }
 
 pub fn stored_island(tab: BrowserTab) -> Text {
   tab.stored(:unsent, "island") else panic("nothing was saved")
+}
+
+// All of a save but its count of each tab's beats, since a tab's id is random.
+pub fn without_beats(saved: Str) -> Text {
+  var island = json.decode<Island>(saved), version = island.version()
+  version.late_beats.clear()
+  island.set_version(version)
+  json.encode(island)
 }
 
 pub fn draft_on_empty_court() -> BrowserTab {

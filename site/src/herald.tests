@@ -1,5 +1,7 @@
 import test_tabs { BrowserTab, css, wait }
-import ./helpers { color, frame, open_empty_court, open_page, press_all, tally, use }
+import ./helpers {
+  color, frame, open_empty_court, open_page, press_all, stored_island, tally, use, without_beats,
+}
 
 test "a newcomer founds a palace, and its first fresco brings a ship" with test_tabs {
   set_time_limit(120s)
@@ -74,8 +76,8 @@ test "a saved palace gets the ship that it's owed, and nothing else changes" wit
   tab = open_save(saved)
   expect tab.is_visible("2 of 12 ships") and tally(tab) == "4 rooms, 4 frescoes, 0 jars"
   expect tab.is_visible("A Piece of the Sky is earned. A ship sails in.")
-  expect tab.stored(:unsent, "island")
-    == saved.replace(`[1,"first_light"]`, `[1,"first_light"],[1,"well_rooms"]`)
+  expect without_beats(stored_island(tab))
+    == without_beats(saved.replace(`[1,"first_light"]`, `[1,"first_light"],[1,"well_rooms"]`))
 }
 
 test "a palace that isn't on show gets its ship when it's visited, in every tab" with test_tabs {

@@ -17,6 +17,7 @@ fn open_stale_tab() -> BrowserTab {
 
   // The page that finished the fresco would put it back.
   tab.reload()
+  tab.press("right")
   tab.store(:unsent, "island", bare)
   tab.store(:unsent, "island", painted, is_heard: false)
   expect tally(tab) == "1 room, 0 frescoes, 0 jars" and tab.is_visible("0 of 12 ships")
