@@ -1,8 +1,7 @@
 // Two quick taps or clicks, when the first has changed what's under the second.
 import json
-import test_tabs { BrowserTab, css, open_blank_tab, role, wait }
-import ./camera { cell_height, cell_width, fit, left_of, top_of }
-import ./helpers { frame, stage, stored_island, tally }
+import test_tabs { BoundingBox, BrowserTab, css, open_blank_tab, role, wait }
+import ./helpers { Framing, cell_box, east, frame, stage, stored_island, tally }
 import ./rules/draft { Draft }
 import ./rules/island { Island }
 import ./rules/palace { Palace }
@@ -49,19 +48,12 @@ fn Player.drafted(self) -> Plan? {
   json.decode<Kept>(try @tab.stored(:session, "drafts")).drafts.get(1)?.plan
 }
 
-fn Player.middle_of(self, target: Str) -> Point {
-  box = @tab.bounding_box(target)
-  (box.x + box.width / 2.0, box.y + box.height / 2.0)
-}
+fn middle(box: BoundingBox) -> Point { (box.x + box.width / 2.0, box.y + box.height / 2.0) }
 
-// `east` is 1 for the cell beside the court.
-fn Player.cell(self, east: Int, story: Int = 0) -> Point {
-  (picture, spot) = (@tab.bounding_box(stage), Spot(10 + east, story))
-  camera = fit(@built(), picture.width, picture.height, drafted: @drafted())
-  (
-    picture.x + camera.x + (left_of(spot) + cell_width / 2.0) * camera.scale,
-    picture.y + camera.y + (top_of(spot) + cell_height / 2.0) * camera.scale,
-  )
+fn Player.middle_of(self, target: Str) -> Point { middle(@tab.bounding_box(target)) }
+
+fn Player.cell(self, spot: Spot) -> Point {
+  middle(cell_box(@tab.bounding_box(stage), Framing { plan: @built(), drafted: @drafted() }, spot))
 }
 
 fn Player.tap(self, point: Point) {
@@ -114,7 +106,7 @@ test "a double tap on Discard the draft leaves the palace as it is" {
   set_time_limit(120s)
   player = play(:sideways, five_wells)
   player.choose(["Draft", "Hall"])
-  player.tap(player.cell(1, story: 3))
+  player.tap(player.cell(east(1, story: 3)))
   wait(frame)
   player.choose(["Discard"])
   player.tap_twice(player.middle_of("Discard the draft"))
@@ -138,7 +130,7 @@ test "a double tap that widens the picture builds one porch" {
   set_time_limit(120s)
   player = play(:sideways, ". . . P P")
   player.choose(["Porch"])
-  player.tap_twice(player.cell(3))
+  player.tap_twice(player.cell(east(3)))
   expect player.built() == plan_from(". . . P P P")
 }
 
@@ -146,7 +138,7 @@ test "a double click that narrows the picture takes down one well" {
   set_time_limit(120s)
   player = play(:laptop, ". . . W W W")
   player.choose(["Take down"])
-  player.tap_twice(player.cell(3))
+  player.tap_twice(player.cell(east(3)))
   expect player.built() == plan_from(". . . W W")
 }
 
@@ -154,13 +146,13 @@ test "quick clicks build in two cells, and turn the same doors twice" {
   set_time_limit(120s)
   player = play(:laptop, ". . .")
   player.choose(["Hall"])
-  player.tap(player.cell(1))
+  player.tap(player.cell(east(1)))
   wait(150ms)
-  player.tap(player.cell(2))
+  player.tap(player.cell(east(2)))
   expect player.built() == plan_from(". . . H H")
   player.choose(["Doors"])
-  (west, east) = (player.cell(1), player.cell(2))
-  player.tap_twice(((west.0 + east.0) / 2.0, west.1))
+  (inner, outer) = (player.cell(east(1)), player.cell(east(2)))
+  player.tap_twice(((inner.0 + outer.0) / 2.0, inner.1))
   expect player.built() == plan_from(". . . H|H")
 }
 
@@ -177,15 +169,14 @@ test "a wing is built out and up, and taken down, by double taps that each chang
   player = play(each(Device.all), ". . .")
   if each(true, false) { player.choose(["Draft"]) }
   player.tab.set_frame_rate(1)
-  cells = List.filled_by(12, step => (min(step + 1, 7), max(step - 6, 0)))
+  cells = List.filled_by(12, step => east(min(step + 1, 7), story: max(step - 6, 0)))
   var plan = Plan()
   for (tool, order) in [("Light well", cells), ("Take down", cells.reversed())] {
     player.choose([tool])
-    for (east, story) in order {
-      point = player.cell(east, story: story)
+    for spot in order {
+      point = player.cell(spot)
       player.tap(point)
       player.tap_again(point)
-      spot = Spot(10 + east, story)
       if tool == "Take down" { plan.take_down(spot) } else { plan.build(spot, :well) }
       expect (player.drafted() else player.built()) == plan
       wait(500ms)
@@ -235,8 +226,8 @@ test "whatever a tap closes, a second one changes nothing more" {
 
 fn Player.place_of(self, name: Str) -> Point {
   match name {
-    "a cell" => @cell(2)
-    "a far cell" => @cell(7)
+    "a cell" => @cell(east(2))
+    "a far cell" => @cell(east(7))
     else => @middle_of(name)
   }
 }
@@ -253,7 +244,7 @@ test "the second tap is ignored for half a second, within 24 pixels, even after 
 
   player = play(:sideways, walls_of_wells)
   player.choose(["Hall", "Phaistos"])
-  (x, y) = player.cell(2)
+  (x, y) = player.cell(east(2))
   player.tap((x, y))
   for pause in pauses {
     wait(pause)
@@ -282,7 +273,7 @@ test "two quick taps on Undo take back two steps, though the first moves the pic
   set_time_limit(120s)
   player = play(:sideways, ". . . W W W")
   player.choose(["Draft", "Light well"])
-  for east in [4, 5] { player.tap(player.cell(east)) }
+  for spot in [east(4), east(5)] { player.tap(player.cell(spot)) }
   expect player.drafted() == plan_from(". . . W W W W W")
   player.tap_twice(player.middle_of("Undo"))
   expect player.drafted() == player.built()

@@ -2,7 +2,7 @@
 import json
 import test_tabs { BrowserTab, wait }
 import ./helpers {
-  at, not_saved, open_empty_court, open_page, press_all, stored_island, tally, verdict,
+  at, east, not_saved, open_empty_court, open_page, press_all, stored_island, tally, verdict, west,
 }
 import ./rules/island { Island }
 import ./rules/sketch { plan_from }
@@ -169,14 +169,14 @@ test "a tab's palace isn't taken for another that has the same frescoes and late
   second.set_frame_rate(1)
   switch(second, first)
   first.set_storage_full(true)
-  at(first, "Hall", -3)
+  at(first, "Hall", west(1))
   wait(7s)
 
   switch(first, second)
   second.set_storage_full(false)
-  at(second, "Light well", 4)
+  at(second, "Light well", east(4))
   for label in ["Phaistos", "Found a new palace"] { second.click(label) }
-  for east in [1, -3] { at(second, "Hall", east) }
+  for spot in [east(1), west(1)] { at(second, "Hall", spot) }
   wait(8s)
 
   switch(second, first)
@@ -199,9 +199,9 @@ test "a tab's palace doesn't take the place of a smaller one, and spoil its draf
 
   switch(first, second)
   second.set_storage_full(false)
-  at(second, "Light well", -3)
+  at(second, "Light well", west(1))
   for label in ["Phaistos", "Found a new palace"] { second.click(label) }
-  at(second, "Light well", 1)
+  at(second, "Light well", east(1))
   press_all(second, "d 2 enter")
 
   switch(second, first)

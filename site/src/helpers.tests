@@ -1,9 +1,10 @@
 // Steps that the page tests share.
 import json
-import test_tabs { BrowserTab, TestColor, css, open_tab, wait }
+import test_tabs { BoundingBox, BrowserTab, TestColor, css, open_tab, wait }
 import ./camera { fit }
 import ./rules/island { Island }
-import ./rules/sketch { plan_from }
+import ./rules/plan { Plan }
+import ./rules/spot { Spot }
 
 pub const stage = css("#moving")
 pub const frame = 250ms
@@ -24,23 +25,50 @@ pub fn open_empty_court() -> BrowserTab {
   tab
 }
 
-// Where a point of a cell is on the screen, for a palace within two cells of the court and three
-// stories high. `east` counts from the court's east side, so 0 is the cell beside it.
-pub fn place(tab: BrowserTab, east: Int, story: Int, x: F64 = 70.0, y: F64 = 50.0) -> (F64, F64) {
-  box = tab.bounding_box(stage)
-  camera = fit(plan_from(". . ."), box.width, box.height)
-  (across, down) = (180.0 + F64(east * 120) + x, F64(-100 - story * 100) + y)
+// `east(1)` is E1, the ground cell just east of the court, and `east(1, story: 1)` is on top of it.
+// A distance of 0 is the court's own last cell on that side.
+pub fn east(distance: Int, story: Int = 0) -> Spot { Spot(10 + distance, story) }
+pub fn west(distance: Int, story: Int = 0) -> Spot { Spot(8 - distance, story) }
+pub const mid_court = Spot(9, 0)
+
+// What the picture has been fitted to. The default suits any palace that's within two cells of the
+// court and three stories high, and has no draft.
+pub data Framing { plan: Plan = Plan(), drafted: Plan? = none }
+
+// Where a point of a cell is in the picture, before any zoom. `x` and `y` count from the cell's top
+// left corner, and a cell is 120 by 100. Those are written out here, so that they check the page's.
+fn locate(picture: BoundingBox, framing: Framing, spot: Spot, x: F64, y: F64) -> (F64, F64) {
+  camera = fit(framing.plan, picture.width, picture.height, drafted: framing.drafted)
+  (across, down) = (F64((spot.column - 9) * 120 - 60) + x, F64(-100 - spot.story * 100) + y)
   (camera.x + across * camera.scale, camera.y + down * camera.scale)
 }
 
-pub fn point(tab: BrowserTab, east: Int, story: Int, x: F64 = 70.0) {
-  (left, top) = place(tab, east, story, x: x)
+pub fn place(
+  tab: BrowserTab,
+  spot: Spot,
+  x: F64 = 70.0,
+  y: F64 = 50.0,
+  framing: Framing = Framing {},
+) -> (F64, F64) {
+  locate(tab.bounding_box(stage), framing, spot, x, y)
+}
+
+// The whole cell, in the window and not in the picture.
+pub fn cell_box(picture: BoundingBox, framing: Framing, spot: Spot) -> BoundingBox {
+  (left, top) = locate(picture, framing, spot, 0, 0)
+  (right, bottom) = locate(picture, framing, spot, 120, 100)
+  BoundingBox { x: picture.x + left, y: picture.y + top, width: right - left, height: bottom - top }
+}
+
+pub fn point(tab: BrowserTab, spot: Spot, x: F64 = 70.0) {
+  (left, top) = place(tab, spot, x: x)
   tab.point_at(stage, left, top)
 }
 
-pub fn use(tab: BrowserTab, tool: Str, east: Int, story: Int, x: F64 = 70.0) {
+// Uses a tool by the pointer.
+pub fn use(tab: BrowserTab, tool: Str, spot: Spot, x: F64 = 70.0) {
   tab.click(tool)
-  point(tab, east, story, x: x)
+  point(tab, spot, x: x)
   tab.pointer_down()
   tab.pointer_up()
 }
@@ -49,8 +77,15 @@ pub fn press_all(tab: BrowserTab, names: Str) {
   for name in names.words() { tab.press(name) }
 }
 
-pub fn color(tab: BrowserTab, canvas: Str, east: Int, story: Int, x: F64, y: F64) -> TestColor {
-  (left, top) = place(tab, east, story, x: x, y: y)
+pub fn color(
+  tab: BrowserTab,
+  canvas: Str,
+  spot: Spot,
+  x: F64,
+  y: F64,
+  framing: Framing = Framing {},
+) -> TestColor {
+  (left, top) = place(tab, spot, x: x, y: y, framing: framing)
   tab.color_at(css(canvas), left, top)
 }
 
@@ -76,22 +111,23 @@ pub fn draft_on_empty_court() -> BrowserTab {
   tab
 }
 
-// Uses a tool by the keys, so it works however far the picture has widened. `east` counts as the
-// ticket's cases do, so 1 is the cell beside the court. Doors go in the cell's east wall.
-pub fn at(tab: BrowserTab, tool: Str, east: Int, story: Int = 0) {
+// Uses a tool by the keys, so it works however far the picture has widened. Doors go in the cell's
+// east wall.
+pub fn at(tab: BrowserTab, tool: Str, spot: Spot) {
   tab.click(tool)
 
-  // A pointer that leaves the picture drops the aim, and the first arrow then starts it afresh.
+  // A pointer that leaves the picture drops the aim, and the first arrow then starts it at E1.
   tab.point_at(stage, 1, 1)
   tab.hover(css(".readout"))
-  across = if east > 0 { "right ".repeat(east) } else { "right " + "left ".repeat(1 - east) }
-  press_all(tab, across + "up ".repeat(story) + "enter")
+  steps = spot.column - east(1).column
+  across = if steps >= 0 { "right ".repeat(steps) } else { "left ".repeat(-steps) }
+  press_all(tab, "right " + across + "up ".repeat(spot.story) + "enter")
 }
 
 // The light that the trace gives for each of these cells, or none if there's nothing in it.
-pub fn lights(tab: BrowserTab, cells: [Int], story: Int = 0) -> List<Int?> {
-  cells.map(east => {
-    at(tab, "Look", east, story)
+pub fn lights(tab: BrowserTab, cells: [Spot]) -> List<Int?> {
+  cells.map(spot => {
+    at(tab, "Look", spot)
     (try readout(tab)[0].cut_text("light ").1).cut(',').0.to_int()
   })
 }

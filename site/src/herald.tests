@@ -1,6 +1,7 @@
 import test_tabs { BrowserTab, css, wait }
 import ./helpers {
-  color, frame, open_empty_court, open_page, press_all, stored_island, tally, use, without_beats,
+  color, east, frame, open_empty_court, open_page, press_all, stored_island, tally, use,
+  without_beats,
 }
 
 test "a newcomer founds a palace, and its first fresco brings a ship" with test_tabs {
@@ -9,11 +10,11 @@ test "a newcomer founds a palace, and its first fresco brings a ship" with test_
   tab.click("Build your own")
   wait(frame)
   expect tab.texts(css(".herald strong, .progress")) == ["First Light.", "0 of 1"]
-  sea = color(tab, "#still", -1, 1, 13, 33)
+  sea = color(tab, "#still", east(0, story: 1), 13, 33)
 
-  use(tab, "Hall", 0, 0)
+  use(tab, "Hall", east(1))
   wait(7s)
-  sail = color(tab, "#still", -1, 1, 13, 33)
+  sail = color(tab, "#still", east(0, story: 1), 13, 33)
   expect sea.b > sea.r and sail.r > sail.b
   expect tab.is_visible("First Light is earned. A ship sails in.")
 

@@ -2,8 +2,8 @@
 import json
 import test_tabs { BrowserTab, wait }
 import ./helpers {
-  at, draft_on_empty_court, forecast, lights, open_empty_court, open_page, readout, stored_island,
-  tally, verdict,
+  at, draft_on_empty_court, east, forecast, lights, open_empty_court, open_page, readout,
+  stored_island, tally, verdict, west,
 }
 import ./rules/draft { Draft }
 import ./rules/island { Island }
@@ -28,9 +28,9 @@ fn warns(tab: BrowserTab) -> Bool { tab.screen().contains("Your draft couldn't b
 // A hall beside the court, and a draft of another beyond it.
 fn draft_second_hall() -> BrowserTab {
   tab = open_empty_court()
-  at(tab, "Hall", 1)
+  at(tab, "Hall", east(1))
   tab.click("Draft")
-  at(tab, "Hall", 2)
+  at(tab, "Hall", east(2))
   tab
 }
 
@@ -42,17 +42,20 @@ test "a draft outlasts a visit and a reload, but not another tab's move" {
   for label in ["Knossos", "Phaistos"] { first.click(label) }
   expect first.is_enabled("Undo")
   reload(first)
-  expect has_draft(first) and lights(first, [2]) == [6]
+  expect has_draft(first) and lights(first, [east(2)]) == [6]
 
   second = open_page()
   expect tally(second).starts_with("1 room,") and not has_draft(second)
-  at(second, "Porch", -3)
+  at(second, "Porch", west(1))
   expect first.is_disabled("Build it") and verdict(first) == out_of_date
-  at(first, "Hall", 3)
-  expect readout(first)[1] == out_of_date and lights(first, [2, 3]) == [6, none]
+  at(first, "Hall", east(3))
+  expect readout(first)[1] == out_of_date and lights(first, [east(2), east(3)]) == [6, none]
 
   for label in ["Discard", "Discard the draft"] { first.click(label) }
-  for tab in [first, second] { expect lights(tab, [-3, 1, 2]) == [9, 8, none] }
+  for tab in [first, second] {
+    expect lights(tab, [west(1), east(1), east(2)]) == [9, 8, none]
+  }
+
   reload(first)
   expect not has_draft(first)
 }
@@ -64,7 +67,7 @@ test "a save that can't be read is left alone until a draft is built" {
   reload(tab)
   tab.set_frame_rate(1)
   tab.click("Draft")
-  at(tab, "Porch", -9, 2)
+  at(tab, "Porch", west(7, story: 2))
   wait(1m)
   expect stored_island(tab) == "not a palace" and tab.stored(:unsent, "island.unread") is none
   tab.click("Build it")
@@ -77,10 +80,10 @@ test "two tabs draft apart, and only the first to build gets its way" {
   set_time_limit(120s)
   (first, second) = (draft_on_empty_court(), open_page())
   second.click("Draft")
-  at(first, "Hall", 1)
-  at(second, "Porch", 1)
+  at(first, "Hall", east(1))
+  at(second, "Porch", east(1))
   for tab in [first, second] { reload(tab) }
-  expect lights(first, [1]) == [8] and lights(second, [1]) == [9]
+  expect lights(first, [east(1)]) == [8] and lights(second, [east(1)]) == [9]
   second.click("Build it")
   expect verdict(first) == out_of_date and tally(first) == tally(second)
 }
@@ -88,12 +91,12 @@ test "two tabs draft apart, and only the first to build gets its way" {
 test "Build it goes by the newest save, even one that the tab hasn't heard of" {
   set_time_limit(120s)
   tab = open_empty_court()
-  at(tab, "Hall", 1)
+  at(tab, "Hall", east(1))
   tab.click("Draft")
-  at(tab, "Light well", 1)
+  at(tab, "Light well", east(1))
   var newest = json.decode<Island>(stored_island(tab))
   has_moved = each(true, false)
-  if has_moved { newest.apply(1, :build(Spot(7, 0), :porch)) }
+  if has_moved { newest.apply(1, :build(west(1), :porch)) }
   for _ in 0..13 { newest.apply(1, :work) }
   tab.store(:unsent, "island", json.encode(newest), is_heard: false)
   tab.click("Build it")
@@ -105,7 +108,7 @@ test "each palace has its own draft, and another tab's visit doesn't mix them up
   set_time_limit(120s)
   tab = draft_second_hall()
   for label in ["Phaistos", "Knossos", "Draft"] { tab.click(label) }
-  at(tab, "Porch", -9, 2)
+  at(tab, "Porch", west(7, story: 2))
   var newest = json.decode<Island>(stored_island(tab))
   newest.visit(1)
   is_built = each(true, false)
@@ -121,11 +124,11 @@ test "a draft goes with its palace, when that's kept as a further one" {
   set_time_limit(120s)
   (first, second) = (open_empty_court(), open_page())
   first.set_storage_full(true)
-  at(second, "Porch", 1)
+  at(second, "Porch", east(1))
   second.click("Draft")
-  at(second, "Hall", 2)
+  at(second, "Hall", east(2))
   first.set_storage_full(false)
-  at(first, "Hall", 1)
+  at(first, "Hall", east(1))
 
   // The merge comes with the next beat, or with Build it itself.
   if each(true, false) {
@@ -144,23 +147,23 @@ test "the page says while a draft can't be kept, and keeps it once there's room"
   set_time_limit(120s)
   tab = draft_on_empty_court()
   tab.set_storage_full(true)
-  at(tab, "Hall", 1)
+  at(tab, "Hall", east(1))
   wait(1s)
-  expect warns(tab) and lights(tab, [1]) == [8]
+  expect warns(tab) and lights(tab, [east(1)]) == [8]
   finds_room = each(true, false)
   tab.set_storage_full(not finds_room)
   wait(1s)
   expect warns(tab) == not finds_room
   reload(tab)
   expect tab.browser_messages().has("Leave site?") == not finds_room
-  expect lights(tab, [1]) == [if finds_room { 8 } else { none }]
+  expect lights(tab, [east(1)]) == [if finds_room { 8 } else { none }]
 }
 
 test "a draft that's discarded while the storage is full doesn't come back" {
   set_time_limit(120s)
   tab = draft_on_empty_court()
   tab.set_storage_full(true)
-  at(tab, "Hall", 1)
+  at(tab, "Hall", east(1))
   for label in ["Discard", "Discard the draft"] { tab.click(label) }
   expect not warns(tab)
   reload(tab)
@@ -192,7 +195,7 @@ test "steps that couldn't be kept stay, beside another page's newer draft of ano
   set_time_limit(120s)
   tab = draft_on_empty_court()
   tab.set_storage_full(true)
-  at(tab, "Hall", 1)
+  at(tab, "Hall", east(1))
   tab.set_storage_full(false)
   newer = Draft { start: Island().palaces[0].plan(), plan: plan_from(". . . P") }
   draft_in_another_page(tab, 0, newer)
@@ -205,10 +208,10 @@ test "another page's newer draft stays with the save's palace, when this page's 
   tab = open_empty_court()
   var newest = json.decode<Island>(stored_island(tab))
   tab.set_storage_full(true)
-  at(tab, "Porch", 1)
+  at(tab, "Porch", east(1))
   tab.click("Draft")
   tab.set_storage_full(false)
-  newest.apply(1, :build(Spot(11, 0), :well))
+  newest.apply(1, :build(east(1), :well))
   tab.store(:unsent, "island", json.encode(newest), is_heard: false)
   newer = Draft { start: plan_from(". . . W"), plan: plan_from(". . . W H") }
   draft_in_another_page(tab, 1, newer)

@@ -1,5 +1,7 @@
 import test_tabs { BrowserTab, wait }
-import ./helpers { frame, open_empty_court, open_page, point, press_all, readout, stage, tally }
+import ./helpers {
+  east, frame, open_empty_court, open_page, point, press_all, readout, stage, tally,
+}
 
 with test_tabs
 
@@ -53,7 +55,7 @@ test "aiming by key leaves a picture that isn't zoomed where it was" {
   set_time_limit(120s)
   tab = open_empty_court()
   press_all(tab, "right enter 1")
-  point(tab, 0, 0)
+  point(tab, east(1))
   expect readout(tab)[0] == "Hall: light 8, bright"
 }
 

@@ -1,9 +1,9 @@
-// The Mirror ticket's cases, but for those on a phone, and what can stand in a mirror's way.
+// Mirroring a wing, in a draft and outside one, and what can stand in a mirror's way.
 import json
 import test_tabs { BrowserTab, css, role, wait }
 import ./helpers {
-  at, draft_on_empty_court, forecast, lights, open_empty_court, open_page, readout, stored_island,
-  tally,
+  at, draft_on_empty_court, east, forecast, lights, open_empty_court, open_page, readout,
+  stored_island, tally, west,
 }
 import ./rules/island { Island }
 import ./rules/palace { Palace }
@@ -22,14 +22,13 @@ fn choose(tab: BrowserTab, choice: Str = "Copy east to west") {
 fn is_asking(tab: BrowserTab) -> Bool { tab.count(css("dialog")) > 0 }
 fn saved_plan(tab: BrowserTab) -> Plan { json.decode<Island>(stored_island(tab)).palaces[1].plan() }
 
-// For the helpers, W1 is cell -3, since they count the court's three cells too.
-fn west(distance: Int) -> Int { -2 - distance }
-
 test "an empty wing is filled without asking, and then painted in its own time" {
   set_time_limit(120s)
   tab = draft_on_empty_court()
   for story in 0..2 {
-    for east, tool in ["Hall", "Light well", "Hall"] { at(tab, tool, east + 1, story) }
+    for index, tool in ["Hall", "Light well", "Hall"] {
+      at(tab, tool, east(index + 1, story: story))
+    }
   }
 
   tab.click("Build it")
@@ -39,7 +38,7 @@ test "an empty wing is filled without asking, and then painted in its own time" 
   choose(tab)
   expect not is_asking(tab) and tally(tab) == "8 rooms, 4 frescoes, 0 jars"
   expect lights(tab, [west(1), west(3)]) == [7, 7]
-  expect lights(tab, [west(1), west(3)], story: 1) == [8, 8]
+  expect lights(tab, [west(1, story: 1), west(3, story: 1)]) == [8, 8]
   wait(30s)
   expect tally(tab) == "8 rooms, 8 frescoes, 0 jars"
   for way in ["east to west", "west to east"] {
@@ -66,15 +65,15 @@ test "shut doors are copied, and paid for" {
   for distance in 1..=3 { at(tab, "Hall", west(distance)) }
   for _ in 0..2 { at(tab, "Doors", west(2)) }
   choose(tab, "Copy west to east")
-  expect lights(tab, [1, 2, 3]) == [8, 4, 4] and tab.is_visible("0 left")
+  expect lights(tab, [east(1), east(2), east(3)]) == [8, 4, 4] and tab.is_visible("0 left")
   expect saved_plan(tab) == plan_from("H H|H . . . H|H H")
 }
 
 test "doors onto the court are copied, and a reload and a second tab show the new wing" {
   set_time_limit(120s)
   tab = open_empty_court()
-  for east in 1..=3 { at(tab, "Hall", east) }
-  at(tab, "Doors", 0)
+  for distance in 1..=3 { at(tab, "Hall", east(distance)) }
+  at(tab, "Doors", east(0))
   choose(tab)
   cells = [west(1), west(2), west(3)]
   expect saved_plan(tab) == plan_from("H H H/. . ./H H H") and lights(tab, cells) == [9, 7, 5]
@@ -86,8 +85,8 @@ test "a wing that isn't empty only gives way after a yes, and its ship stays" {
   set_time_limit(120s)
   tab = draft_on_empty_court()
   for distance in 1..=2 {
-    for story in 0..3 { at(tab, "Storeroom", west(distance), story) }
-    at(tab, "Hall", distance)
+    for story in 0..3 { at(tab, "Storeroom", west(distance, story: story)) }
+    at(tab, "Hall", east(distance))
   }
 
   tab.click("Build it")
@@ -106,7 +105,7 @@ test "a wing that isn't empty only gives way after a yes, and its ship stays" {
 test "a mirror earns its ship at once" {
   set_time_limit(120s)
   tab = open_empty_court()
-  for story in 0..2 { at(tab, "Porch", 1, story) }
+  for story in 0..2 { at(tab, "Porch", east(1, story: story)) }
   choose(tab)
   expect tab.is_visible("The Grandstand is earned. A ship sails in.")
 }
@@ -114,7 +113,7 @@ test "a mirror earns its ship at once" {
 test "in a draft it's one step, which doesn't ask and outlasts a reload" {
   set_time_limit(120s)
   tab = draft_on_empty_court()
-  for east, tool in ["Porch", "Hall", "Storeroom"] { at(tab, tool, east + 1) }
+  for index, tool in ["Porch", "Hall", "Storeroom"] { at(tab, tool, east(index + 1)) }
   at(tab, "Light well", west(1))
   choose(tab)
   cells = [west(1), west(2), west(3)]
@@ -139,7 +138,7 @@ test "a fresco that would lose its room stops a mirror, in a draft or outside on
   set_time_limit(120s)
   tab = open_empty_court()
   at(tab, "Hall", west(1))
-  at(tab, "Light well", 1)
+  at(tab, "Light well", east(1))
   wait(7s)
   if each(true, false) { tab.click("Draft") }
   choose(tab)
@@ -151,10 +150,9 @@ test "a fresco that would lose its room stops a mirror, in a draft or outside on
 test "doors that the oil doesn't pay for stop a mirror, but not in a draft" {
   set_time_limit(120s)
   tab = open_empty_court()
-  for (tool, east) in [("Hall", 1), ("Hall", 2), ("Doors", 0), ("Doors", 1), ("Hall", west(1))] {
-    at(tab, tool, east)
-  }
-
+  for spot in [east(1), east(2)] { at(tab, "Hall", spot) }
+  for spot in [east(0), east(1)] { at(tab, "Doors", spot) }
+  at(tab, "Hall", west(1))
   choose(tab)
 
   // The painters' beats don't take the reason away.
@@ -202,11 +200,11 @@ test "a yes doesn't cover what another tab has built or put on show since the qu
 test "a draft that's out of date isn't mirrored" {
   set_time_limit(120s)
   tab = draft_on_empty_court()
-  at(tab, "Hall", 1)
-  at(open_page(), "Light well", 1)
+  at(tab, "Hall", east(1))
+  at(open_page(), "Light well", east(1))
   choose(tab)
   expect readout(tab)[1].starts_with("Another tab has changed this palace")
-  expect lights(tab, [west(1), 1]) == [none, 8]
+  expect lights(tab, [west(1), east(1)]) == [none, 8]
 }
 
 test "the largest wing, with doors in every doorway, replaces another that's as large" {

@@ -1,7 +1,6 @@
 import json
 import test_tabs { BrowserTab, wait }
-import ./helpers { not_saved, open_empty_court, open_page, press_all, stored_island, tally }
-import ./rules/spot { Spot }
+import ./helpers { east, not_saved, open_empty_court, open_page, press_all, stored_island, tally }
 import ./rules/commissions { Commission }
 import ./rules/version { Work }
 
@@ -66,7 +65,7 @@ test "whatever a tab has missed, a move announces just the ships that its own pa
   match each(0..3) {
     0 => newest.found_palace(Work { tab: 0, number: 1 })
     1 => newest.visit(0)
-    else => newest.apply(0, :build(Spot(15, 4), :hall))
+    else => newest.apply(0, :build(east(5, story: 4), :hall))
   }
 
   tab.store(:unsent, "island", json.encode(newest), is_heard: false)

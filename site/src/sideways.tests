@@ -1,8 +1,9 @@
 // The page in a short window, such as a phone that's held sideways.
 import json
 import test_tabs { BoundingBox, BrowserTab, css, open_blank_tab, role, wait }
-import ./camera { cell_height, cell_width, fit, left_of, top_of }
-import ./helpers { frame, not_saved, press_all, stage, stored_island, verdict }
+import ./helpers {
+  Framing, cell_box, east, frame, not_saved, place, press_all, stage, stored_island, verdict, west,
+}
 import ./rules/island { Island }
 import ./rules/plan { Piece, Plan }
 import ./rules/spot { Spot, all_spots }
@@ -14,8 +15,10 @@ fn with_full_wings(stories: Int) -> Island {
   var island = Island()
   island.found_palace(Work { tab: 0, number: 1 })
   for story in 0..stories {
-    for reach in 0..7 {
-      for column in [7 - reach, 11 + reach] { island.apply(1, :build(Spot(column, story), :hall)) }
+    for distance in 1..=7 {
+      for spot in [west(distance, story: story), east(distance, story: story)] {
+        island.apply(1, :build(spot, :hall))
+      }
     }
   }
 
@@ -33,17 +36,6 @@ fn open_phone(width: Int, height: Int, island: Island) -> BrowserTab {
   tab
 }
 
-// Where a cell is in the window, while the whole palace is shown.
-fn cell_box(picture: BoundingBox, plan: Plan, spot: Spot) -> BoundingBox {
-  camera = fit(plan, picture.width, picture.height)
-  BoundingBox {
-    x: picture.x + camera.x + left_of(spot) * camera.scale,
-    y: picture.y + camera.y + top_of(spot) * camera.scale,
-    width: cell_width * camera.scale,
-    height: cell_height * camera.scale,
-  }
-}
-
 fn is_on_screen(box: BoundingBox, width: Int, height: Int) -> Bool {
   box.x >= 0.0
     and box.y >= 0.0
@@ -54,13 +46,13 @@ fn is_on_screen(box: BoundingBox, width: Int, height: Int) -> Bool {
 test "the far east ground cell can be built in by any corner, without scrolling" {
   set_time_limit(120s)
   (width, height) = each((844, 390), (667, 375))
-  (island, far_east) = (with_full_wings(each(1, 6)), Spot(17, 0))
+  (island, far_east) = (with_full_wings(each(1, 6)), east(7))
   tab = open_phone(width, height, island)
   boxes = tab.bounding_boxes(css(".tool, #moving"))
   expect boxes.size == 8 and boxes.all(box => is_on_screen(box, width, height))
 
   picture = tab.bounding_box(stage)
-  cell = cell_box(picture, island.palaces[1].plan(), far_east)
+  cell = cell_box(picture, Framing { plan: island.palaces[1].plan() }, far_east)
   for x in [2.0, cell.width - 2.0] {
     for y in [2.0, cell.height - 2.0] {
       for (tool, piece) in [("Storeroom", Piece.storeroom), ("Hall", Piece.hall)] {
@@ -95,7 +87,7 @@ test "in any window, the tools show with the whole palace, and no button covers 
 
   plan = island.palaces[1].plan()
   for spot in all_spots.filter(spot => plan.objection(spot, :storeroom) is none) {
-    cell = cell_box(picture, plan, spot)
+    cell = cell_box(picture, Framing { plan }, spot)
     expect is_on_screen(cell, width, height) and not buttons.any(button => button.overlaps(cell))
   }
 }
@@ -107,21 +99,21 @@ fn tap_in_view(tab: BrowserTab, label: Str, width: Int, height: Int) {
   wait(frame)
 }
 
+fn tap_cell(tab: BrowserTab, spot: Spot, framing: Framing) {
+  (x, y) = place(tab, spot, x: 60, framing: framing)
+  tab.finger_down(stage, x, y)
+  tab.finger_up()
+}
+
 test "on a phone held either way, a hall can be drafted and built by touch, or by keys alone" {
   set_time_limit(120s)
   (width, height) = each((390, 800), (667, 375))
-  (island, roof) = (with_full_wings(1), Spot(17, 1))
+  (island, roof) = (with_full_wings(1), east(7, story: 1))
   tab = open_phone(width, height, island)
   if each(true, false) {
     for label in ["Draft", "Hall"] { tap_in_view(tab, label, width, height) }
     picture = tab.bounding_box(stage)
-    cell = cell_box(picture, island.palaces[1].plan(), roof)
-    tab.finger_down(
-      stage,
-      cell.x - picture.x + cell.width / 2.0,
-      cell.y - picture.y + cell.height / 2.0,
-    )
-    tab.finger_up()
+    tap_cell(tab, roof, Framing { plan: island.palaces[1].plan() })
     tap_in_view(tab, "Undo", width, height)
     expect tab.is_disabled("Build it") and tab.bounding_box(stage) == picture
     for label in ["Redo", "Build it"] { tap_in_view(tab, label, width, height) }
@@ -155,7 +147,7 @@ test "in any window, a draft's words and buttons show too, and no button covers 
   bar = tab.bounding_box(css(".draft-bar"))
 
   // This gives the longest reason.
-  island.apply(1, :turn_doors(Spot(10, 0)))
+  island.apply(1, :turn_doors(east(0)))
   tab.store(:unsent, "island", json.encode(island))
   wait(1s)
   expect verdict(tab).starts_with("Another tab")
@@ -171,23 +163,9 @@ test "in any window, a draft's words and buttons show too, and no button covers 
 
   plan = island.palaces[1].plan()
   for spot in all_spots.filter(spot => plan.objection(spot, :storeroom) is none) {
-    cell = cell_box(picture, plan, spot)
+    cell = cell_box(picture, Framing { plan }, spot)
     expect is_on_screen(cell, width, height) and not buttons.any(button => button.overlaps(cell))
   }
-}
-
-fn tap_cell(tab: BrowserTab, spot: Spot, plan: Plan, drafted: Plan?) {
-  picture = tab.bounding_box(stage)
-  camera = fit(plan, picture.width, picture.height, drafted: drafted)
-  tab.finger_down(
-    stage,
-    camera.x + (left_of(spot) + cell_width / 2.0) * camera.scale,
-    camera.y + (top_of(spot) + cell_height / 2.0) * camera.scale,
-  )
-  tab.finger_up()
-
-  // Once the picture has widened, the next cell can be close enough to make a double tap.
-  wait(600ms)
 }
 
 test "on a phone held either way, seven halls can be mirrored by touch, or by keys alone" {
@@ -199,9 +177,16 @@ test "on a phone held either way, seven halls can be mirrored by touch, or by ke
     if is_drafting { tap_in_view(tab, "Draft", width, height) }
     tap_in_view(tab, "Hall", width, height)
     var plan = Plan()
-    for column in 11..=17 {
-      tap_cell(tab, Spot(column, 0), plan, if is_drafting { some(plan) } else { none })
-      plan.build(Spot(column, 0), :hall)
+    for distance in 1..=7 {
+      tap_cell(tab, east(distance), Framing {
+        plan,
+        drafted: if is_drafting { some(plan) } else { none },
+      })
+
+      plan.build(east(distance), :hall)
+
+      // Once the picture has widened, the next cell can be close enough to make a double tap.
+      wait(600ms)
     }
 
     for label in ["Mirror", "Copy east to west"] { tap_in_view(tab, label, width, height) }
@@ -220,7 +205,9 @@ test "on a phone held either way, seven halls can be mirrored by touch, or by ke
 fn covers_no_cell(tab: BrowserTab, plan: Plan, width: Int, height: Int) -> Bool {
   (choices, picture) = (tab.bounding_box(role(:menu)), tab.bounding_box(stage))
   is_on_screen(choices, width, height)
-    and not plan.pieces.any((spot, _) => choices.overlaps(cell_box(picture, plan, spot)))
+    and not plan.pieces.any(
+      (spot, _) => choices.overlaps(cell_box(picture, Framing { plan }, spot))
+    )
 }
 
 test "on a phone, Mirror's choices cover no cell, and its refusal and question show whole" {
@@ -229,7 +216,7 @@ test "on a phone, Mirror's choices cover no cell, and its refusal and question s
 
   // The east wing's doors are too many to copy, and the west wing's lack of them can be.
   var island = with_full_wings(6)
-  for column in [10, 11] { island.apply(1, :turn_doors(Spot(column, 0))) }
+  for spot in [east(0), east(1)] { island.apply(1, :turn_doors(spot)) }
   tab = open_phone(width, height, island)
   tab.set_frame_rate(1)
   tab.tap("Mirror")

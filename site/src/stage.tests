@@ -1,11 +1,11 @@
 import test_tabs { BrowserTab, TestColor, becomes_true, wait }
-import ./helpers { color, frame, open_empty_court, press_all, tally }
+import ./helpers { color, east, frame, mid_court, open_empty_court, press_all, tally, west }
 
 with test_tabs
 
 // Points across the court, at the height of the bull's body.
 fn bull_run(tab: BrowserTab) -> List<TestColor> {
-  [-3, -2, -1].map(east => color(tab, "#moving", east, 0, 60, 70))
+  [west(0), mid_court, east(0)].map(spot => color(tab, "#moving", spot, 60, 70))
 }
 
 test "with reduced motion the bull stands still in mid-court, and the painters work on" {

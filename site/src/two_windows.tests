@@ -1,7 +1,7 @@
 // A window hears of another's save a few milliseconds late, and may save over it meanwhile.
 import json
 import test_tabs { BrowserTab, open_tab, wait }
-import ./helpers { open_empty_court, open_page, press_all, stored_island, tally }
+import ./helpers { east, open_empty_court, open_page, press_all, stored_island, tally }
 import ./rules/island { Island }
 import ./rules/plan { Doors }
 import ./rules/sketch { plan_from }
@@ -134,7 +134,7 @@ test "two hundred moves in one of two windows all stay" {
   for move in 0..200 {
     tab.press("enter")
     wait(Duration.from_ms(move * 37 % 150))
-    doors = saved_island(idle).palaces[1].plan().doors.get(Spot(10, 0))
+    doors = saved_island(idle).palaces[1].plan().doors.get(east(0))
     expect doors == [some(Doors.open), some(Doors.shut), none][move % 3]
   }
 

@@ -1,6 +1,6 @@
 import test_tabs { BrowserTab, css, wait }
 import ./helpers {
-  open_empty_court, open_page, place, point, press_all, readout, stage, tally, use,
+  east, open_empty_court, open_page, place, point, press_all, readout, stage, tally, use,
 }
 
 with test_tabs
@@ -8,7 +8,7 @@ with test_tabs
 test "after a zoom and a drag, a click builds in the cell that's under it" {
   set_time_limit(120s)
   tab = open_empty_court()
-  (x, y) = place(tab, 0, 0)
+  (x, y) = place(tab, east(1))
   tab.click("Zoom in")
   tab.point_at(stage, x - 150.0, y)
   tab.pointer_down()
@@ -30,8 +30,8 @@ test "after a zoom and a drag, a click builds in the cell that's under it" {
 // The tool that's left in hand would rebuild either room, if a gesture were taken for a click.
 fn open_hall_and_porch() -> BrowserTab {
   tab = open_empty_court()
-  use(tab, "Hall", 0, 0)
-  use(tab, "Porch", 1, 0)
+  use(tab, "Hall", east(1))
+  use(tab, "Porch", east(2))
   tab.click("Storeroom")
   tab
 }
@@ -41,7 +41,7 @@ fn open_hall_and_porch() -> BrowserTab {
 fn cells_across(tab: BrowserTab) -> List<Text> {
   tab.click("Look")
   [-250.0, -150.0, -5.0, 5.0, 150.0].map(offset => {
-    point(tab, 1, 0, x: offset)
+    point(tab, east(2), x: offset)
     "{readout(tab)[0].cut(':').0}"
   })
 }
@@ -51,7 +51,7 @@ const whole: List<Text> = ["Court", "Court", "Hall", "Porch", "Look"]
 const closer: List<Text> = ["Court", "Hall", "Hall", "Porch", "Porch"]
 
 fn pinch(tab: BrowserTab, from_gap: F64, to_gap: F64) {
-  (x, y) = place(tab, 1, 0, x: 0)
+  (x, y) = place(tab, east(2), x: 0)
   sides = [(1, -0.5), (2, 0.5)]
   for (finger, side) in sides {
     tab.finger_down(stage, x + side * from_gap, y, finger: finger)
@@ -74,7 +74,7 @@ test "a pinch zooms in about the fingers, and out again, and builds nothing" {
 test "a touch that's interrupted builds nothing, and the next tap does" {
   set_time_limit(120s)
   tab = open_empty_court()
-  (x, y) = place(tab, 0, 0)
+  (x, y) = place(tab, east(1))
   tab.finger_down(stage, x, y)
   tab.cancel_touch()
   expect tally(tab) == "0 rooms, 0 frescoes, 0 jars"
@@ -100,9 +100,9 @@ test "the wheel zooms in and out, as far as the limits" {
 test "a click builds the room that was foretold, though a key has zoomed in since" {
   set_time_limit(120s)
   tab = open_empty_court()
-  use(tab, "Porch", 0, 0)
+  use(tab, "Porch", east(1))
   tab.click("Hall")
-  point(tab, 1, 0, x: 100)
+  point(tab, east(2), x: 100)
   tab.press("+")
   wait(helpers.frame)
   foretold = readout(tab)[0]
@@ -128,7 +128,7 @@ fn shift_picture(tab: BrowserTab, shift: Shift) {
 test "however the picture moves, the pointer aims at what's now under it" {
   set_time_limit(120s)
   tab = open_hall_and_porch()
-  (x, y) = place(tab, 2, 0, x: 5)
+  (x, y) = place(tab, east(3), x: 5)
   tab.point_at(stage, x, y)
   shift_picture(tab, each(Shift.all))
   said = readout(tab)

@@ -67,7 +67,7 @@ test "a mirror that's been offered is refused once a fresco or another move is i
   expect worked(palace, 12).after(move).plan() == plan_from("W . . . W")
 }
 
-// A wing as the ticket describes it: each story and distance from the court, with its piece, its
+// A wing as a player sees it: each story and distance from the court, with its piece, its
 // light and the doors on its side toward the court.
 fn survey(palace: Palace, wing: Wing) -> List<Text> {
   var cells = List<Text>()
