@@ -1,5 +1,5 @@
 // What the picture and the words beside it show of a draft.
-import test_tabs { BrowserTab, TestColor, becomes_true, css, wait }
+import test_tabs { BrowserTab, TestColor, becomes_true, wait }
 import ./helpers {
   Framing, at, color, draft_on_empty_court, east, frame, open_empty_court, readout, west,
 }

@@ -1,12 +1,11 @@
 // Two quick taps or clicks, when the first has changed what's under the second.
-import json
-import test_tabs { BoundingBox, BrowserTab, css, open_blank_tab, role, wait }
-import ./helpers { Framing, cell_box, east, frame, stage, stored_island, tally }
+import test_tabs { BoundingBox, BrowserTab, css, role, wait }
+import ./helpers {
+  Framing, cell_box, east, frame, open_window, saved_plan, stage, stored_drafts, tally,
+}
 import ./rules/draft { Draft }
 import ./rules/island { Island }
-import ./rules/palace { Palace }
 import ./rules/plan { Plan }
-import ./rules/portfolio { Kept }
 import ./rules/sketch { plan_from }
 import ./rules/spot { Spot }
 import ./rules/version { Work }
@@ -32,28 +31,24 @@ fn play(device: Device, sketch: Str) -> Player {
     plan: plan_from(sketch),
   })) catch :nothing_drafted {}
 
-  tab = open_blank_tab()
-  if device.is_touched { tab.add_touch_screen() }
-  tab.resize(device.width, device.height)
-  tab.visit("/")
-  tab.set_frame_rate(4)
-  tab.store(:unsent, "island", json.encode(island))
-  wait(frame)
+  tab = open_window(device.width, device.height, island, is_touched: device.is_touched)
   Player { tab, device }
 }
 
-fn Player.built(self) -> Plan { json.decode<Island>(stored_island(@tab)).palaces[1].plan() }
-
-fn Player.drafted(self) -> Plan? {
-  json.decode<Kept>(try @tab.stored(:session, "drafts")).drafts.get(1)?.plan
-}
+fn Player.drafted(self) -> Plan? { stored_drafts(@tab).get(1)?.plan }
 
 fn middle(box: BoundingBox) -> Point { (box.x + box.width / 2.0, box.y + box.height / 2.0) }
 
 fn Player.middle_of(self, target: Str) -> Point { middle(@tab.bounding_box(target)) }
 
 fn Player.cell(self, spot: Spot) -> Point {
-  middle(cell_box(@tab.bounding_box(stage), Framing { plan: @built(), drafted: @drafted() }, spot))
+  middle(
+    cell_box(
+      @tab.bounding_box(stage),
+      Framing { plan: saved_plan(@tab), drafted: @drafted() },
+      spot,
+    )
+  )
 }
 
 fn Player.tap(self, point: Point) {
@@ -95,8 +90,8 @@ test "a double tap on Replace it only mirrors" {
   player = play(:sideways, five_wells)
   player.choose(["Hall", "Mirror", "Copy east to west"])
   player.tap_twice(player.middle_of("Replace it"))
-  expect player.built() == plan_from(five_wells).mirrored(:east)
-  expect player.built().pieces.size == 8
+  expect saved_plan(player.tab) == plan_from(five_wells).mirrored(:east)
+  expect saved_plan(player.tab).pieces.size == 8
   player.tab.set_frame_rate(1)
   wait(10s)
   expect tally(player.tab) == "0 rooms, 0 frescoes, 0 jars"
@@ -110,7 +105,7 @@ test "a double tap on Discard the draft leaves the palace as it is" {
   wait(frame)
   player.choose(["Discard"])
   player.tap_twice(player.middle_of("Discard the draft"))
-  expect player.drafted() is none and player.built() == plan_from(five_wells)
+  expect player.drafted() is none and saved_plan(player.tab) == plan_from(five_wells)
 }
 
 test "a double tap in the menu of palaces only visits, and a tap a second later builds" {
@@ -120,10 +115,10 @@ test "a double tap in the menu of palaces only visits, and a tap a second later 
   player.choose(["Phaistos", "Knossos", "Hall", "Knossos"])
   item = player.middle_of(role(:menuitemradio, "Phaistos"))
   player.tap_twice(item)
-  expect player.tab.is_visible("Phaistos") and player.built() == plan_from(six_wells)
+  expect player.tab.is_visible("Phaistos") and saved_plan(player.tab) == plan_from(six_wells)
   wait(1s)
   player.tap(item)
-  expect player.built() == plan_from(". . . . H\n{six_wells}")
+  expect saved_plan(player.tab) == plan_from(". . . . H\n{six_wells}")
 }
 
 test "a double tap that widens the picture builds one porch" {
@@ -131,7 +126,7 @@ test "a double tap that widens the picture builds one porch" {
   player = play(:sideways, ". . . P P")
   player.choose(["Porch"])
   player.tap_twice(player.cell(east(3)))
-  expect player.built() == plan_from(". . . P P P")
+  expect saved_plan(player.tab) == plan_from(". . . P P P")
 }
 
 test "a double click that narrows the picture takes down one well" {
@@ -139,7 +134,7 @@ test "a double click that narrows the picture takes down one well" {
   player = play(:laptop, ". . . W W W")
   player.choose(["Take down"])
   player.tap_twice(player.cell(east(3)))
-  expect player.built() == plan_from(". . . W W")
+  expect saved_plan(player.tab) == plan_from(". . . W W")
 }
 
 test "quick clicks build in two cells, and turn the same doors twice" {
@@ -149,14 +144,14 @@ test "quick clicks build in two cells, and turn the same doors twice" {
   player.tap(player.cell(east(1)))
   wait(150ms)
   player.tap(player.cell(east(2)))
-  expect player.built() == plan_from(". . . H H")
+  expect saved_plan(player.tab) == plan_from(". . . H H")
   player.choose(["Doors"])
   (inner, outer) = (player.cell(east(1)), player.cell(east(2)))
   player.tap_twice(((inner.0 + outer.0) / 2.0, inner.1))
-  expect player.built() == plan_from(". . . H|H")
+  expect saved_plan(player.tab) == plan_from(". . . H|H")
 }
 
-fn Player.plans(self) -> (Plan, Plan?) { (@built(), @drafted()) }
+fn Player.plans(self) -> (Plan, Plan?) { (saved_plan(@tab), @drafted()) }
 
 // A finger seldom comes down on the very same point.
 fn Player.tap_again(self, point: Point) {
@@ -178,7 +173,7 @@ test "a wing is built out and up, and taken down, by double taps that each chang
       player.tap(point)
       player.tap_again(point)
       if tool == "Take down" { plan.take_down(spot) } else { plan.build(spot, :well) }
-      expect (player.drafted() else player.built()) == plan
+      expect (player.drafted() else saved_plan(player.tab)) == plan
       wait(500ms)
     }
   }
@@ -251,7 +246,7 @@ test "the second tap is ignored for half a second, within 24 pixels, even after 
     player.tap((x + slip, y))
   }
 
-  expect (player.built() == plan_from(walls_of_wells)) == is_ignored
+  expect (saved_plan(player.tab) == plan_from(walls_of_wells)) == is_ignored
 }
 
 test "a double click that dismisses a toast builds nothing behind it" {
@@ -263,10 +258,10 @@ test "a double click that dismisses a toast builds nothing behind it" {
   player.choose(["Hall", "Zoom in"])
   button = player.middle_of(css(".toast button"))
   player.tap_twice(button)
-  expect player.built() == plan_from(walls_of_wells)
+  expect saved_plan(player.tab) == plan_from(walls_of_wells)
   wait(1s)
   player.tap(button)
-  expect player.built() != plan_from(walls_of_wells)
+  expect saved_plan(player.tab) != plan_from(walls_of_wells)
 }
 
 test "two quick taps on Undo take back two steps, though the first moves the picture" {
@@ -276,5 +271,5 @@ test "two quick taps on Undo take back two steps, though the first moves the pic
   for spot in [east(4), east(5)] { player.tap(player.cell(spot)) }
   expect player.drafted() == plan_from(". . . W W W W W")
   player.tap_twice(player.middle_of("Undo"))
-  expect player.drafted() == player.built()
+  expect player.drafted() == saved_plan(player.tab)
 }

@@ -1,18 +1,13 @@
 // Drafting, undoing, building and discarding, within one opening of the page.
-import json
-import test_tabs { BrowserTab, css, open_tab, role, wait }
+import test_tabs { css, open_tab, role, wait }
 import ./helpers {
   at, draft_on_empty_court, east, forecast, lights, open_empty_court, press_all, readout,
-  stored_island, tally, verdict, without_beats,
+  saved_island, saved_palace, stored_island, tally, verdict, without_beats,
 }
-import ./rules/island { Island }
-import ./rules/palace { Palace }
 
 with test_tabs
 
 const ready = "Ready to build. Until then, it's only on paper."
-
-fn saved_palace(tab: BrowserTab) -> Palace { json.decode<Island>(stored_island(tab)).palaces[1] }
 
 test "a drafted wing waits on paper, and is then painted in its finished light" {
   set_time_limit(120s)
@@ -60,7 +55,7 @@ test "the steps on the way cost no jars, and earn no ship" {
   tab.click("Build it")
   expect tally(tab) == "5 rooms, 2 frescoes, 9 jars" and tab.is_visible("2 of 12 ships")
   expect lights(tab, [east(1), east(2), east(3)]) == [4, 4, 4] and not tab.is_visible("Build it")
-  expect json.decode<Island>(stored_island(tab)).ships(1) == [:first_light, :oil_store]
+  expect saved_island(tab).ships(1) == [:first_light, :oil_store]
 }
 
 test "Undo and Redo go through the accepted steps, and a new step ends Redo" {

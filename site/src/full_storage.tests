@@ -1,10 +1,9 @@
 // What becomes of the work that several tabs do while the storage is full.
-import json
 import test_tabs { BrowserTab, wait }
 import ./helpers {
-  at, east, not_saved, open_empty_court, open_page, press_all, stored_island, tally, verdict, west,
+  at, east, not_saved, open_empty_court, open_page, press_all, saved_island, saved_plan, tally,
+  verdict, west,
 }
-import ./rules/island { Island }
 import ./rules/sketch { plan_from }
 
 with test_tabs
@@ -12,7 +11,7 @@ with test_tabs
 // Each saved palace after Knossos, as its rooms from west to east with the light of their frescoes,
 // and whether it has the ship for its first.
 fn saved_palaces(tab: BrowserTab) -> List<Text> {
-  island = json.decode<Island>(stored_island(tab))
+  island = saved_island(tab)
   var descriptions = List<Text>()
   for index in 1..island.palaces.size {
     palace = island.palaces[index]
@@ -146,7 +145,7 @@ fn switch(from: BrowserTab, to: BrowserTab) {
 
 // The rooms, frescoes, jars and ships of each saved palace after Knossos.
 fn saved_counts(tab: BrowserTab) -> List<(Int, Int, Int, Int)> {
-  island = json.decode<Island>(stored_island(tab))
+  island = saved_island(tab)
   List.filled_by(island.palaces.size - 1, before => {
     (palace, ships) = (island.palaces[before + 1], island.ships(before + 1))
     (
@@ -184,7 +183,7 @@ test "a tab's palace isn't taken for another that has the same frescoes and late
   for _ in 0..2 {
     expect first.is_visible("Zakros") and tally(first) == "5 rooms, 2 frescoes, 9 jars"
     expect saved_counts(first) == [(4, 1, 9, 2), (2, 2, 0, 1), (5, 2, 9, 2)]
-    expect json.decode<Island>(stored_island(first)).palaces[1].plan().pieces.size == 5
+    expect saved_plan(first).pieces.size == 5
     first.reload()
   }
 }
@@ -205,7 +204,7 @@ test "a tab's palace doesn't take the place of a smaller one, and spoil its draf
   press_all(second, "d 2 enter")
 
   switch(second, first)
-  expect json.decode<Island>(stored_island(first)).palaces[1..].map(palace => copy palace.plan())
+  expect saved_island(first).palaces[1..].map(palace => copy palace.plan())
     == ["W . . .", ". . . W", ". . . W W"].map(sketch => plan_from(sketch))
   switch(first, second)
   for label in ["Zakros", "Malia"] { second.click(label) }

@@ -1,9 +1,12 @@
 // Steps that the page tests share.
 import json
-import test_tabs { BoundingBox, BrowserTab, TestColor, css, open_tab, wait }
+import test_tabs { BoundingBox, BrowserTab, TestColor, css, open_blank_tab, open_tab, wait }
 import ./camera { fit }
+import ./rules/draft { Draft }
 import ./rules/island { Island }
+import ./rules/palace { Palace }
 import ./rules/plan { Plan }
+import ./rules/portfolio { Kept }
 import ./rules/spot { Spot }
 
 pub const stage = css("#moving")
@@ -21,6 +24,35 @@ pub fn open_empty_court() -> BrowserTab {
   tab = open_page()
   tab.click("Knossos")
   tab.click("Found a new palace")
+  wait(frame)
+  tab
+}
+
+pub fn draft_on_empty_court() -> BrowserTab {
+  tab = open_empty_court()
+  tab.click("Draft")
+  wait(frame)
+  tab
+}
+
+// Opens the page afresh on this text, whether or not it's a save that can be read.
+pub fn open_save(saved: Str) -> BrowserTab {
+  tab = open_page()
+  tab.store(:unsent, "island", saved)
+  expect stored_island(tab) == saved
+  tab.reload()
+  tab.set_frame_rate(1)
+  wait(1s)
+  tab
+}
+
+pub fn open_window(width: Int, height: Int, island: Island, is_touched: Bool = true) -> BrowserTab {
+  tab = open_blank_tab()
+  if is_touched { tab.add_touch_screen() }
+  tab.resize(width, height)
+  tab.visit("/")
+  tab.set_frame_rate(4)
+  save_from_another_tab(tab, island)
   wait(frame)
   tab
 }
@@ -96,19 +128,28 @@ pub fn stored_island(tab: BrowserTab) -> Text {
   tab.stored(:unsent, "island") else panic("nothing was saved")
 }
 
+fn island_in(saved: Str) -> Island { json.decode<Island>(saved) }
+
+pub fn saved_island(tab: BrowserTab) -> Island { island_in(stored_island(tab)) }
+
+// These two are of Phaistos, the first palace that a player founds.
+pub fn saved_palace(tab: BrowserTab) -> Palace { saved_island(tab).palaces[1] }
+pub fn saved_plan(tab: BrowserTab) -> Plan { saved_palace(tab).plan() }
+
+pub fn stored_drafts(tab: BrowserTab) -> Map<Size, Draft> {
+  json.decode<Kept>(tab.stored(:session, "drafts") else return Map()).drafts
+}
+
+pub fn save_from_another_tab(tab: BrowserTab, island: Island, is_heard: Bool = true) {
+  tab.store(:unsent, "island", json.encode(island), is_heard: is_heard)
+}
+
 // All of a save but its count of each tab's beats, since a tab's id is random.
 pub fn without_beats(saved: Str) -> Text {
-  var island = json.decode<Island>(saved), version = island.version()
+  var island = island_in(saved), version = island.version()
   version.late_beats.clear()
   island.set_version(version)
   json.encode(island)
-}
-
-pub fn draft_on_empty_court() -> BrowserTab {
-  tab = open_empty_court()
-  tab.click("Draft")
-  wait(frame)
-  tab
 }
 
 // Uses a tool by the keys, so it works however far the picture has widened. Doors go in the cell's

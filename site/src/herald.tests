@@ -1,6 +1,6 @@
-import test_tabs { BrowserTab, css, wait }
+import test_tabs { css, wait }
 import ./helpers {
-  color, east, frame, open_empty_court, open_page, press_all, stored_island, tally, use,
+  color, east, frame, open_empty_court, open_page, open_save, press_all, stored_island, tally, use,
   without_beats,
 }
 
@@ -61,15 +61,6 @@ test "once every commission is earned, the queen says so" with test_tabs {
 // An earlier page saved this. Phaistos is on show, with a hall, a well and a hall in each wing. Its
 // four frescoes are finished, and it meets A Piece of the Sky, but has only earned First Light.
 const owed_a_ship: [u8] = embed "samples/owed_a_ship.json"
-
-fn open_save(saved: Str) -> BrowserTab {
-  tab = open_page()
-  tab.store(:unsent, "island", saved)
-  expect tab.stored(:unsent, "island") == saved
-  tab.reload()
-  wait(1s)
-  tab
-}
 
 test "a saved palace gets the ship that it's owed, and nothing else changes" with test_tabs {
   set_time_limit(120s)

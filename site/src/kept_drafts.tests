@@ -3,13 +3,12 @@ import json
 import test_tabs { BrowserTab, wait }
 import ./helpers {
   at, draft_on_empty_court, east, forecast, lights, open_empty_court, open_page, readout,
-  stored_island, tally, verdict, west,
+  save_from_another_tab, saved_island, stored_drafts, stored_island, tally, verdict, west,
 }
 import ./rules/draft { Draft }
 import ./rules/island { Island }
 import ./rules/portfolio { Kept }
 import ./rules/sketch { plan_from }
-import ./rules/spot { Spot }
 
 with test_tabs
 
@@ -94,11 +93,11 @@ test "Build it goes by the newest save, even one that the tab hasn't heard of" {
   at(tab, "Hall", east(1))
   tab.click("Draft")
   at(tab, "Light well", east(1))
-  var newest = json.decode<Island>(stored_island(tab))
+  var newest = saved_island(tab)
   has_moved = each(true, false)
   if has_moved { newest.apply(1, :build(west(1), :porch)) }
   for _ in 0..13 { newest.apply(1, :work) }
-  tab.store(:unsent, "island", json.encode(newest), is_heard: false)
+  save_from_another_tab(tab, newest, is_heard: false)
   tab.click("Build it")
   expect stored_island(tab) == json.encode(newest)
   expect verdict(tab).starts_with(if has_moved { "Another tab" } else { "A fresco" })
@@ -109,11 +108,11 @@ test "each palace has its own draft, and another tab's visit doesn't mix them up
   tab = draft_second_hall()
   for label in ["Phaistos", "Knossos", "Draft"] { tab.click(label) }
   at(tab, "Porch", west(7, story: 2))
-  var newest = json.decode<Island>(stored_island(tab))
+  var newest = saved_island(tab)
   newest.visit(1)
   is_built = each(true, false)
   if not is_built { tab.click("Discard") }
-  tab.store(:unsent, "island", json.encode(newest), is_heard: not is_built)
+  save_from_another_tab(tab, newest, is_heard: not is_built)
   tab.click(if is_built { "Build it" } else { "Discard the draft" })
   expect forecast(tab).starts_with("Draft: 2 bright") and tally(tab).starts_with("1 room,")
   for label in ["Phaistos", "Knossos"] { tab.click(label) }
@@ -138,7 +137,7 @@ test "a draft goes with its palace, when that's kept as a further one" {
   }
 
   second.click("Build it")
-  palaces = json.decode<Island>(stored_island(second)).palaces[1..]
+  palaces = saved_island(second).palaces[1..]
   expect palaces.map(palace => palace.plan().pieces.values()) == [[:hall], [:porch, :hall]]
   expect not has_draft(second) and second.stored(:session, "drafts") is none
 }
@@ -180,13 +179,9 @@ test "a kept draft that the masons would refuse isn't read, and the page says so
   expect not has_draft(tab) and tab.is_visible("This tab's drafts couldn't be read.")
 }
 
-fn kept_drafts(tab: BrowserTab) -> Map<Size, Draft> {
-  json.decode<Kept>(tab.stored(:session, "drafts") else return Map()).drafts
-}
-
 // As another page in the tab's history would, while this one slept.
 fn draft_in_another_page(tab: BrowserTab, index: Size, draft: Draft) {
-  var drafts = kept_drafts(tab)
+  var drafts = stored_drafts(tab)
   drafts[index] = draft
   tab.store(:session, "drafts", json.encode(Kept { drafts }), is_heard: false)
 }
@@ -200,23 +195,23 @@ test "steps that couldn't be kept stay, beside another page's newer draft of ano
   newer = Draft { start: Island().palaces[0].plan(), plan: plan_from(". . . P") }
   draft_in_another_page(tab, 0, newer)
   wait(1s)
-  expect kept_drafts(tab)[0] == newer and kept_drafts(tab)[1].plan == plan_from(". . . H")
+  expect stored_drafts(tab)[0] == newer and stored_drafts(tab)[1].plan == plan_from(". . . H")
 }
 
 test "another page's newer draft stays with the save's palace, when this page's is kept apart" {
   set_time_limit(120s)
   tab = open_empty_court()
-  var newest = json.decode<Island>(stored_island(tab))
+  var newest = saved_island(tab)
   tab.set_storage_full(true)
   at(tab, "Porch", east(1))
   tab.click("Draft")
   tab.set_storage_full(false)
   newest.apply(1, :build(east(1), :well))
-  tab.store(:unsent, "island", json.encode(newest), is_heard: false)
+  save_from_another_tab(tab, newest, is_heard: false)
   newer = Draft { start: plan_from(". . . W"), plan: plan_from(". . . W H") }
   draft_in_another_page(tab, 1, newer)
   tab.press("shift+b")
   wait(1s)
   expect tab.screen().contains("kept as Malia")
-  expect kept_drafts(tab).keys() == [1] and kept_drafts(tab)[1] == newer
+  expect stored_drafts(tab).keys() == [1] and stored_drafts(tab)[1] == newer
 }

@@ -1,13 +1,11 @@
 // Mirroring a wing, in a draft and outside one, and what can stand in a mirror's way.
-import json
-import test_tabs { BrowserTab, css, role, wait }
+import test_tabs { BrowserTab, css, wait }
 import ./helpers {
   at, draft_on_empty_court, east, forecast, lights, open_empty_court, open_page, readout,
-  stored_island, tally, west,
+  save_from_another_tab, saved_plan, stored_island, tally, west,
 }
 import ./rules/island { Island }
 import ./rules/palace { Palace }
-import ./rules/plan { Plan }
 import ./rules/sketch { plan_from }
 
 with test_tabs
@@ -20,7 +18,6 @@ fn choose(tab: BrowserTab, choice: Str = "Copy east to west") {
 }
 
 fn is_asking(tab: BrowserTab) -> Bool { tab.count(css("dialog")) > 0 }
-fn saved_plan(tab: BrowserTab) -> Plan { json.decode<Island>(stored_island(tab)).palaces[1].plan() }
 
 test "an empty wing is filled without asking, and then painted in its own time" {
   set_time_limit(120s)
@@ -216,7 +213,7 @@ test "the largest wing, with doors in every doorway, replaces another that's as 
   island.take_in(1, palace, [], island.identity(1))
   island.visit(1)
   tab = open_page()
-  tab.store(:unsent, "island", json.encode(island))
+  save_from_another_tab(tab, island)
   is_drafting = each(true, false)
   if is_drafting { tab.click("Draft") }
   choose(tab)

@@ -1,6 +1,8 @@
-import json
 import test_tabs { BrowserTab, wait }
-import ./helpers { east, not_saved, open_empty_court, open_page, press_all, stored_island, tally }
+import ./helpers {
+  east, not_saved, open_empty_court, open_page, press_all, save_from_another_tab, saved_island,
+  stored_island, tally,
+}
 import ./rules/commissions { Commission }
 import ./rules/version { Work }
 
@@ -61,14 +63,14 @@ test "whatever a tab has missed, a move announces just the ships that its own pa
   set_time_limit(120s)
   tab = open_empty_court()
   press_all(tab, "right enter right enter right enter 6")
-  var newest = json.decode<Island>(stored_island(tab))
+  var newest = saved_island(tab)
   match each(0..3) {
     0 => newest.found_palace(Work { tab: 0, number: 1 })
     1 => newest.visit(0)
     else => newest.apply(0, :build(east(5, story: 4), :hall))
   }
 
-  tab.store(:unsent, "island", json.encode(newest), is_heard: false)
+  save_from_another_tab(tab, newest, is_heard: false)
   tab.press("enter")
   expect announced(tab) == [:inner_room]
 }

@@ -1,8 +1,8 @@
 // The page in a short window, such as a phone that's held sideways.
-import json
-import test_tabs { BoundingBox, BrowserTab, css, open_blank_tab, role, wait }
+import test_tabs { BoundingBox, BrowserTab, css, role, wait }
 import ./helpers {
-  Framing, cell_box, east, frame, not_saved, place, press_all, stage, stored_island, verdict, west,
+  Framing, cell_box, east, frame, not_saved, open_window, place, press_all, save_from_another_tab,
+  saved_plan, stage, verdict, west,
 }
 import ./rules/island { Island }
 import ./rules/plan { Piece, Plan }
@@ -25,17 +25,6 @@ fn with_full_wings(stories: Int) -> Island {
   island
 }
 
-fn open_phone(width: Int, height: Int, island: Island) -> BrowserTab {
-  tab = open_blank_tab()
-  tab.add_touch_screen()
-  tab.resize(width, height)
-  tab.visit("/")
-  tab.set_frame_rate(4)
-  tab.store(:unsent, "island", json.encode(island))
-  wait(frame)
-  tab
-}
-
 fn is_on_screen(box: BoundingBox, width: Int, height: Int) -> Bool {
   box.x >= 0.0
     and box.y >= 0.0
@@ -47,7 +36,7 @@ test "the far east ground cell can be built in by any corner, without scrolling"
   set_time_limit(120s)
   (width, height) = each((844, 390), (667, 375))
   (island, far_east) = (with_full_wings(each(1, 6)), east(7))
-  tab = open_phone(width, height, island)
+  tab = open_window(width, height, island)
   boxes = tab.bounding_boxes(css(".tool, #moving"))
   expect boxes.size == 8 and boxes.all(box => is_on_screen(box, width, height))
 
@@ -59,7 +48,7 @@ test "the far east ground cell can be built in by any corner, without scrolling"
         tab.tap(tool)
         tab.finger_down(stage, cell.x - picture.x + x, cell.y - picture.y + y)
         tab.finger_up()
-        expect json.decode<Island>(stored_island(tab)).palaces[1].plan().pieces[far_east] == piece
+        expect saved_plan(tab).pieces[far_east] == piece
       }
     }
   }
@@ -80,7 +69,7 @@ test "in any window, the tools show with the whole palace, and no button covers 
     (390, 844),
   )
   island = with_full_wings(each(1, 6))
-  tab = open_phone(width, height, island)
+  tab = open_window(width, height, island)
   buttons = tab.bounding_boxes(css("button"))
   picture = tab.bounding_box(stage)
   expect (buttons + [picture]).all(box => is_on_screen(box, width, height))
@@ -109,7 +98,7 @@ test "on a phone held either way, a hall can be drafted and built by touch, or b
   set_time_limit(120s)
   (width, height) = each((390, 800), (667, 375))
   (island, roof) = (with_full_wings(1), east(7, story: 1))
-  tab = open_phone(width, height, island)
+  tab = open_window(width, height, island)
   if each(true, false) {
     for label in ["Draft", "Hall"] { tap_in_view(tab, label, width, height) }
     picture = tab.bounding_box(stage)
@@ -123,7 +112,7 @@ test "on a phone held either way, a hall can be drafted and built by touch, or b
     press_all(tab, "control+shift+z shift+b")
   }
 
-  expect json.decode<Island>(stored_island(tab)).palaces[1].plan().pieces.get(roof) == :hall
+  expect saved_plan(tab).pieces.get(roof) == :hall
   expect not tab.is_visible("Build it") and tab.is_focused(stage)
 }
 
@@ -141,14 +130,14 @@ test "in any window, a draft's words and buttons show too, and no button covers 
     (360, 640),
   )
   var island = with_full_wings(each(1, 6))
-  tab = open_phone(width, height, island)
+  tab = open_window(width, height, island)
   tab.set_frame_rate(1)
   tab.tap("Draft")
   bar = tab.bounding_box(css(".draft-bar"))
 
   // This gives the longest reason.
   island.apply(1, :turn_doors(east(0)))
-  tab.store(:unsent, "island", json.encode(island))
+  save_from_another_tab(tab, island)
   wait(1s)
   expect verdict(tab).starts_with("Another tab")
   (buttons, picture) = (tab.bounding_boxes(css("button")), tab.bounding_box(stage))
@@ -172,7 +161,7 @@ test "on a phone held either way, seven halls can be mirrored by touch, or by ke
   set_time_limit(240s)
   (width, height) = each((390, 800), (667, 375))
   is_drafting = each(true, false)
-  tab = open_phone(width, height, with_full_wings(0))
+  tab = open_window(width, height, with_full_wings(0))
   if each(true, false) {
     if is_drafting { tap_in_view(tab, "Draft", width, height) }
     tap_in_view(tab, "Hall", width, height)
@@ -197,8 +186,7 @@ test "on a phone held either way, seven halls can be mirrored by touch, or by ke
     if is_drafting { tab.press("shift+b") }
   }
 
-  expect json.decode<Island>(stored_island(tab)).palaces[1].plan()
-    == with_full_wings(1).palaces[1].plan()
+  expect saved_plan(tab) == with_full_wings(1).palaces[1].plan()
   expect is_on_screen(tab.bounding_box(css("main")), width, height)
 }
 
@@ -217,7 +205,7 @@ test "on a phone, Mirror's choices cover no cell, and its refusal and question s
   // The east wing's doors are too many to copy, and the west wing's lack of them can be.
   var island = with_full_wings(6)
   for spot in [east(0), east(1)] { island.apply(1, :turn_doors(spot)) }
-  tab = open_phone(width, height, island)
+  tab = open_window(width, height, island)
   tab.set_frame_rate(1)
   tab.tap("Mirror")
   expect covers_no_cell(tab, island.palaces[1].plan(), width, height)
@@ -235,7 +223,7 @@ test "on a phone, Mirror's choices cover no cell, and its refusal and question s
 test "on a sideways phone, news of ships and of full storage covers no cell or tool" {
   set_time_limit(120s)
   (width, height) = each((844, 390), (667, 375))
-  tab = open_phone(width, height, with_full_wings(1))
+  tab = open_window(width, height, with_full_wings(1))
   tab.set_storage_full(true)
   wait(7s)
   expect tab.is_visible("First Light is earned. A ship sails in.")

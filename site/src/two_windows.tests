@@ -1,11 +1,11 @@
 // A window hears of another's save a few milliseconds late, and may save over it meanwhile.
-import json
 import test_tabs { BrowserTab, open_tab, wait }
-import ./helpers { east, open_empty_court, open_page, press_all, stored_island, tally }
-import ./rules/island { Island }
+import ./helpers {
+  east, open_empty_court, open_page, press_all, save_from_another_tab, saved_island, saved_plan,
+  stored_island, tally,
+}
 import ./rules/plan { Doors }
 import ./rules/sketch { plan_from }
-import ./rules/spot { Spot }
 
 with test_tabs
 
@@ -13,10 +13,10 @@ test "a hall stays, though another window's painters saved before it had heard o
   set_time_limit(120s)
   tab = open_empty_court()
   press_all(tab, "right enter")
-  var behind = json.decode<Island>(stored_island(tab))
+  var behind = saved_island(tab)
   press_all(tab, "right enter")
   behind.apply(1, :work)
-  tab.store(:unsent, "island", json.encode(behind))
+  save_from_another_tab(tab, behind)
   expect tally(tab) == "2 rooms, 0 frescoes, 0 jars"
   tab.reload()
   expect tally(tab) == "2 rooms, 0 frescoes, 0 jars"
@@ -42,8 +42,6 @@ fn do(tab: BrowserTab, doing: Doing) {
     :found => for label in ["Phaistos", "Found a new palace"] { tab.click(label) }
   }
 }
-
-fn saved_island(tab: BrowserTab) -> Island { json.decode<Island>(stored_island(tab)) }
 
 test "whatever the player does, and for whatever reason an idle window saves over it, it stays" {
   set_time_limit(120s)
@@ -134,7 +132,7 @@ test "two hundred moves in one of two windows all stay" {
   for move in 0..200 {
     tab.press("enter")
     wait(Duration.from_ms(move * 37 % 150))
-    doors = saved_island(idle).palaces[1].plan().doors.get(east(0))
+    doors = saved_plan(idle).doors.get(east(0))
     expect doors == [some(Doors.open), some(Doors.shut), none][move % 3]
   }
 

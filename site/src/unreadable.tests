@@ -1,17 +1,8 @@
 // What becomes of a save that the page can't read.
 import test_tabs { BrowserTab, role, wait }
-import ./helpers { open_page, press_all, readout, stage, stored_island, tally }
+import ./helpers { open_page, open_save, press_all, readout, stage, stored_island, tally }
 
 with test_tabs
-
-fn open_save(saved: Str) -> BrowserTab {
-  tab = open_page()
-  tab.store(:unsent, "island", saved)
-  tab.reload()
-  tab.set_frame_rate(1)
-  wait(1s)
-  tab
-}
 
 fn put_aside(tab: BrowserTab) -> Text? { tab.stored(:unsent, "island.unread") }
 fn warns(tab: BrowserTab) -> Bool { tab.screen().contains("Your saved palaces couldn't be read") }
