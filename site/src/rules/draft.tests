@@ -1,12 +1,6 @@
+import ./helpers { palace_from, worked }
 import ./palace { Change, Strokes }
 import ./sketch { plan_from }
-
-fn worked(take palace: Palace, beats: Int) -> Palace {
-  for _ in 0..beats { palace.apply(:work) }
-  palace
-}
-
-fn palace_from(sketch: Str, beats: Int = 0) -> Palace { worked(Palace(plan_from(sketch)), beats) }
 
 fn draft_of(palace: Palace, sketch: Str) -> Draft {
   Draft { start: palace.plan(), plan: plan_from(sketch) }

@@ -1,14 +1,8 @@
 import random
+import ./helpers { palace_from, worked }
 import ./plan { Piece, Plan, Refusal }
 import ./sketch { plan_from }
 import ./spot { Spot }
-
-fn worked(take palace: Palace, beats: Int) -> Palace {
-  for _ in 0..beats { palace.apply(:work) }
-  palace
-}
-
-fn palace_from(sketch: Str, beats: Int = 0) -> Palace { worked(Palace(plan_from(sketch)), beats) }
 
 fn mirrored(palace: Palace, copied: Wing) -> Palace { palace.after(mirroring_move(palace, copied)) }
 

@@ -1,86 +1,70 @@
-import ./sketch { plan_from }
-
-fn work_for(edit palace: Palace, beats: Int) {
-  for _ in 0..beats { palace.apply(:work) }
-}
+import ./helpers { palace_from, worked }
 
 test "painters take the brightest rooms first, three at a time" {
   // From the west, these have 9, 7, 8, then the court, then 6.
-  var palace = Palace(plan_from("P H H . . . S"))
-  work_for(edit palace, 4)
+  var palace = palace_from("P H H . . . S", beats: 4)
   expect palace.painters.keys() == [Spot(5, 0), Spot(7, 0), Spot(6, 0)]
-  work_for(edit palace, 9)
+  palace = worked(palace, 9)
   expect palace.frescoes.keys() == [Spot(5, 0)]
   expect palace.painters.get(Spot(11, 0)) == 0
 }
 
 test "a room of five is painted, and a room of four isn't" {
-  var palace = Palace(plan_from("H H H . . ./H H H"))
-  work_for(edit palace, 60)
+  palace = palace_from("H H H . . ./H H H", beats: 60)
   expect palace.frescoes.values().sorted() == [5, 6, 7, 8, 9]
   expect not palace.frescoes.has(Spot(5, 0)) and palace.painters.is_empty()
 }
 
 test "rooms that tie are all painted, and wells never are" {
-  var palace = Palace(plan_from("H W H . . . H W H"))
-  work_for(edit palace, 60)
+  palace = palace_from("H W H . . . H W H", beats: 60)
   expect palace.frescoes.values() == [8, 8, 8, 8]
 }
 
-test "an empty site has nothing to paint" {
-  var palace = Palace(Plan())
-  work_for(edit palace, 3)
-  expect palace == Palace(Plan())
-}
+test "an empty site has nothing to paint" { expect worked(Palace(Plan()), 3) == Palace(Plan()) }
 
 test "a painter leaves when the light fails, and starts afresh when it's back" {
-  var palace = Palace(plan_from(". . ./H"))
-  work_for(edit palace, 12)
+  var palace = palace_from(". . ./H", beats: 12)
   palace.apply(:turn_doors(Spot(10, 0)))
-  work_for(edit palace, 12)
+  palace = worked(palace, 12)
   expect palace.painters.is_empty() and palace.frescoes.is_empty()
   palace.apply(:turn_doors(Spot(10, 0)))
-  work_for(edit palace, 1)
+  palace = worked(palace, 1)
   expect palace.painters.get(Spot(11, 0)) == 0
 }
 
 test "a fresco outlasts rebuilding and darkness, and its room can't be removed" {
   room = Spot(11, 0)
-  var palace = Palace(plan_from(". . ./H"))
-  work_for(edit palace, 13)
+  var palace = palace_from(". . ./H", beats: 13)
   expect palace.apply(:take_down(room)) fails Refusal.has_fresco
   expect palace.apply(:build(room, :well)) fails Refusal.has_fresco
   palace.apply(:build(room, :storeroom))
   palace.apply(:build(Spot(11, 1), :hall))
   palace.apply(:turn_doors(Spot(10, 0)))
-  work_for(edit palace, 30)
+  palace = worked(palace, 30)
   expect palace.daylight.at(room) == 0 and palace.frescoes.get(room) == 9
 }
 
 test "dark rooms fill with jars, and empty again when light gets in" {
   // The ground floor has 7, 0, 0, and then a hall of 4 under its own hatch.
-  var palace = Palace(plan_from(". . . H H H\n. . . H|H S H"))
-  work_for(edit palace, 20)
+  var palace = palace_from(". . . H H H\n. . . H|H S H", beats: 20)
   expect palace.jars.keys() == [Spot(12, 0), Spot(13, 0)] and palace.jars.values() == [3, 9]
   palace.apply(:turn_doors(Spot(11, 0)))
-  work_for(edit palace, 2)
+  palace = worked(palace, 2)
   expect palace.jar_count() == 1 + 9
   palace.apply(:build(Spot(13, 0), :well))
   expect palace.jar_count() == 1
 }
 
 test "a room of two gets jars, and a room of three doesn't" {
-  var palace = Palace(plan_from("H H . . . . H\nS H . . . S H"))
-  work_for(edit palace, 5)
+  palace = palace_from("H H . . . . H\nS H . . . S H", beats: 5)
   expect palace.daylight.at(Spot(6, 0)) == 3 and palace.daylight.at(Spot(12, 0)) == 2
   expect palace.jars.keys() == [Spot(12, 0)]
 }
 
 test "six jars pay for a third set of doors" {
-  var palace = Palace(plan_from(". . . . . H\nH . . ./H|S"))
-  work_for(edit palace, 5)
+  var palace = palace_from(". . . . . H\nH . . ./H|S", beats: 5)
   expect palace.apply(:turn_doors(Spot(7, 0))) fails Refusal.no_doors_left
-  work_for(edit palace, 1)
+  palace = worked(palace, 1)
   palace.apply(:turn_doors(Spot(7, 0)))
   expect palace.spare_door_sets() == 0
 

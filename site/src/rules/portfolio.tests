@@ -1,11 +1,7 @@
+import ./helpers { palace_from, worked }
 import ./plan { Piece, Refusal }
 import ./sketch { plan_from }
 import ./spot { Spot }
-
-fn painted(take palace: Palace) -> Palace {
-  for _ in 0..15 { palace.apply(:work) }
-  palace
-}
 
 fn opened(palace: Palace) -> Portfolio {
   var portfolio = Portfolio()
@@ -16,7 +12,7 @@ fn opened(palace: Palace) -> Portfolio {
 fn drafted(portfolio: Portfolio) -> Plan { (portfolio.draft(0) else panic("none is open")).plan }
 
 test "a draft may hang any number of doors, and Undo goes back through every step" {
-  palace = Palace(plan_from(". . . H H H H"))
+  palace = palace_from(". . . H H H H")
   var portfolio = opened(palace)
   for step in 0..1204 {
     portfolio.take_step(0, palace, :turn_doors(Spot(10 + step % 4, 0)))
@@ -28,8 +24,8 @@ test "a draft may hang any number of doors, and Undo goes back through every ste
 }
 
 test "a fresco that's finished under a drafted well only stops steps that leave it no room" {
-  bare = Palace(plan_from(". . . H"))
-  (palace, room) = (painted(bare), Spot(11, 0))
+  bare = palace_from(". . . H")
+  (palace, room) = (worked(bare, 15), Spot(11, 0))
   var portfolio = opened(bare)
   portfolio.take_step(0, bare, :build(room, :well))
   expect portfolio.take_step(0, palace, :take_down(room)) fails Refusal.has_fresco
@@ -47,14 +43,14 @@ test "a draft that's out of date can't be changed" {
   }
 
   portfolio.undo(0, palace)
-  changed = Palace(plan_from("P . . ."))
+  changed = palace_from("P . . .")
   expect portfolio.take_step(0, changed, :build(Spot(12, 0), :well)) fails Refusal.out_of_date
   if each(true, false) { portfolio.undo(0, changed) } else { portfolio.redo(0, changed) }
   expect drafted(portfolio) == plan_from(". . . H")
 }
 
 test "a mirror is one step on the draft's own wings, with any number of doors" {
-  palace = Palace(plan_from("W . . ./H/H"))
+  palace = palace_from("W . . ./H/H")
   var portfolio = opened(palace)
   portfolio.take_step(0, palace, :build(Spot(13, 0), :porch))
   portfolio.mirror(0, palace, :east)
@@ -68,8 +64,8 @@ test "a mirror is one step on the draft's own wings, with any number of doors" {
 }
 
 test "a fresco only stops a mirror that changes its cell, and leaves it no room" {
-  bare = Palace(plan_from("H . . . W H"))
-  palace = painted(bare)
+  bare = palace_from("H . . . W H")
+  palace = worked(bare, 15)
   var portfolio = opened(bare)
   expect portfolio.mirror(0, palace, each(Wing.all)) fails Refusal.has_fresco
   expect not portfolio.can_undo(0, palace)
@@ -82,7 +78,7 @@ test "a fresco only stops a mirror that changes its cell, and leaves it no room"
 }
 
 test "drafts follow their palaces, with their steps, even into each other's places" {
-  palaces = [". . .", ". . . H", ". . . P"].map(sketch => Palace(plan_from(sketch)))
+  palaces = [". . .", ". . . H", ". . . P"].map(sketch => palace_from(sketch))
   var portfolio = Portfolio()
   for index, palace in palaces {
     portfolio.open(index, palace)
@@ -103,7 +99,7 @@ test "a draft is a list of the palaces that the same moves would give, and a pla
   deeds: [Deed; 30],
 ) {
   set_time_limit(120s)
-  palace = painted(Palace(plan_from(". . . H")))
+  palace = palace_from(". . . H", beats: 15)
   var portfolio = opened(palace), stages: List<Palace> = [palace], at = 0
   for deed in deeds {
     step: Change? = match deed {
