@@ -110,15 +110,3 @@ test "Mirror opens by its key or by Tab, its question is answered by keys, and t
   press_all(tab, "shift+m down enter tab enter")
   expect tally(tab) == "0 rooms, 0 frescoes, 0 jars" and tab.is_focused(stage)
 }
-
-test "two tabs build one palace, and neither loses the other's work" {
-  set_time_limit(120s)
-  first = open_empty_court()
-  second = open_page()
-  press_all(first, "right")
-  press_all(second, "4 left left left left left")
-  for tab in [first, second] { tab.press("enter") }
-  wait(8s)
-  second.reload()
-  for tab in [first, second] { expect tally(tab) == "2 rooms, 2 frescoes, 0 jars" }
-}

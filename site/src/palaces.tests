@@ -8,6 +8,18 @@ import ./rules/version { Work }
 
 with test_tabs
 
+test "two tabs build one palace, and neither loses the other's work" {
+  set_time_limit(120s)
+  first = open_empty_court()
+  second = open_page()
+  press_all(first, "right")
+  press_all(second, "4 left left left left left")
+  for tab in [first, second] { tab.press("enter") }
+  wait(8s)
+  second.reload()
+  for tab in [first, second] { expect tally(tab) == "2 rooms, 2 frescoes, 0 jars" }
+}
+
 // The tab still shows a bare hall, though the newest save has its fresco and a ship.
 fn open_stale_tab() -> BrowserTab {
   tab = open_empty_court()

@@ -7,4 +7,6 @@ pub fn worked(take palace: Palace, beats: Int) -> Palace {
   palace
 }
 
-pub fn palace_from(sketch: Str, beats: Int = 0) -> Palace { worked(Palace(plan_from(sketch)), beats) }
+pub fn palace_from(sketch: Str, beats: Int = 0) -> Palace {
+  worked(Palace(plan_from(sketch)), beats)
+}

@@ -1,4 +1,4 @@
-// The page in a short window, such as a phone that's held sideways.
+// The page in windows of many sizes, from a laptop's to that of a phone held either way.
 import test_tabs { BoundingBox, BrowserTab, css, role, wait }
 import ./helpers {
   Framing, cell_box, east, frame, not_saved, open_window, place, press_all, save_from_another_tab,
