@@ -97,6 +97,24 @@ test "the picture, the preview and the light map go by the draft's own light" {
   expect draft_color(tab, "#moving", east(2), 70, 84) == night
 }
 
+test "a draft's light is traced down a well, and along a row of porches" {
+  set_time_limit(120s)
+  tab = draft_on_empty_court()
+  for story in 0..3 { at(tab, "Light well", east(1, story: story)) }
+  for distance in 2..=6 { at(tab, "Porch", east(distance)) }
+  at(tab, "Look", east(1))
+  expect readout(tab) == [
+    "Light well: light 8",
+    "Sky 10 → 2 walled stories (−2)",
+    "Added in the draft. It's open to the sky.",
+  ]
+  at(tab, "Look", east(2))
+  expect readout(tab)[..2]
+    == ["Porch: light 7, bright", "Sky 10 → 2 walled stories (−2) → columns (−1)"]
+  at(tab, "Look", east(4))
+  expect readout(tab)[..2] == ["Porch: light 7, bright", "Sky 10 → 3 rows of columns (−3)"]
+}
+
 test "a saved picture is of the real palace" {
   set_time_limit(120s)
   tab = open_empty_court()

@@ -1,7 +1,8 @@
-import test_tabs { css, wait }
+import test_tabs { TestColor, css, wait }
 import ./helpers {
-  color, east, frame, open_empty_court, place, point, readout, stage, tally, use, west,
+  color, east, frame, open_empty_court, place, point, readout, saved_plan, stage, tally, use, west,
 }
+import ./rules/sketch { plan_from }
 
 with test_tabs
 
@@ -34,6 +35,35 @@ test "a mistake is explained, and a bare room can be taken down" {
   expect tally(tab) == "1 room, 0 frescoes, 0 jars"
   use(tab, "Take down", west(1))
   expect tally(tab) == "0 rooms, 0 frescoes, 0 jars" and tab.count(css(".refusal")) == 0
+}
+
+test "a load on a porch is refused before a click, but a cell in the air only after one" {
+  set_time_limit(120s)
+  tab = open_empty_court()
+  use(tab, "Porch", east(1))
+  tab.click("Hall")
+  point(tab, east(1, story: 1))
+  expect readout(tab) == ["Not here", "A porch's columns can carry only another porch."]
+  point(tab, east(2, story: 1))
+  expect readout(tab)
+    == ["Hall", "Build outward from the court, or on a roof. Each doorway takes 2 from the light."]
+  use(tab, "Hall", east(2, story: 1))
+  expect readout(tab) == ["Not here", "Build next to the palace on the ground, or on top of it."]
+}
+
+test "Take down and Doors say why they leave two wells as they are" {
+  set_time_limit(120s)
+  tab = open_empty_court()
+  for spot in [east(1), east(2)] { use(tab, "Light well", spot) }
+  tab.click("Take down")
+  point(tab, east(1))
+  expect readout(tab) == ["Not here", "Take down what's above and beyond it first."]
+  use(tab, "Take down", east(1, story: 1))
+  expect readout(tab) == ["Not here", "There's nothing here to take down."]
+  use(tab, "Doors", east(1))
+  expect readout(tab)
+    == ["Not here", "Doors need a doorway, between a room and another room, a well or the court."]
+  expect saved_plan(tab) == plan_from(". . . W W")
 }
 
 test "doors are hung in the nearer wall, until they run out" {
@@ -83,4 +113,32 @@ test "a fresco is still drawn behind shut doors and a full shelf of jars" {
 
   use(tab, "Look", east(1))
   expect readout(tab)[2] == "A fresco of the bull-leapers, painted in light 8, and 9 of 9 jars."
+}
+
+// The room's own light tints a fresco a little.
+fn is_near(seen: TestColor, red: Int, green: Int, blue: Int) -> Bool {
+  [seen.r - red, seen.g - green, seen.b - blue].all(gap => gap.abs() <= 10)
+}
+
+test "the bull is golden in light 9 and brown in light 8, but the two count as one scene" {
+  set_time_limit(120s)
+  tab = open_empty_court()
+  (porch, hall) = (east(1), west(1))
+  use(tab, "Porch", porch)
+  use(tab, "Hall", hall)
+  wait(8s)
+  for (room, light) in [(porch, 9), (hall, 8)] {
+    use(tab, "Look", room)
+    expect readout(tab)[2] == "A fresco of the bull-leapers, painted in light {light}."
+  }
+
+  // These are a golden bull on deep blue, and a brown one on pale blue.
+  expect is_near(color(tab, "#still", porch, 59, 55), 238, 187, 82)
+  expect is_near(color(tab, "#still", porch, 60, 24), 47, 111, 159)
+  expect is_near(color(tab, "#still", hall, 59, 55), 124, 63, 34)
+  expect is_near(color(tab, "#still", hall, 60, 24), 116, 180, 207)
+
+  tab.click("1 of 12 ships")
+  expect tab.texts(css("dialog li"))
+    .any(row => row.starts_with("The Pattern Book") and row.ends_with("1 of 4"))
 }

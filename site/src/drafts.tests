@@ -1,13 +1,11 @@
 // Drafting, undoing, building and discarding, within one opening of the page.
 import test_tabs { css, open_tab, role, wait }
 import ./helpers {
-  at, draft_on_empty_court, east, forecast, lights, open_empty_court, press_all, readout,
+  at, draft_on_empty_court, east, forecast, lights, open_empty_court, press_all, readout, ready,
   saved_island, saved_palace, stored_island, tally, verdict, without_beats,
 }
 
 with test_tabs
-
-const ready = "Ready to build. Until then, it's only on paper."
 
 test "a drafted wing waits on paper, and is then painted in its finished light" {
   set_time_limit(120s)

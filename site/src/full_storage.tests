@@ -1,8 +1,8 @@
 // What becomes of the work that several tabs do while the storage is full.
 import test_tabs { BrowserTab, wait }
 import ./helpers {
-  at, east, not_saved, open_empty_court, open_page, press_all, saved_island, saved_plan, tally,
-  verdict, west,
+  at, east, not_saved, open_empty_court, open_page, palaces_in_menu, press_all, saved_island,
+  saved_plan, tally, verdict, west,
 }
 import ./rules/sketch { plan_from }
 
@@ -135,6 +135,25 @@ test "a move that's made as room is found goes to the tab's own palace, wherever
   press_all(second, "right enter")
   expect saved_palaces(second) == ["hall bare", "porch bare, porch bare"]
   expect second.is_visible("Another tab saved first, so this tab's Phaistos is kept as Malia.")
+}
+
+test "a visit that couldn't be saved gives way to another tab's, and adds no palace" {
+  set_time_limit(120s)
+  first = open_empty_court()
+  at(first, "Light well", east(1))
+  for label in ["Phaistos", "Found a new palace"] { first.click(label) }
+  second = open_page()
+  first.set_storage_full(true)
+  for label in ["Malia", "Knossos"] { first.click(label) }
+  first.hide()
+  second.set_storage_full(false)
+  for label in ["Malia", "Phaistos"] { second.click(label) }
+  first.show()
+  wait(2s)
+  for tab in [first, second] {
+    expect palaces_in_menu(tab, "Phaistos") == ["Knossos", "Phaistos", "Malia"]
+    expect not tab.screen().contains("kept as")
+  }
 }
 
 fn switch(from: BrowserTab, to: BrowserTab) {

@@ -1,6 +1,6 @@
 // Steps that the page tests share.
 import json
-import test_tabs { BoundingBox, BrowserTab, TestColor, css, open_blank_tab, open_tab, wait }
+import test_tabs { BoundingBox, BrowserTab, TestColor, css, open_blank_tab, open_tab, role, wait }
 import ./camera { fit }
 import ./rules/draft { Draft }
 import ./rules/island { Island }
@@ -12,6 +12,7 @@ import ./rules/spot { Spot }
 pub const stage = css("#moving")
 pub const frame = 250ms
 pub const not_saved = "Your changes couldn't be saved on this device."
+pub const ready = "Ready to build. Until then, it's only on paper."
 
 pub fn open_page() -> BrowserTab {
   tab = open_tab("/")
@@ -123,6 +124,14 @@ pub fn color(
 
 pub fn tally(tab: BrowserTab) -> Text { tab.texts(css(".tally li")).join(", ") }
 pub fn readout(tab: BrowserTab) -> List<Text> { tab.texts(css(".readout > *")) }
+
+// Opens the menu of palaces, whose button has the name of the one on show, and closes it again.
+pub fn palaces_in_menu(tab: BrowserTab, shown: Str) -> List<Text> {
+  tab.click(shown)
+  names = tab.texts(role(:menuitemradio))
+  tab.press("escape")
+  names
+}
 
 pub fn stored_island(tab: BrowserTab) -> Text {
   tab.stored(:unsent, "island") else panic("nothing was saved")

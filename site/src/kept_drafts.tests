@@ -2,8 +2,9 @@
 import json
 import test_tabs { BrowserTab, wait }
 import ./helpers {
-  at, draft_on_empty_court, east, forecast, lights, open_empty_court, open_page, readout,
-  save_from_another_tab, saved_island, stored_drafts, stored_island, tally, verdict, west,
+  at, draft_on_empty_court, east, forecast, lights, open_empty_court, open_page, palaces_in_menu,
+  readout, ready, save_from_another_tab, saved_island, stored_drafts, stored_island, tally, verdict,
+  west,
 }
 import ./rules/draft { Draft }
 import ./rules/island { Island }
@@ -57,6 +58,30 @@ test "a draft outlasts a visit and a reload, but not another tab's move" {
 
   reload(first)
   expect not has_draft(first)
+}
+
+test "a draft can go on, once another tab has changed the palace back" {
+  set_time_limit(120s)
+  first = draft_on_empty_court()
+  at(first, "Hall", east(1))
+  second = open_page()
+  at(second, "Light well", east(1))
+  expect verdict(first) == out_of_date
+  expect first.is_disabled("Undo") and first.is_disabled("Build it")
+  at(second, "Take down", east(1))
+  expect verdict(first) == ready and first.is_enabled("Undo") and first.is_enabled("Build it")
+  first.click("Build it")
+  for tab in [first, second] { expect tally(tab).starts_with("1 room,") }
+}
+
+test "founding a palace goes to an empty court, even one that has a draft" {
+  set_time_limit(120s)
+  tab = draft_on_empty_court()
+  at(tab, "Hall", east(1))
+  for label in ["Phaistos", "Knossos", "Knossos", "Found a new palace"] { tab.click(label) }
+  expect tally(tab) == "0 rooms, 0 frescoes, 0 jars"
+  expect forecast(tab).starts_with("Draft: 1 bright, 0 dim and 0 dark.")
+  expect palaces_in_menu(tab, "Phaistos") == ["Knossos", "Phaistos"]
 }
 
 test "a save that can't be read is left alone until a draft is built" {
