@@ -5,7 +5,7 @@ import ./palace { Palace }
 import ./paths { Counted, a_best_path_has, most_along }
 import ./spot { Spot, court_east, court_west }
 
-part mirror
+part fairness
 part requests
 
 pub table Commission | title: Str            | goal: Int {

@@ -1,7 +1,7 @@
 // Mirroring a wing of the palace itself, and what's proved of every mirror.
-import ./commissions { light_matches, opposite }
 import ./draft { Draft }
 import ./light { Daylight, passage }
+import ./light_symmetry { light_matches, opposite }
 import ./palace { Change, Palace, door_supply, is_fair }
 import ./paths { length_limit }
 import ./plan { is_mirrored_from, is_symmetrical }
