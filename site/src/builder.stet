@@ -2,8 +2,8 @@
 import ./drafts
 import ./mirrors
 import ./palaces
-import ./rules/palace { Change, Palace }
-import ./rules/plan { Refusal }
+import ./rules/palace { Palace }
+import ./rules/plan { Refusal, Step }
 import ./tools { Aim, Tool }
 
 // What would come of using the tool now.
@@ -13,21 +13,21 @@ pub var tool = Tool.look
 pub var aim: Aim? = none
 
 // The latest click, which is forgotten once the tool or its target changes.
-type Click { change: Change, was_refused: Bool }
+type Click { step: Step, was_refused: Bool }
 var click: Click? = none
 
 pub live intent = intent_at(@aim)
 pub live prospect = foresee()
 pub live foreseen = if @prospect is :changed(palace) { palace } else { drafts.pictured }
 
-fn intent_at(target: Aim?) -> Change? { @tool.change_at(drafts.pictured.plan(), try target) }
+fn intent_at(target: Aim?) -> Step? { @tool.step_at(drafts.pictured.plan(), try target) }
 
 fn foresee() -> Prospect {
-  change = @intent else return :nothing
+  step = @intent else return :nothing
 
   // After a click, the page shows what it did and not what a second one would do.
   if @click?.was_refused == false { return :nothing }
-  Prospect.changed(drafts.pictured_after(change)) catch refusal {
+  Prospect.changed(drafts.pictured_after(step)) catch refusal {
     if is_worth_saying(refusal, @click is not none) { :refused(refusal) } else { :nothing }
   }
 }
@@ -46,26 +46,26 @@ pub fn choose(chosen: Tool) {
 
 pub fn take_aim(target: Aim?) {
   @aim = target
-  if @intent != @click?.change { @click = none }
+  if @intent != @click?.step { @click = none }
 }
 
 pub fn use_tool() {
   mirrors.forget_refusal()
-  change = @intent else return
-  @click = Click { change, was_refused: false }
-  make(change) catch _ { @click = Click { change, was_refused: true } }
+  step = @intent else return
+  @click = Click { step, was_refused: false }
+  take_step(step) catch _ { @click = Click { step, was_refused: true } }
 }
 
-fn make(change: Change) {
+fn take_step(step: Step) {
   claim if old drafts.is_open { palaces.apply never called }
 
-  if drafts.is_open { drafts.take_step(change) } else { palaces.apply(change) }
+  if drafts.is_open { drafts.take_step(step) } else { palaces.apply(:step(step)) }
 }
 
 // A finger or the keys leave the aim where it was, and a preview there would look like the very
 // piece that's just gone.
 pub fn show_what_was_done() {
-  @click = @intent.map(change => Click { change, was_refused: false })
+  @click = @intent.map(step => Click { step, was_refused: false })
 }
 
 pub fn open_draft() {

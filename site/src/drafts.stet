@@ -8,7 +8,8 @@ import ./palaces
 import ./rules/island { palace_name }
 import ./rules/ledger { Ledger }
 import ./rules/merging { Homes }
-import ./rules/palace { Change, Palace }
+import ./rules/palace { Palace }
+import ./rules/plan { Step }
 import ./rules/portfolio { Kept, Portfolio }
 import ./rules/spot { Wing }
 
@@ -34,10 +35,10 @@ pub live pictured = if @current is some(draft) {
   palaces.palace
 }
 
-// What the picture would show after a tool had made this change.
-pub fn pictured_after(change: Change) -> Palace {
-  draft = @current else return palaces.palace.after(change)
-  palaces.palace.as_drafted(draft.after(palaces.palace, change))
+// What the picture would show after a tool had taken this step.
+pub fn pictured_after(step: Step) -> Palace {
+  draft = @current else return palaces.palace.after(:step(step))
+  palaces.palace.as_drafted(draft.after(palaces.palace, step))
 }
 
 fn stored_text() -> Text? { Storage.get(:session, storage_key) }
@@ -80,7 +81,7 @@ pub fn open() {
   keep()
 }
 
-pub fn take_step(step: Change) {
+pub fn take_step(step: Step) {
   claim palaces.save never called
 
   catch_up()

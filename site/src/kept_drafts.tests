@@ -120,7 +120,7 @@ test "Build it goes by the newest save, even one that the tab hasn't heard of" {
   at(tab, "Light well", east(1))
   var newest = saved_island(tab)
   has_moved = each(true, false)
-  if has_moved { newest.apply(1, :build(west(1), :porch)) }
+  if has_moved { newest.apply(1, :step(:build(west(1), :porch))) }
   for _ in 0..13 { newest.apply(1, :work) }
   save_from_another_tab(tab, newest, is_heard: false)
   tab.click("Build it")
@@ -231,7 +231,7 @@ test "another page's newer draft stays with the save's palace, when this page's 
   at(tab, "Porch", east(1))
   tab.click("Draft")
   tab.set_storage_full(false)
-  newest.apply(1, :build(east(1), :well))
+  newest.apply(1, :step(:build(east(1), :well)))
   save_from_another_tab(tab, newest, is_heard: false)
   newer = Draft { start: plan_from(". . . W"), plan: plan_from(". . . W H") }
   draft_in_another_page(tab, 1, newer)

@@ -17,7 +17,7 @@ fn with_full_wings(stories: Int) -> Island {
   for story in 0..stories {
     for distance in 1..=7 {
       for spot in [west(distance, story: story), east(distance, story: story)] {
-        island.apply(1, :build(spot, :hall))
+        island.apply(1, :step(:build(spot, :hall)))
       }
     }
   }
@@ -136,7 +136,7 @@ test "in any window, a draft's words and buttons show too, and no button covers 
   bar = tab.bounding_box(css(".draft-bar"))
 
   // This gives the longest reason.
-  island.apply(1, :turn_doors(east(0)))
+  island.apply(1, :step(:turn_doors(east(0))))
   save_from_another_tab(tab, island)
   wait(1s)
   expect verdict(tab).starts_with("Another tab")
@@ -204,7 +204,7 @@ test "on a phone, Mirror's choices cover no cell, and its refusal and question s
 
   // The east wing's doors are too many to copy, and the west wing's lack of them can be.
   var island = with_full_wings(6)
-  for spot in [east(0), east(1)] { island.apply(1, :turn_doors(spot)) }
+  for spot in [east(0), east(1)] { island.apply(1, :step(:turn_doors(spot))) }
   tab = open_window(width, height, island)
   tab.set_frame_rate(1)
   tab.tap("Mirror")

@@ -79,7 +79,7 @@ test "whatever a tab has missed, a move announces just the ships that its own pa
   match each(0..3) {
     0 => newest.found_palace(Work { tab: 0, number: 1 })
     1 => newest.visit(0)
-    else => newest.apply(0, :build(east(5, story: 4), :hall))
+    else => newest.apply(0, :step(:build(east(5, story: 4), :hall)))
   }
 
   save_from_another_tab(tab, newest, is_heard: false)

@@ -1,6 +1,5 @@
-// The builder's tools, and the change that each one would make where it's aimed.
-import ./rules/palace { Change }
-import ./rules/plan { Piece, Plan }
+// The builder's tools, and the step that each one would take where it's aimed.
+import ./rules/plan { Piece, Plan, Step }
 import ./rules/spot { Spot }
 
 pub table Tool | label: Str   | piece: Piece? {
@@ -16,7 +15,7 @@ pub table Tool | label: Str   | piece: Piece? {
 // A cell, and which of its two walls is the nearer.
 pub data Aim { spot: Spot, leans_west: Bool = false }
 
-pub fn Tool.change_at(self, plan: Plan, aim: Aim) -> Change? {
+pub fn Tool.step_at(self, plan: Plan, aim: Aim) -> Step? {
   if @piece is some(piece) { return :build(aim.spot, piece) }
   match self {
     :doors => :turn_doors(nearest_doorway(plan, aim))

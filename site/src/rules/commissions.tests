@@ -2,7 +2,7 @@ import json
 import random
 import ./island { Island }
 import ./palace { Change }
-import ./plan { Piece, Plan }
+import ./plan { Piece, Plan, Step }
 import ./rulebook
 import ./sketch { plan_from }
 import ./version { Work }
@@ -86,18 +86,18 @@ fn random_change(edit rng: random.Rng, plan: Plan) -> Change {
   height = plan.pieces.count((spot, _) => spot.column == column)
   spot = Spot(column, rng.below(height + 1))
   match rng.below(10) {
-    0..=5 => :build(spot, Piece.all[rng.below(4)])
-    6 | 7 => :turn_doors(spot)
-    8 => :take_down(spot)
+    0..=5 => :step(:build(spot, Piece.all[rng.below(4)]))
+    6 | 7 => :step(:turn_doors(spot))
+    8 => :step(:take_down(spot))
     else => :work
   }
 }
 
 fn mirrored(change: Change) -> Change {
   match change {
-    :build(spot, piece) => :build(Spot(18 - spot.column, spot.story), piece)
-    :take_down(spot) => :take_down(Spot(18 - spot.column, spot.story))
-    :turn_doors(west) => :turn_doors(Spot(17 - west.column, west.story))
+    :step(:build(spot, piece)) => :step(:build(Spot(18 - spot.column, spot.story), piece))
+    :step(:take_down(spot)) => :step(:take_down(Spot(18 - spot.column, spot.story)))
+    :step(:turn_doors(west)) => :step(:turn_doors(Spot(17 - west.column, west.story)))
     :build_draft(_) => panic("these games have no drafts")
     :work => :work
   }
@@ -155,14 +155,14 @@ test "the commissions about paths match a walk of every path" (seed: u32) {
   }
 }
 
-fn play(edit island: Island, changes: [Change]) {
-  for change in changes { island.apply(1, change) }
+fn play(edit island: Island, steps: [Step]) {
+  for step in steps { island.apply(1, :step(step)) }
   while island.palaces[1].has_work() { island.apply(1, :work) }
 }
 
 fn raise(edit island: Island, column: Int, piece: Piece, stories: Int) {
   for story in 0..stories {
-    island.apply(1, :build(Spot(column, story), piece)) catch :already_built {}
+    island.apply(1, :step(:build(Spot(column, story), piece))) catch :already_built {}
   }
 }
 
@@ -193,7 +193,7 @@ test "one palace can earn every commission, by moves that a player can make" {
 
   // The east wing begins as a long vista, which is then buried under six stories.
   for column in 11..=15 { raise(edit island, column, :hall, 1) }
-  play(edit island, List.filled_by(5, at => Change.turn_doors(Spot(10 + at, 0))))
+  play(edit island, List.filled_by(5, at => Step.turn_doors(Spot(10 + at, 0))))
   for column in 11..=17 { raise(edit island, column, :hall, 6) }
   for column in 4..=6 { raise(edit island, column, :storeroom, 6) }
   for story in reverse 0..6 {

@@ -1,7 +1,7 @@
 // A plan that's only on paper, and what stands in the way of building it.
 import json { Json }
-import ./palace { Change, Palace, door_supply, is_carried_out, is_fair }
-import ./plan { Plan, Refusal, is_mirrored_from, is_symmetrical }
+import ./palace { Palace, door_supply, is_carried_out, is_fair }
+import ./plan { Plan, Refusal, Step, is_mirrored_from, is_symmetrical }
 import ./rulebook
 import ./spot { Spot, Wing }
 
@@ -15,31 +15,25 @@ pub fn Draft.new(palace: Palace) -> Draft { Draft { start: palace.plan(), plan: 
 pub fn Draft.is_out_of_date(self, palace: Palace) -> Bool { @start != palace.plan() }
 
 // The rules are those of a move, with the real palace's frescoes, except that doors cost nothing.
-pub spec fn is_fair_step(draft: Draft, palace: Palace, step: Change) -> Bool {
+pub spec fn is_fair_step(draft: Draft, palace: Palace, step: Step) -> Bool {
   pieces = draft.plan.pieces
   draft.start == palace.plan() and match step {
     :build(spot, piece) =>
       rulebook.may_build(pieces, spot, piece) and not (piece == :well and palace.frescoes.has(spot))
     :take_down(spot) => rulebook.may_take_down(pieces, spot) and not palace.frescoes.has(spot)
     :turn_doors(west) => rulebook.has_doorway(pieces, west)
-    :build_draft(_) | :work => false
   }
 }
 
-pub fn Draft.after(self, palace: Palace, step: Change) -> Draft {
+pub fn Draft.after(self, palace: Palace, step: Step) -> Draft {
   claim succeeds == is_fair_step(self, palace, step)
   claim if succeeds {
-    identical(result.start, @start) and is_carried_out(step, @plan, result.plan)
+    identical(result.start, @start) and is_carried_out(:step(step), @plan, result.plan)
   }
 
   if @is_out_of_date(palace) { fail Refusal.out_of_date }
   var plan = copy @plan
-  match step {
-    :build(spot, piece) => plan.build(spot, piece)
-    :take_down(spot) => plan.take_down(spot)
-    :turn_doors(west) => plan.turn_doors(west)
-    :build_draft(_) | :work => panic("no tool takes this step")
-  }
+  plan.take_step(step)
 
   // Only the step's own cell is judged, so that drafting goes on while a fresco lacks its room.
   if step is :build(spot, _) | :take_down(spot) {

@@ -49,13 +49,13 @@ test "a draft is refused if it changes nothing, or has no room for a fresco" {
 test "a draft is refused while the palace's pieces or doors differ from when it began" {
   var palace = palace_from(". . . H")
   build = Change.build_draft(draft_of(palace, ". . . H H"))
-  expect palace.after(:build(Spot(7, 0), :well)).after(build) fails Refusal.out_of_date
+  expect palace.after(:step(:build(Spot(7, 0), :well))).after(build) fails Refusal.out_of_date
   for _ in 0..2 {
-    palace.apply(:turn_doors(Spot(10, 0)))
+    palace.apply(:step(:turn_doors(Spot(10, 0))))
     expect palace.after(build) fails Refusal.out_of_date
   }
 
-  palace.apply(:turn_doors(Spot(10, 0)))
+  palace.apply(:step(:turn_doors(Spot(10, 0))))
   expect worked(palace, 14).after(build).plan() == plan_from(". . . H H")
 }
 

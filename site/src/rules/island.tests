@@ -4,7 +4,7 @@ test "founding twice in a row adds only one court" {
   var island = Island()
   for number in 1..=2 { island.found_palace(Work { tab: 0, number }) }
   expect island.palaces.size == 2 and island.shown == 1
-  island.apply(1, :build(Spot(11, 0), :hall))
+  island.apply(1, :step(:build(Spot(11, 0), :hall)))
   island.found_palace(Work { tab: 0, number: 4 })
   expect island.palaces.size == 3 and island.shown == 2
 }
@@ -34,7 +34,7 @@ const owed_a_ship: [u8] = embed "../samples/owed_a_ship.json"
 test "a ship that's owed comes even if the first move spoils its commission, and it stays" {
   var island = json.decode<Island>(owed_a_ship.utf8_lossy())
   expect island.owes_a_ship(1) and not island.owes_a_ship(0)
-  island.apply(1, :build(Spot(12, 1), :hall))
+  island.apply(1, :step(:build(Spot(12, 1), :hall)))
   expect Commission.well_rooms.progress(island.palaces[1]) == 2
   reloaded = json.decode<Island>(json.encode(island))
   expect Commission.all.filter(commission => reloaded.has_earned(1, commission))

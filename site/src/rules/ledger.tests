@@ -1,6 +1,6 @@
 import random
 import ./light { Brightness }
-import ./plan { Doors, Piece }
+import ./plan { Doors, Piece, Step }
 import ./spot { Spot }
 
 // Three windows on one storage. Each only reads another's save when it's told to hear.
@@ -9,7 +9,7 @@ type Desk { windows: List<Ledger>, stored: Island }
 fn Desk.new(storerooms: Int = 2) -> Desk {
   var island = Island()
   island.found_palace(Work { tab: 7, number: 1 })
-  for story in 0..storerooms { island.apply(1, :build(Spot(11, story), :storeroom)) }
+  for story in 0..storerooms { island.apply(1, :step(:build(Spot(11, story), :storeroom))) }
   Desk {
     windows: List.filled_by(3, window => Ledger(:saved(island), u32(window * 1_000_000))),
     stored: island,
@@ -50,7 +50,7 @@ test "however late each window hears, the idle ones undo no move" (events: List<
   for event in events {
     match event {
       :move => {
-        desk.apply(0, :turn_doors(Spot(10, 0)))
+        desk.apply(0, :step(:turn_doors(Spot(10, 0))))
         moves += 1
       }
       :beat(window, has_room) => desk.apply(window, :work, has_room: has_room)
@@ -66,10 +66,10 @@ test "however late each window hears, the idle ones undo no move" (events: List<
 
 test "a window that has slept through many moves doesn't bring back its own old one" {
   var desk = Desk()
-  desk.apply(0, :build(Spot(12, 0), :hall))
+  desk.apply(0, :step(:build(Spot(12, 0), :hall)))
   desk.hear(1)
-  desk.apply(1, :take_down(Spot(12, 0)))
-  for _ in 0..each(0..20) { desk.apply(1, :turn_doors(Spot(10, 0))) }
+  desk.apply(1, :step(:take_down(Spot(12, 0))))
+  for _ in 0..each(0..20) { desk.apply(1, :step(:turn_doors(Spot(10, 0)))) }
   newest = copy desk.stored
   desk.settle()
   expect desk.stored == newest
@@ -78,7 +78,7 @@ test "a window that has slept through many moves doesn't bring back its own old 
 test "any number of moves stay, though a window that heard none of them finds room" {
   var desk = Desk()
   desk.apply(1, :work, has_room: false)
-  for _ in 0..each(0..40) { desk.apply(0, :turn_doors(Spot(10, 0))) }
+  for _ in 0..each(0..40) { desk.apply(0, :step(:turn_doors(Spot(10, 0)))) }
   doors = doors_on_show(desk.stored)
   desk.apply(1, :work)
   desk.settle()
@@ -87,9 +87,9 @@ test "any number of moves stay, though a window that heard none of them finds ro
 
 test "two quick moves stay, though one idle window missed both and another the second" {
   var desk = Desk()
-  desk.apply(0, :build(Spot(12, 0), :hall))
+  desk.apply(0, :step(:build(Spot(12, 0), :hall)))
   desk.hear(2)
-  desk.apply(0, each(Change.take_down(Spot(12, 0)), Change.build(Spot(12, 0), :porch)))
+  desk.apply(0, :step(each(Step.take_down(Spot(12, 0)), Step.build(Spot(12, 0), :porch))))
   plan = copy desk.stored.palaces[1].plan()
   for idle in [1, 2] {
     desk.apply(idle, :work)
@@ -102,8 +102,8 @@ test "two quick moves stay, though one idle window missed both and another the s
 
 test "two moves by hand at the same moment are both kept" {
   var desk = Desk()
-  desk.apply(0, :build(Spot(12, 0), :hall))
-  desk.apply(1, :build(Spot(12, 0), :porch))
+  desk.apply(0, :step(:build(Spot(12, 0), :hall)))
+  desk.apply(1, :step(:build(Spot(12, 0), :porch)))
   desk.settle()
   expect desk.stored.palaces[1..].map(palace => palace.plan().pieces[Spot(12, 0)])
     == [:porch, :hall]
@@ -111,16 +111,16 @@ test "two moves by hand at the same moment are both kept" {
 
 test "two windows' work stays, though a third that heard of neither builds too" {
   var desk = Desk()
-  desk.apply(0, :build(Spot(7, 0), :hall))
+  desk.apply(0, :step(:build(Spot(7, 0), :hall)))
   desk.hear(1)
   if each(true, false) {
-    desk.apply(1, :build(Spot(6, 0), :hall))
+    desk.apply(1, :step(:build(Spot(6, 0), :hall)))
   } else {
     for _ in 0..14 { desk.apply(1, :work) }
   }
 
   done = copy desk.stored.palaces[1]
-  desk.apply(2, :build(Spot(12, 0), :well))
+  desk.apply(2, :step(:build(Spot(12, 0), :well)))
   desk.hear(1)
   desk.settle()
   expect desk.stored.palaces.any(palace => {
@@ -218,8 +218,8 @@ fn Watch.play(edit self, turn: Turn) {
   edit ledger = @desk.windows[turn.window]
   shown = ledger.island.shown
   match turn.deed {
-    :build(wall, piece) => ledger.apply(shown, :build(beside_the_court(wall), piece))
-    :take_down(wall) => ledger.apply(shown, :take_down(beside_the_court(wall)))
+    :build(wall, piece) => ledger.apply(shown, :step(:build(beside_the_court(wall), piece)))
+    :take_down(wall) => ledger.apply(shown, :step(:take_down(beside_the_court(wall))))
     :paint => for _ in 0..14 { ledger.apply(shown, :work) }
     :found => ledger.found_palace()
     :visit_phaistos => ledger.visit(1)
@@ -284,7 +284,7 @@ test "windows that are left to paint add no palace, however late each hears" (se
   set_time_limit(240s)
   var desk = Desk()
   for column in [7, 6] {
-    for story in 0..2 { desk.apply(0, :build(Spot(column, story), :porch)) }
+    for story in 0..2 { desk.apply(0, :step(:build(Spot(column, story), :porch))) }
   }
 
   desk.settle()

@@ -11,7 +11,7 @@ const court = founded(Island())
 fn built(start: Island, pieces: [Piece], beats: Int = 15) -> Island {
   var island = copy start
   for east, piece in pieces {
-    island.apply(island.shown, :build(Spot(11 + east, 0), piece)) catch :already_built {}
+    island.apply(island.shown, :step(:build(Spot(11 + east, 0), piece))) catch :already_built {}
   }
 
   for _ in 0..beats { island.apply(island.shown, :work) }
@@ -30,7 +30,7 @@ fn wings(island: Island) -> List<List<Piece>> {
 
 test "work that clashes is shown as a further palace, with its doors, frescoes and ships" {
   var mine = built(court, [:porch, :hall, :hall])
-  mine.apply(1, :turn_doors(Spot(11, 0)))
+  mine.apply(1, :step(:turn_doors(Spot(11, 0))))
   merged = merge(Outline(court), mine, built(court, [:hall]), my_work).island
   expect wings(merged) == [[:hall], [:porch, :hall, :hall]] and merged.shown == 2
   expect merged.palaces[2] == mine.palaces[1]
@@ -117,9 +117,9 @@ fn after(start: Island, deeds: [Deed], work: Work = my_work) -> Island {
   var island = copy start
   for deed in deeds {
     match deed {
-      :build(east, piece) => island.apply(island.shown, :build(Spot(11 + east, 0), piece))
-      :take_down(east) => island.apply(island.shown, :take_down(Spot(11 + east, 0)))
-      :turn_doors(east) => island.apply(island.shown, :turn_doors(Spot(10 + east, 0)))
+      :build(east, piece) => island.apply(island.shown, :step(:build(Spot(11 + east, 0), piece)))
+      :take_down(east) => island.apply(island.shown, :step(:take_down(Spot(11 + east, 0))))
+      :turn_doors(east) => island.apply(island.shown, :step(:turn_doors(Spot(10 + east, 0))))
       :wait => island = built(island, [], beats: 13)
       :found => island.found_palace(work)
     } catch _ {}

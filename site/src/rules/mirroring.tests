@@ -57,7 +57,7 @@ test "a mirror that's been offered is refused once a fresco or another move is i
   palace = palace_from("H . . . W")
   move = mirroring_move(palace, :east)
   expect worked(palace, 13).after(move) fails Refusal.painted_since
-  expect palace.after(:build(Spot(6, 0), :hall)).after(move) fails Refusal.out_of_date
+  expect palace.after(:step(:build(Spot(6, 0), :hall))).after(move) fails Refusal.out_of_date
   expect worked(palace, 12).after(move).plan() == plan_from("W . . . W")
 }
 
@@ -84,8 +84,8 @@ test "after a mirror in any game, both wings are as the copied one was" (seed: u
     column = 1 + rng.below(17)
     spot = Spot(column, rng.below(palace.plan().pieces.count((at, _) => at.column == column) + 1))
     change: Change = match rng.below(20) {
-      0..=12 => :build(spot, Piece.all[rng.below(4)])
-      13..=15 => :turn_doors(spot)
+      0..=12 => :step(:build(spot, Piece.all[rng.below(4)]))
+      13..=15 => :step(:turn_doors(spot))
       16..=18 => :work
       else => {
         copied = Wing.all[rng.below(2)]

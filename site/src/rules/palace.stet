@@ -3,7 +3,7 @@ import json { Json }
 import ./draft { Draft }
 import ./light { Brightness, Daylight, least_bright }
 import ./oil { Jars, after_porters, capacity }
-import ./plan { Piece, Plan, Refusal, drops_only_loose_doors }
+import ./plan { Plan, Refusal, Step, drops_only_loose_doors }
 import ./rulebook
 import ./spot { Spot }
 
@@ -19,12 +19,7 @@ pub const jars_per_door_set = 6
 pub type Strokes = Int where 0 <= it < strokes_per_fresco
 
 // Everything that can happen to a palace. `work` is one beat of the workers' time.
-pub type Change =
-  | build(spot: Spot, piece: Piece)
-  | take_down(spot: Spot)
-  | turn_doors(west: Spot)
-  | build_draft(draft: Draft)
-  | work
+pub type Change = step(Step) | build_draft(draft: Draft) | work
 
 pub type Palace {
   pub readonly daylight: Daylight,
@@ -130,10 +125,11 @@ spec fn leaves_the_painting_alone(before: Palace, after: Palace) -> Bool {
 pub spec fn is_fair(palace: Palace, change: Change) -> Bool {
   (pieces, doors) = (palace.plan().pieces, palace.plan().doors)
   match change {
-    :build(spot, piece) =>
+    :step(:build(spot, piece)) =>
       rulebook.may_build(pieces, spot, piece) and not (piece == :well and palace.frescoes.has(spot))
-    :take_down(spot) => rulebook.may_take_down(pieces, spot) and not palace.frescoes.has(spot)
-    :turn_doors(west) =>
+    :step(:take_down(spot)) =>
+      rulebook.may_take_down(pieces, spot) and not palace.frescoes.has(spot)
+    :step(:turn_doors(west)) =>
       rulebook.has_doorway(pieces, west) and (doors.has(west) or doors.size < door_supply(palace))
     :build_draft(draft) => may_build_draft(palace, draft)
     :work => true
@@ -157,13 +153,15 @@ pub spec fn is_carried_out(change: Change, before: Plan, after: Plan) -> Bool {
   if change is :build_draft(draft) { return after == draft.plan }
   has_pieces = every spot: Spot {
     after.pieces.get(spot) == match change {
-      :build(built, piece) if built == spot => some(piece)
-      :take_down(removed) if removed == spot => none
+      :step(:build(built, piece)) if built == spot => some(piece)
+      :step(:take_down(removed)) if removed == spot => none
       else => before.pieces.get(spot)
     }
   }
 
-  :turn_doors(turned) = change else return has_pieces and drops_only_loose_doors(before, after)
+  :step(:turn_doors(turned)) =
+    change else return has_pieces and drops_only_loose_doors(before, after)
+
   has_pieces and every west: Spot {
     doors = before.doors.get(west)
     after.doors.get(west) == if west == turned { rulebook.turned(doors) } else { doors }
@@ -206,9 +204,7 @@ pub fn Palace.apply(edit self, change: Change) {
 
   var plan = copy @daylight.plan
   match change {
-    :build(spot, piece) => plan.build(spot, piece)
-    :take_down(spot) => plan.take_down(spot)
-    :turn_doors(west) => plan.turn_doors(west)
+    :step(step) => plan.take_step(step)
     :build_draft(draft) => return @build_draft(draft)
     :work => return @work()
   }

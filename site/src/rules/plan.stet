@@ -9,6 +9,9 @@ pub type Pieces = Map<Spot, Piece>
 // Folding doors are either folded open or shut.
 pub type Doors = open | shut
 
+// What one use of a tool does, to a palace's plan or to a draft's.
+pub type Step = build(spot: Spot, piece: Piece) | take_down(spot: Spot) | turn_doors(west: Spot)
+
 pub type Refusal =
   | over_court
   | too_high
@@ -103,6 +106,14 @@ fn makes_doorway(pieces: Pieces, west: Spot) -> Bool {
 pub spec fn drops_only_loose_doors(before: Plan, after: Plan) -> Bool {
   after.doors.size <= before.doors.size and every west: Spot {
     if rulebook.has_doorway(after.pieces, west) { after.doors.get(west) == before.doors.get(west) }
+  }
+}
+
+pub fn Plan.take_step(edit self, step: Step) {
+  match step {
+    :build(spot, piece) => @build(spot, piece)
+    :take_down(spot) => @take_down(spot)
+    :turn_doors(west) => @turn_doors(west)
   }
 }
 

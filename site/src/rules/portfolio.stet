@@ -4,8 +4,8 @@ import json { Json }
 import extra/undo { History }
 import ./draft { Draft, is_fair_mirror, is_fair_step }
 import ./merging { Homes }
-import ./palace { Change, Palace }
-import ./plan { Plan }
+import ./palace { Palace }
+import ./plan { Plan, Step }
 import ./spot { Wing }
 
 // Undo goes all the way back, so no step is forgotten.
@@ -97,7 +97,7 @@ pub fn Portfolio.follow(edit self, homes: Homes) {
   @sheets = sheets
 }
 
-pub fn Portfolio.take_step(edit self, index: Size, palace: Palace, step: Change) {
+pub fn Portfolio.take_step(edit self, index: Size, palace: Palace, step: Step) {
   claim leaves_the_others_alone(old self, self, index)
   claim if fails { identical(self, old self) }
   claim if old @draft(index) is some(draft) { succeeds == is_fair_step(draft, palace, step) }

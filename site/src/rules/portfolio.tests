@@ -102,7 +102,7 @@ test "a draft is a list of the palaces that the same moves would give, and a pla
   palace = palace_from(". . . H", beats: 15)
   var portfolio = opened(palace), stages: List<Palace> = [palace], at = 0
   for deed in deeds {
-    step: Change? = match deed {
+    tool_step: Step? = match deed {
       :build(east, story, piece) => :build(Spot(11 + east, story), piece)
       :take_down(east, story) => :take_down(Spot(11 + east, story))
       :turn_doors(east) => :turn_doors(Spot(10 + east, 0))
@@ -116,13 +116,13 @@ test "a draft is a list of the palaces that the same moves would give, and a pla
     } else if deed == :redo {
       portfolio.redo(0, palace)
       at = min(at + 1, stages.size - 1)
-    } else if step is some(change) {
-      next = stages[at].after(change) catch refusal {
-        expect portfolio.take_step(0, palace, change) fails refusal
+    } else if tool_step is some(step) {
+      next = stages[at].after(:step(step)) catch refusal {
+        expect portfolio.take_step(0, palace, step) fails refusal
         continue
       }
 
-      portfolio.take_step(0, palace, change)
+      portfolio.take_step(0, palace, step)
       at += 1
       stages.truncate(at)
       stages.push(next)
