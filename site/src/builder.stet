@@ -2,12 +2,14 @@
 import ./drafts
 import ./mirrors
 import ./palaces
+import ./rules/draft { DraftRefusal }
 import ./rules/palace { Palace }
 import ./rules/plan { Refusal, Step }
 import ./tools { Aim, Tool }
+import ./words { draft_refusal_reason, refusal_reason }
 
 // What would come of using the tool now.
-pub type Prospect = nothing | refused(Refusal) | changed(Palace)
+pub type Prospect = nothing | refused(reason: Text) | changed(Palace)
 
 pub var tool = Tool.look
 pub var aim: Aim? = none
@@ -27,8 +29,13 @@ fn foresee() -> Prospect {
 
   // After a click, the page shows what it did and not what a second one would do.
   if @click?.was_refused == false { return :nothing }
-  Prospect.changed(drafts.pictured_after(step)) catch refusal {
-    if is_worth_saying(refusal, @click is not none) { :refused(refusal) } else { :nothing }
+  has_clicked = @click is not none
+  Prospect.changed(drafts.pictured_after(step)) catch failure {
+    match failure {
+      Refusal(refusal) if is_worth_saying(refusal, has_clicked) => :refused(refusal_reason(refusal))
+      DraftRefusal(refusal) if has_clicked => :refused(draft_refusal_reason(refusal))
+      else => :nothing
+    }
   }
 }
 

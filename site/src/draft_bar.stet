@@ -5,7 +5,7 @@ import ./drafts
 import ./palaces
 import ./rules/forecast { frescoes_shaded, rooms_in }
 import ./taps
-import ./words { refusal_reason }
+import ./words { draft_refusal_reason }
 
 pub view DraftBar() {
   <section class="draft-bar" aria-label="Your draft">
@@ -13,7 +13,7 @@ pub view DraftBar() {
       <Forecast/>
       if drafts.objection is some(refusal) {
         <p class="verdict" class.obstacle={refusal != :nothing_drafted}>
-          {refusal_reason(refusal)}
+          {draft_refusal_reason(refusal)}
         </p>
       } else {
         <p class="verdict">"Ready to build. Until then, it's only on paper."</p>

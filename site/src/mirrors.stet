@@ -4,12 +4,12 @@ import widgets/toasts
 import ./builder
 import ./drafts
 import ./palaces
-import ./rules/mirroring { mirroring_move }
-import ./rules/plan { Refusal }
+import ./rules/draft { DraftRefusal }
+import ./rules/mirroring { MirrorRefusal, as_mirror_refusal, mirroring_move }
 import ./rules/spot { Wing }
 import ./words { mirror_refusal_reason }
 
-pub data Refused { copied: Wing, refusal: Refusal }
+pub data Refused { copied: Wing, refusal: MirrorRefusal }
 
 // The latest choice, if it was refused. It's shown beside the tools until the player goes on.
 pub var refused: Refused? = none
@@ -29,7 +29,7 @@ pub action mirror(copied: Wing) {
 
   // If the focus stayed on the menu's button, the arrows would open that again.
   Window.focus("moving")
-  await copy_wing(copied) catch refusal { @refused = Refused { copied, refusal } }
+  await copy_wing(copied) catch MirrorRefusal(refusal) { @refused = Refused { copied, refusal } }
 }
 
 fn copy_wing(copied: Wing) {
@@ -42,8 +42,13 @@ fn copy_wing(copied: Wing) {
   if palaces.palace.plan().has_wing(copied.other()) and not await is_sure(copied) { return }
 
   // Another tab may have put another palace on show meanwhile.
-  if palaces.shown != index { return report_late(:out_of_date, copied) }
-  palaces.apply(move) catch refusal { return report_late(refusal, copied) }
+  if palaces.shown != index { return report_late(:changed_meanwhile, copied) }
+
+  // The masons only judge a tool's step, so this move can only be refused as a draft is.
+  palaces.apply(move) catch DraftRefusal(refusal) {
+    return report_late(as_mirror_refusal(refusal), copied)
+  }
+
   builder.show_what_was_done()
 }
 
@@ -63,12 +68,6 @@ fn is_sure(copied: Wing) -> Bool {
 
 // The question leaves the pointer over the picture, where a nudge would change the words beside the
 // tools. So this takes a toast.
-fn report_late(refusal: Refusal, copied: Wing) {
-  reason = if refusal == :out_of_date {
-    "Another tab has just changed what's on show."
-  } else {
-    mirror_refusal_reason(refusal, copied)
-  }
-
-  toasts.show("Not mirrored. {reason}", kind: :error, duration: 10s)
+fn report_late(refusal: MirrorRefusal, copied: Wing) {
+  toasts.show("Not mirrored. {mirror_refusal_reason(refusal, copied)}", kind: :error, duration: 10s)
 }

@@ -1,4 +1,6 @@
 // What the page says about tools and cells.
+import ./rules/draft { DraftRefusal }
+import ./rules/mirroring { MirrorRefusal }
 import ./rules/palace { jars_per_door_set }
 import ./rules/plan { Refusal }
 import ./rules/spot { Wing }
@@ -15,25 +17,32 @@ pub table tool_hint(tool: Tool) -> Str {
 }
 
 pub table refusal_reason(refusal: Refusal) -> Text {
-  :over_court           => "The court stays open, for the bull-leapers."
-  :too_high             => "Six stories are as high as the masons dare to go."
-  :too_far              => "The hilltop ends here."
-  :unsupported          => "Build next to the palace on the ground, or on top of it."
-  :too_heavy            => "A porch's columns can carry only another porch."
-  :already_built        => "That's already here."
-  :nothing_there        => "There's nothing here to take down."
-  :holds_others         => "Take down what's above and beyond it first."
-  :no_doorway           => "Doors need a doorway, between a room and another room, a well or the court."
-  :has_fresco           => "A finished fresco is never erased, so this has to stay a room."
-  :no_doors_left        => "The carpenters make another set of doors for every {jars_per_door_set} jars in store."
+  :over_court    => "The court stays open, for the bull-leapers."
+  :too_high      => "Six stories are as high as the masons dare to go."
+  :too_far       => "The hilltop ends here."
+  :unsupported   => "Build next to the palace on the ground, or on top of it."
+  :too_heavy     => "A porch's columns can carry only another porch."
+  :already_built => "That's already here."
+  :nothing_there => "There's nothing here to take down."
+  :holds_others  => "Take down what's above and beyond it first."
+  :no_doorway    => "Doors need a doorway, between a room and another room, a well or the court."
+  :has_fresco    => "A finished fresco is never erased, so this has to stay a room."
+  :no_doors_left => "The carpenters make another set of doors for every {jars_per_door_set} jars in store."
+}
+
+pub table draft_refusal_reason(refusal: DraftRefusal) -> Text {
   :out_of_date          => "Another tab has changed this palace, so the draft can only be looked at or discarded."
   :nothing_drafted      => "The draft is the same as the palace, so there's nothing to build."
   :painted_since        => "A fresco has since been finished in each cell marked “!”. Put a room back there."
   :short_of_doors(sets) => "It's {sets.with_noun("set", "sets")} of doors short. Remove some, or store more oil."
-  :wings_match          => "The wings already match."
 }
 
-pub fn mirror_refusal_reason(refusal: Refusal, copied: Wing) -> Text {
-  if refusal is not :has_fresco | :painted_since { return refusal_reason(refusal) }
-  "A fresco in the {copied.other().name} wing would lose its room, and frescoes are never erased."
+pub fn mirror_refusal_reason(refusal: MirrorRefusal, copied: Wing) -> Text {
+  match refusal {
+    :draft_out_of_date => draft_refusal_reason(:out_of_date)
+    :wings_match => "The wings already match."
+    :would_lose_fresco => "A fresco in the {copied.other().name} wing would lose its room, and frescoes are never erased."
+    :short_of_doors(sets) => draft_refusal_reason(:short_of_doors(sets))
+    :changed_meanwhile => "Another tab has just changed what's on show."
+  }
 }

@@ -11,7 +11,7 @@ import ./palaces
 import ./reading { fate, headline, revision_note, route }
 import ./rules/spot { Wing }
 import ./tools { Tool }
-import ./words { mirror_refusal_reason, refusal_reason, tool_hint }
+import ./words { mirror_refusal_reason, tool_hint }
 
 pub view Workbench() {
   <footer class="workbench">
@@ -88,9 +88,9 @@ view Readout() {
     if mirrors.refused is some(refused) {
       <h2>"Can't copy {refused.copied.name} to {refused.copied.other().name}"</h2>
       <p class="refusal">{mirror_refusal_reason(refused.refusal, refused.copied)}</p>
-    } else if builder.prospect is :refused(refusal) {
+    } else if builder.prospect is :refused(reason) {
       <h2>"Not here"</h2>
-      <p class="refusal">{refusal_reason(refusal)}</p>
+      <p class="refusal">{reason}</p>
     } else if builder.aim is some(aim) and builder.foreseen.plan().is_inside(aim.spot) {
       <h2>
         {headline(builder.foreseen.daylight, aim.spot)}

@@ -1,5 +1,6 @@
 // A plan that's only on paper, and what stands in the way of building it.
 import json { Json }
+import ./mirroring { MirrorRefusal }
 import ./palace { Palace, door_supply, is_carried_out, is_fair }
 import ./plan { Plan, Refusal, Step, is_mirrored_from, is_symmetrical }
 import ./rulebook
@@ -9,6 +10,9 @@ import ./spot { Spot, Wing }
 pub data Draft { start: Plan, plan: Plan }
 
 pub Draft is Json
+
+// Why a draft can't be built. One that's out of date can't be changed either.
+pub type DraftRefusal = out_of_date | nothing_drafted | painted_since | short_of_doors(sets: Int)
 
 pub fn Draft.new(palace: Palace) -> Draft { Draft { start: palace.plan(), plan: palace.plan() } }
 
@@ -31,7 +35,7 @@ pub fn Draft.after(self, palace: Palace, step: Step) -> Draft {
     identical(result.start, @start) and is_carried_out(:step(step), @plan, result.plan)
   }
 
-  if @is_out_of_date(palace) { fail Refusal.out_of_date }
+  if @is_out_of_date(palace) { fail DraftRefusal.out_of_date }
   var plan = copy @plan
   plan.take_step(step)
 
@@ -59,11 +63,11 @@ pub fn Draft.mirrored(self, palace: Palace, copied: Wing) -> Draft {
     identical(result.start, @start) and is_mirrored_from(copied, @plan, result.plan)
   }
 
-  if @is_out_of_date(palace) { fail Refusal.out_of_date }
+  if @is_out_of_date(palace) { fail MirrorRefusal.draft_out_of_date }
   image = Draft { ..self, plan: @plan.mirrored(copied) }
-  if image.plan == @plan { fail Refusal.wings_match }
+  if image.plan == @plan { fail MirrorRefusal.wings_match }
   if image.clashes(palace).any(spot => image.plan.pieces.get(spot) != @plan.pieces.get(spot)) {
-    fail Refusal.has_fresco
+    fail MirrorRefusal.would_lose_fresco
   }
 
   image
@@ -88,7 +92,7 @@ pub fn Draft.door_sets_short(self, palace: Palace) -> Int {
 }
 
 // Why this can't be built now, if it can't.
-pub fn Draft.objection(self, palace: Palace) -> Refusal? {
+pub fn Draft.objection(self, palace: Palace) -> DraftRefusal? {
   claim (result is none) == is_fair(palace, :build_draft(self))
 
   if @is_out_of_date(palace) { return :out_of_date }

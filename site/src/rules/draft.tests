@@ -40,8 +40,8 @@ test "the order in which a draft was drawn doesn't decide between rooms that tie
 
 test "a draft is refused if it changes nothing, or has no room for a fresco" {
   palace = palace_from(". . . H H", beats: 14)
-  expect built(palace, ". . . H H") fails Refusal.nothing_drafted
-  expect built(palace, each(". . . W H", ". . . H", ". . .")) fails Refusal.painted_since
+  expect built(palace, ". . . H H") fails DraftRefusal.nothing_drafted
+  expect built(palace, each(". . . W H", ". . . H", ". . .")) fails DraftRefusal.painted_since
   expect draft_of(palace, ". . . W").clashes(palace) == [Spot(11, 0), Spot(12, 0)]
   expect built(palace, ". . . P S").frescoes == palace.frescoes
 }
@@ -49,10 +49,10 @@ test "a draft is refused if it changes nothing, or has no room for a fresco" {
 test "a draft is refused while the palace's pieces or doors differ from when it began" {
   var palace = palace_from(". . . H")
   build = Change.build_draft(draft_of(palace, ". . . H H"))
-  expect palace.after(:step(:build(Spot(7, 0), :well))).after(build) fails Refusal.out_of_date
+  expect palace.after(:step(:build(Spot(7, 0), :well))).after(build) fails DraftRefusal.out_of_date
   for _ in 0..2 {
     palace.apply(:step(:turn_doors(Spot(10, 0))))
-    expect palace.after(build) fails Refusal.out_of_date
+    expect palace.after(build) fails DraftRefusal.out_of_date
   }
 
   palace.apply(:step(:turn_doors(Spot(10, 0))))
@@ -62,8 +62,8 @@ test "a draft is refused while the palace's pieces or doors differ from when it 
 test "new doors need the oil that's in store now, and not what the draft would store" {
   dark = ". . . H\n. . .|S"
   many_doors = ". . . H H H H\n. . .|S/S/S/S"
-  expect built(palace_from(dark, beats: 5), many_doors) fails Refusal.short_of_doors(2)
-  expect built(palace_from(dark, beats: 6), many_doors) fails Refusal.short_of_doors(1)
+  expect built(palace_from(dark, beats: 5), many_doors) fails DraftRefusal.short_of_doors(2)
+  expect built(palace_from(dark, beats: 6), many_doors) fails DraftRefusal.short_of_doors(1)
 
   // This oil pays, though the draft leaves no room for it.
   palace = built(palace_from(dark, beats: 6), ". . ./H/H/H")
@@ -73,6 +73,6 @@ test "new doors need the oil that's in store now, and not what the draft would s
 test "doors whose oil has gone can be kept or shut, but not moved" {
   palace = palace_from(". . ./H/H/H/H")
   expect built(palace, ". . ./H|H/H H H").plan().doors.size == 3
-  expect built(palace, ". . . H/H/H/H/H") fails Refusal.short_of_doors(2)
+  expect built(palace, ". . . H/H/H/H/H") fails DraftRefusal.short_of_doors(2)
   expect built(palace, ". . . H H H/H/H").plan().doors.size == 2
 }

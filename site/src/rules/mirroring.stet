@@ -1,5 +1,5 @@
 // Mirroring a wing of the palace itself, and what's proved of every mirror.
-import ./draft { Draft }
+import ./draft { Draft, DraftRefusal }
 import ./light { Daylight, passage }
 import ./light_symmetry { light_matches, opposite }
 import ./palace { Change, Palace, door_supply, is_fair }
@@ -7,6 +7,22 @@ import ./paths { length_limit }
 import ./plan { is_mirrored_from, is_symmetrical }
 import ./rulebook { is_on_side }
 import ./spot { Spot, Wing }
+
+pub type MirrorRefusal =
+  | draft_out_of_date
+  | wings_match
+  | would_lose_fresco
+  | short_of_doors(sets: Int)
+  // Since the mirror was chosen, another tab has changed the palace, or put another on show.
+  | changed_meanwhile
+
+// What it means for a mirror that its move, which builds a draft, is refused.
+pub table as_mirror_refusal(refusal: DraftRefusal) -> MirrorRefusal {
+  :out_of_date          => :changed_meanwhile
+  :nothing_drafted      => :wings_match
+  :painted_since        => :would_lose_fresco
+  :short_of_doors(sets) => :short_of_doors(sets)
+}
 
 spec fn may_mirror(palace: Palace, copied: Wing) -> Bool {
   plan = palace.plan()
@@ -35,7 +51,7 @@ pub fn mirroring_move(palace: Palace, copied: Wing) -> Change {
   }
 
   draft = Draft(palace).mirrored(palace, copied)
-  if draft.objection(palace) is some(refusal) { fail refusal }
+  if draft.objection(palace) is some(refusal) { fail as_mirror_refusal(refusal) }
   :build_draft(draft)
 }
 

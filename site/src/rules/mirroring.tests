@@ -1,6 +1,6 @@
 import random
 import ./helpers { palace_from, worked }
-import ./plan { Piece, Plan, Refusal }
+import ./plan { Piece, Plan }
 import ./sketch { plan_from }
 import ./spot { Spot }
 
@@ -18,7 +18,7 @@ test "frescoes, painters and jars aren't copied, and come to the new rooms in th
 test "wings only match if their doors do too" {
   copied = each(Wing.all)
   for sketch in [". . .", "P|H/. . ./H|P"] {
-    expect mirrored(palace_from(sketch), copied) fails Refusal.wings_match
+    expect mirrored(palace_from(sketch), copied) fails MirrorRefusal.wings_match
   }
 
   expect mirrored(palace_from("H|. . ./H"), :west).plan() == plan_from("H|. . .|H")
@@ -27,7 +27,7 @@ test "wings only match if their doors do too" {
 
 test "a fresco in the other wing stays if its cell is still a room, and otherwise stops the mirror" {
   palace = palace_from("H H . . . " + each("H", "H W", "W H"), beats: 20)
-  expect mirrored(palace, :east) fails Refusal.has_fresco
+  expect mirrored(palace, :east) fails MirrorRefusal.would_lose_fresco
 
   painted = palace_from("H H . . . S S", beats: 20)
   expect mirrored(painted, :east).frescoes == painted.frescoes and painted.frescoes.size == 3
@@ -43,9 +43,9 @@ test "in the other wing, a painter stays in the light, and jars in a room that c
 }
 
 test "the doors that it hangs need the oil that's in store now" {
-  expect mirrored(palace_from(". . ./H/H"), :east) fails Refusal.short_of_doors(2)
+  expect mirrored(palace_from(". . ./H/H"), :east) fails MirrorRefusal.short_of_doors(2)
   dark = ". . . H H\n. . .|S/S"
-  expect mirrored(palace_from(dark, beats: 5), :east) fails Refusal.short_of_doors(1)
+  expect mirrored(palace_from(dark, beats: 5), :east) fails MirrorRefusal.short_of_doors(1)
   expect mirrored(palace_from(dark, beats: 6), :east).plan().doors.size == 4
 
   // The doors that give way are free again, and those whose oil has gone can stay.
@@ -56,8 +56,8 @@ test "the doors that it hangs need the oil that's in store now" {
 test "a mirror that's been offered is refused once a fresco or another move is in its way" {
   palace = palace_from("H . . . W")
   move = mirroring_move(palace, :east)
-  expect worked(palace, 13).after(move) fails Refusal.painted_since
-  expect palace.after(:step(:build(Spot(6, 0), :hall))).after(move) fails Refusal.out_of_date
+  expect worked(palace, 13).after(move) fails DraftRefusal.painted_since
+  expect palace.after(:step(:build(Spot(6, 0), :hall))).after(move) fails DraftRefusal.out_of_date
   expect worked(palace, 12).after(move).plan() == plan_from("W . . . W")
 }
 
@@ -90,7 +90,7 @@ test "after a mirror in any game, both wings are as the copied one was" (seed: u
       else => {
         copied = Wing.all[rng.below(2)]
         wing = survey(palace, copied)
-        image = mirrored(palace, copied) catch refusal {
+        image = mirrored(palace, copied) catch MirrorRefusal(refusal) {
           expect (refusal == :wings_match) == (survey(palace, copied.other()) == wing)
           continue
         }

@@ -12,6 +12,7 @@ pub type Doors = open | shut
 // What one use of a tool does, to a palace's plan or to a draft's.
 pub type Step = build(spot: Spot, piece: Piece) | take_down(spot: Spot) | turn_doors(west: Spot)
 
+// Why the masons won't take a step.
 pub type Refusal =
   | over_court
   | too_high
@@ -24,11 +25,6 @@ pub type Refusal =
   | no_doorway
   | has_fresco
   | no_doors_left
-  | out_of_date
-  | nothing_drafted
-  | painted_since
-  | short_of_doors(sets: Int)
-  | wings_match
 
 pub type Plan {
   pub readonly pieces: Pieces = Map(),

@@ -1,4 +1,6 @@
+import ./draft { DraftRefusal }
 import ./helpers { palace_from, worked }
+import ./mirroring { MirrorRefusal }
 import ./plan { Piece, Refusal }
 import ./sketch { plan_from }
 import ./spot { Spot }
@@ -44,7 +46,7 @@ test "a draft that's out of date can't be changed" {
 
   portfolio.undo(0, palace)
   changed = palace_from("P . . .")
-  expect portfolio.take_step(0, changed, :build(Spot(12, 0), :well)) fails Refusal.out_of_date
+  expect portfolio.take_step(0, changed, :build(Spot(12, 0), :well)) fails DraftRefusal.out_of_date
   if each(true, false) { portfolio.undo(0, changed) } else { portfolio.redo(0, changed) }
   expect drafted(portfolio) == plan_from(". . . H")
 }
@@ -55,10 +57,10 @@ test "a mirror is one step on the draft's own wings, with any number of doors" {
   portfolio.take_step(0, palace, :build(Spot(13, 0), :porch))
   portfolio.mirror(0, palace, :east)
   expect drafted(portfolio) == plan_from("P H/H/. . ./H/H P")
-  expect portfolio.mirror(0, palace, each(Wing.all)) fails Refusal.wings_match
+  expect portfolio.mirror(0, palace, each(Wing.all)) fails MirrorRefusal.wings_match
   portfolio.undo(0, palace)
   expect drafted(portfolio) == plan_from("W . . ./H/H P")
-  expect portfolio.mirror(0, Palace(Plan()), :east) fails Refusal.out_of_date
+  expect portfolio.mirror(0, Palace(Plan()), :east) fails MirrorRefusal.draft_out_of_date
   portfolio.redo(0, palace)
   expect drafted(portfolio) == plan_from("P H/H/. . ./H/H P")
 }
@@ -67,12 +69,12 @@ test "a fresco only stops a mirror that changes its cell, and leaves it no room"
   bare = palace_from("H . . . W H")
   palace = worked(bare, 15)
   var portfolio = opened(bare)
-  expect portfolio.mirror(0, palace, each(Wing.all)) fails Refusal.has_fresco
+  expect portfolio.mirror(0, palace, each(Wing.all)) fails MirrorRefusal.would_lose_fresco
   expect not portfolio.can_undo(0, palace)
 
   // This well was drafted before the fresco under it was finished.
   portfolio.take_step(0, bare, :build(Spot(7, 0), :well))
-  expect portfolio.mirror(0, palace, :west) fails Refusal.has_fresco
+  expect portfolio.mirror(0, palace, :west) fails MirrorRefusal.would_lose_fresco
   portfolio.mirror(0, palace, :east)
   expect drafted(portfolio) == plan_from("H W . . . W H")
 }
@@ -89,6 +91,11 @@ test "drafts follow their palaces, with their steps, even into each other's plac
   portfolio.follow(Map.of_pairs([(Size(1), Size(2)), (Size(2), Size(3)), (Size(4), Size(5))]))
   expect [0, 2, 3].map(index => portfolio.draft(index)) == drafts
   expect portfolio.kept().drafts.size == 3 and portfolio.can_undo(3, palaces[2])
+}
+
+fn refusal_of(edit portfolio: Portfolio, palace: Palace, step: Step) -> Refusal? {
+  portfolio.take_step(0, palace, step) catch Refusal(refusal) { return refusal }
+  none
 }
 
 // These are few, so that steps often meet in one cell.
@@ -117,8 +124,8 @@ test "a draft is a list of the palaces that the same moves would give, and a pla
       portfolio.redo(0, palace)
       at = min(at + 1, stages.size - 1)
     } else if tool_step is some(step) {
-      next = stages[at].after(:step(step)) catch refusal {
-        expect portfolio.take_step(0, palace, step) fails refusal
+      next = stages[at].after(:step(step)) catch Refusal(refusal) {
+        expect refusal_of(edit portfolio, palace, step) == refusal
         continue
       }
 
