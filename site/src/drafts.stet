@@ -7,7 +7,7 @@ import widgets/toasts
 import ./palaces
 import ./rules/island { palace_name }
 import ./rules/ledger { Ledger }
-import ./rules/merging { Homes }
+import ./rules/merging { Relocations }
 import ./rules/palace { Palace }
 import ./rules/plan { Step }
 import ./rules/portfolio { Kept, Portfolio }
@@ -114,11 +114,12 @@ pub fn redo() {
 }
 
 // The page may stay with the other tab's palace, so the player is told where the draft is.
-pub fn follow(moved: Homes) {
+pub fn follow(moved: Relocations) {
   // What another page has drafted since was drawn on the save's palaces, which stay where they are.
   newer = take_up_newer()
-  homes = moved.filter((index, home) => not newer.has(index) and not newer.has(home))
-  for index, home in homes {
+  new_places =
+    moved.new_places.filter((index, home) => not newer.has(index) and not newer.has(home))
+  for index, home in new_places {
     if @portfolio.draft(index) is not none {
       toasts.show(
         "Your draft of {palace_name(index)} has gone with it to {palace_name(home)}.",
@@ -127,7 +128,7 @@ pub fn follow(moved: Homes) {
     }
   }
 
-  @portfolio.follow(homes)
+  @portfolio.follow(Relocations { new_places })
   keep()
 }
 
@@ -145,7 +146,7 @@ pub fn build() {
 }
 
 pub fn discard() {
-  claim never uses Ledger.take_step
+  claim never uses Ledger.record
 
   (index, draft) = (palaces.shown, copy @current else return)
   if draft.plan != palaces.palace.plan() {

@@ -156,7 +156,7 @@ pub fn save_from_another_tab(tab: BrowserTab, island: Island, is_heard: Bool = t
 // All of a save but its count of each tab's beats, since a tab's id is random.
 pub fn without_beats(saved: Str) -> Text {
   var island = island_in(saved), version = island.version()
-  version.late_beats.clear()
+  version.counted_beats.clear()
   island.set_version(version)
   json.encode(island)
 }

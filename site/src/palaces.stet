@@ -6,7 +6,7 @@ import widgets/toasts
 import ./drafts
 import ./rules/island { Island, palace_name }
 import ./rules/ledger { Found, Ledger }
-import ./rules/merging { Homes }
+import ./rules/merging { Relocations }
 import ./rules/palace { Change }
 
 const beat = 500ms
@@ -61,30 +61,30 @@ fn hear_a_save() {
 }
 
 // Takes up any save that the slot hasn't told of, as it doesn't once one of its own has failed.
-pub fn catch_up() -> Homes {
+pub fn catch_up() -> Relocations {
   text = stored_text()
-  if text == @known_text { return Homes() }
+  if text == @known_text { return Relocations {} }
   take_up(found_in(text))
 }
 
-fn take_up(take found: Found) -> Homes {
-  homes = @held.catch_up(found)
+fn take_up(take found: Found) -> Relocations {
+  moved = @held.catch_up(found)
   @known_text = stored_text()
-  for index, home in homes {
+  for index, home in moved.new_places {
     toasts.show(
       "Another tab saved first, so this tab's {palace_name(index)} is kept as {palace_name(home)}.",
       duration: 0s,
     )
   }
 
-  if not homes.is_empty() { drafts.follow(homes) }
-  homes
+  if not moved.is_empty() { drafts.follow(moved) }
+  moved
 }
 
 // Changes the palace on show, and returns its place, which a merge may just have changed.
 pub fn apply(change: Change) -> ignorable Size {
   (shown_before, earned_before) = (@shown, copy @earned)
-  index = catch_up().get(shown_before) else shown_before
+  index = catch_up().place_of(shown_before)
   @held.apply(index, change)
   save()
 
@@ -99,7 +99,7 @@ pub fn apply(change: Change) -> ignorable Size {
 }
 
 pub fn visit(index: Size) {
-  home = catch_up().get(index) else index
+  home = catch_up().place_of(index)
   @held.visit(home)
   save()
 }

@@ -22,6 +22,13 @@ test "an island reads back as it was saved" (changes: List<Change>) {
   expect json.decode<Island>(json.encode(island)) == island
 }
 
+test "a save's counted beats are read and written under their old name" {
+  stamp = `"stamp":{"origin":5,"moves":[[1,2]],"late_beats":[[1,3]]}`
+  saved = json.encode(Island()).replace(`"identities"`, stamp + `,"identities"`)
+  island = json.decode<Island>(saved)
+  expect island.version().counted_beats.get(1) == 3 and json.encode(island).contains(stamp)
+}
+
 test "a save that breaks a rule isn't read" {
   saved = json.encode(Island())
   (good, bad) = each((`"shown":0`, `"shown":1`), (`"hall"`, `"well"`), (`"story":4`, `"story":5`))

@@ -2,7 +2,7 @@
 // so even work that's been saved can be written over by a window that hadn't yet heard of it.
 import ./commissions { Commission }
 import ./island { Island, gives_only_earned_ships, keeps_all_frescoes, keeps_all_ships }
-import ./merging { Homes, Outline, merge }
+import ./merging { Outline, Relocations, merge }
 import ./palace { Change, is_fair, keeps_frescoes }
 import ./version { TabId, Version, Work }
 
@@ -51,7 +51,7 @@ pub fn Ledger.new(take found: Found, tab: TabId) -> Ledger {
 pub fn Ledger.may_save(self) -> Bool { not @spares_the_save }
 pub fn Ledger.has_unsaved_work(self) -> Bool { @unsaved_since is not none }
 
-type StepKind = beat | visit | building
+type Activity = beat | visit | building
 
 pub fn Ledger.apply(edit self, index: Size, change: Change) {
   claim never panics except ["deep recursion", Ledger.count_work]
@@ -68,40 +68,46 @@ pub fn Ledger.apply(edit self, index: Size, change: Change) {
   }
 
   if index >= @island.palaces.size { return }
-  @take_step(if change == :work { :beat } else { :building }, island => island.apply(index, change))
+  @record(if change == :work { :beat } else { :building }, island => island.apply(index, change))
 }
 
-pub fn Ledger.visit(edit self, index: Size) { @take_step(:visit, island => island.visit(index)) }
+pub fn Ledger.visit(edit self, index: Size) { @record(:visit, island => island.visit(index)) }
 
 pub fn Ledger.found_palace(edit self) {
   claim @may_save() and @has_unsaved_work()
 
   work = @next_work()
-  @take_step(:building, island => island.found_palace(work))
+  @record(:building, island => island.found_palace(work))
 }
 
-fn Ledger.take_step<E>(edit self, kind: StepKind, step: pure fn(edit Island) fails E) {
+// Changes the island, and counts that as unsaved work if it would be missed.
+fn Ledger.record<E>(edit self, activity: Activity, change: pure fn(edit Island) fails E) {
   claim if fails { identical(self, old self) }
 
   var island = copy @island
-  step(edit island)
+  change(edit island)
   before = replace(edit @island, island)
-  if kind == :building { @spares_the_save = false }
+  if activity == :building { @spares_the_save = false }
 
   // Until the player builds in it, a fresh start only stands in for a save that can't be read.
   if @spares_the_save { return }
 
   // Strokes and jars that are written over are just worked again, but a fresco or ship may not be.
-  if kind == :beat and @island.has_same_frescoes_and_ships(before) { return }
+  if activity == :beat and @island.has_same_frescoes_and_ships(before) { return }
   if @unsaved_since is none { @unsaved_since = Outline(before) }
-  @count_work(before.version(), is_a_move: kind != :beat)
+  @count_work(before.version(), is_a_move: activity != :beat)
 }
 
 fn Ledger.next_work(self) -> Work { Work { tab: @tab, number: @work_count + 1 } }
 
 fn Ledger.count_work(edit self, take version: Version, is_a_move: Bool) {
   @work_count += 1
-  if is_a_move { version.moves[@tab] = @work_count } else { version.late_beats[@tab] = @work_count }
+  if is_a_move {
+    version.moves[@tab] = @work_count
+  } else {
+    version.counted_beats[@tab] = @work_count
+  }
+
   @island.set_version(version)
 }
 
@@ -120,9 +126,9 @@ pub fn Ledger.note_saved(edit self) {
 }
 
 // Every fresco and ship is still in its palace, wherever that now is.
-spec fn loses_nothing(before: Island, after: Island, moved: Homes) -> Bool {
+spec fn loses_nothing(before: Island, after: Island, moved: Relocations) -> Bool {
   every index in 0..before.palaces.size {
-    home = moved.get(index) else index
+    home = moved.new_places.get(index) else index
     home < after.palaces.size
       and keeps_frescoes(before.palaces[index], after.palaces[home])
       and every commission: Commission {
@@ -131,12 +137,11 @@ spec fn loses_nothing(before: Island, after: Island, moved: Homes) -> Bool {
   }
 }
 
-// Takes up another tab's save, with whatever work of this one's it lacks. Returns the new place of
-// each palace that had to move.
-pub fn Ledger.catch_up(edit self, take found: Found) -> Homes {
+// Takes up another tab's save, with whatever work of this one's it lacks.
+pub fn Ledger.catch_up(edit self, take found: Found) -> Relocations {
   claim @may_save() == (found is not :unreadable)
   claim if old @has_unsaved_work() { loses_nothing(old @island, @island, result) }
-  claim if found is :saved(newest) { loses_nothing(newest, @island, Homes()) }
+  claim if found is :saved(newest) { loses_nothing(newest, @island, Relocations {}) }
 
   // Unsaved work is only forgotten once the save has it all.
   claim if old @has_unsaved_work() { @has_unsaved_work() or found == :saved(@island) }
@@ -147,14 +152,14 @@ pub fn Ledger.catch_up(edit self, take found: Found) -> Homes {
       self = Ledger { ..Ledger(found, @tab), work_count: @work_count }
     }
 
-    return Homes()
+    return Relocations {}
   }
 
   theirs = Outline(newest)
   was_written_over = @last_saved is some(saved) and theirs.version.was_made_without(saved)
   if not was_written_over and not @has_unsaved_work() {
     @island = newest
-    return Homes()
+    return Relocations {}
   }
 
   // With no start in common, only this tab's own moves are sure to be kept. The version then says
@@ -165,7 +170,7 @@ pub fn Ledger.catch_up(edit self, take found: Found) -> Homes {
   }
 
   merged = merge(start, @island, newest, @next_work())
-  moved = merged.homes.filter((index, home) => home != index)
+  moved = merged.relocations()
   version = theirs.version.joined_with(kept)
   @island = merged.island
   @unsaved_since = none

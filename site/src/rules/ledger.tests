@@ -160,7 +160,8 @@ fn Watch.hear(edit self, window: Size) {
   @windows[window] = @stored
   if not had_work and not @desk.windows[window].has_unsaved_work() { return }
 
-  homes = List.filled_by(mine.size, index => (moved.get(index) else index, copy mine[index]))
+  homes =
+    List.filled_by(mine.size, index => (moved.new_places.get(index) else index, copy mine[index]))
   for (home, known) in homes.sorted_by(pair => pair.0) {
     if @stored.get(home) is some(joined) {
       is_a_copy =

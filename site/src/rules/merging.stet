@@ -23,10 +23,20 @@ fn Outline.has(self, id: PalaceId) -> Bool { @plans.has(id) }
 // A palace that was founded later began as an empty court.
 fn Outline.plan(self, id: PalaceId) -> Plan { @plans.get(id) else Plan() }
 
-// Where a tab's palaces now are, by where they were.
-pub type Homes = Map<Size, Size>
+// Where every one of a tab's palaces now is, by where it was.
+type Homes = Map<Size, Size>
 
 pub data Merged { island: Island, homes: Homes = Map() }
+
+// The same for just those that have changed their place.
+pub data Relocations { new_places: Map<Size, Size> = Map() }
+
+pub fn Relocations.is_empty(self) -> Bool { @new_places.is_empty() }
+pub fn Relocations.place_of(self, index: Size) -> Size { @new_places.get(index) else index }
+
+pub fn Merged.relocations(self) -> Relocations {
+  Relocations { new_places: @homes.filter((index, home) => home != index) }
+}
 
 fn Merged.is_vacant(self, place: Size) -> Bool { @homes.all((_, home) => home != place) }
 

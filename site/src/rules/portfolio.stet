@@ -3,7 +3,7 @@
 import json { Json }
 import extra/undo { History }
 import ./draft { Draft, is_fair_mirror, is_fair_step }
-import ./merging { Homes }
+import ./merging { Relocations }
 import ./palace { Palace }
 import ./plan { Plan, Step }
 import ./spot { Wing }
@@ -88,9 +88,9 @@ pub fn Portfolio.catch_up(edit self, known: Kept, newest: Kept) -> List<Size> {
 
 // Each draft goes where a merge has put its palace, which may be a place that another has just
 // left.
-pub fn Portfolio.follow(edit self, homes: Homes) {
-  var sheets = @sheets.filter((index, _) => not homes.has(index))
-  for index, home in homes {
+pub fn Portfolio.follow(edit self, moved: Relocations) {
+  var sheets = @sheets.filter((index, _) => not moved.new_places.has(index))
+  for index, home in moved.new_places {
     if @sheets.get(index) is some(sheet) { sheets[home] = sheet }
   }
 

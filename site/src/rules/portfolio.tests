@@ -88,7 +88,8 @@ test "drafts follow their palaces, with their steps, even into each other's plac
   }
 
   drafts = [0, 1, 2].map(index => portfolio.draft(index))
-  portfolio.follow(Map.of_pairs([(Size(1), Size(2)), (Size(2), Size(3)), (Size(4), Size(5))]))
+  new_places = Map.of_pairs([(Size(1), Size(2)), (Size(2), Size(3)), (Size(4), Size(5))])
+  portfolio.follow(Relocations { new_places })
   expect [0, 2, 3].map(index => portfolio.draft(index)) == drafts
   expect portfolio.kept().drafts.size == 3 and portfolio.can_undo(3, palaces[2])
 }

@@ -1,6 +1,5 @@
-// How much of each tab's work a save has in it. A beat is only counted, in `late_beats`, if it had
-// to wait for room or brought a fresco or ship, since any other that's written over is worked
-// again.
+// How much of each tab's work a save has in it.
+import json { Json }
 
 // A tab draws its id at random as it opens.
 pub type TabId = u32
@@ -11,15 +10,26 @@ pub data Work { tab: TabId, number: Int }
 // The latest number from each tab.
 pub type Latest = Map<TabId, Int>
 
-// Saves whose `origin` differs didn't grow from the same one. Visits and foundings count as moves.
-pub data Version { origin: u32, moves: Latest = Map(), late_beats: Latest = Map() }
+pub data Version {
+  // Saves whose `origin` differs didn't grow from the same one.
+  origin: u32,
+  // Visits and foundings count as moves.
+  moves: Latest = Map(),
+  // A beat only counts if it had to wait for room, or brought a fresco or ship. Any other that's
+  // written over is just worked again.
+  counted_beats: Latest = Map(),
+}
+
+// Saves have the name from when only beats that had to wait were counted.
+pub Version is Json { counted_beats as "late_beats" }
 
 pub fn Version.has_moves_of(self, other: Version) -> Bool {
   @origin == other.origin and reaches(@moves, other.moves)
 }
 
 pub fn Version.was_made_without(self, other: Version) -> Bool {
-  @origin == other.origin and not (@has_moves_of(other) and reaches(@late_beats, other.late_beats))
+  @origin == other.origin
+    and not (@has_moves_of(other) and reaches(@counted_beats, other.counted_beats))
 }
 
 fn reaches(latest: Latest, other: Latest) -> Bool {
@@ -30,7 +40,7 @@ pub fn Version.only_of(self, tab: TabId) -> Version {
   Version {
     ..self,
     moves: @moves.filter((other, _) => other == tab),
-    late_beats: @late_beats.filter((other, _) => other == tab),
+    counted_beats: @counted_beats.filter((other, _) => other == tab),
   }
 }
 
@@ -38,7 +48,7 @@ pub fn Version.joined_with(self, other: Version) -> Version {
   Version {
     ..self,
     moves: later(@moves, other.moves),
-    late_beats: later(@late_beats, other.late_beats),
+    counted_beats: later(@counted_beats, other.counted_beats),
   }
 }
 
