@@ -123,8 +123,7 @@ pub fn merge(start: Outline, mine: Island, newest: Island, work: Work) -> Merged
 
   claim if has_nothing_new { identical(result.island.palaces, newest.palaces) }
 
-  // The palaces that the tab added go first, so that they keep their names if they can.
-  order = indexes(mine).sorted_by(index => start.has(mine.id(index)))
+  order = added_first(start, mine)
 
   prove order.all_distinct(index => index)
   var merged = Merged { island: newest }
@@ -143,45 +142,84 @@ pub fn merge(start: Outline, mine: Island, newest: Island, work: Work) -> Merged
     invariant if has_nothing_new { identical(merged.island.palaces, newest.palaces) }
 
     prove not merged.homes.has(index)
-    identity = mine.identity(index)
-    saved_at = place_of(newest, identity.id)
-    itself = if saved_at is some(place) and merged.is_vacant(place) { saved_at } else { none }
-    copies = indexes(newest).filter(other => {
-      is_recent_copy(start, newest.identity(other), identity) and merged.is_vacant(other)
-    })
-
     prove if has_nothing_new { is_kept(start, mine, index, newest, index) }
-    prove if has_nothing_new { itself == index }
-    (home, palace) =
-      find_home(start.plan(identity.id), mine.palaces[index], merged.island, itself, copies)
+    (home, palace, identity) = match merged.find_home(start, mine, index, newest) {
+      :joins(place, joined) => (place, joined, newest.identity(place))
+      :further => {
+        place = merged.island.palaces.size
+        (place, mine.palaces[index], further_identity(mine.identity(index), newest, work, place))
+      }
+    }
+
     prove every _, taken in merged.homes { taken != home }
     prove if has_nothing_new { home == index and identical(palace, newest.palaces[index]) }
-
-    // A palace that the save lacks is still itself, and one that it has is now there twice.
-    as_a_copy = Identity { id: PalaceId { added_by: work, place: home }, copy_of: identity.id }
-    known_as = if saved_at is none { identity } else { as_a_copy }
-    merged.island.take_in(home, palace, mine.ships(index), known_as)
+    merged.island.take_in(home, palace, mine.ships(index), identity)
     merged.homes[index] = home
     prove is_kept(start, mine, index, merged.island, home)
   }
 
-  // The page follows what the player has built, but not a copy that only has an idle tab's fresco.
-  // Otherwise the other tab's visit comes before this one's.
-  shown = merged.homes[mine.shown]
-  has_moved = shown != mine.shown and newest.palaces.get(shown) != merged.island.palaces[shown]
-  has_built = start.plans.get(mine.id(mine.shown)) != mine.palaces[mine.shown].plan()
-  has_visited = mine.shown != start.shown
-  if (has_moved and has_built) or (has_visited and newest.shown == start.shown) {
-    merged.island.visit(shown)
+  if moves_the_work_in_hand(start, mine, newest, merged)
+      or has_the_only_visit(start, mine, newest) {
+    merged.island.visit(merged.homes[mine.shown])
   }
 
   merged
 }
 
-fn indexes(island: Island) -> List<Size> { List.filled_by(island.palaces.size, index => index) }
+// The palaces that the tab has added since the start go first, so that they keep their names if
+// they can.
+fn added_first(start: Outline, mine: Island) -> List<Size> {
+  indexes(mine).sorted_by(index => if start.has(mine.id(index)) { 1 } else { 0 })
+}
 
-fn place_of(island: Island, id: PalaceId) -> Size? {
-  indexes(island).first_where(index => island.id(index) == id)
+// Where one of the tab's palaces goes. If it joins one of the save's, `joined` will stand there.
+type Home = joins(place: Size, joined: Palace) | further
+
+// A palace joins itself if it can, and otherwise a recent copy of itself.
+fn Merged.find_home(self, start: Outline, mine: Island, index: Size, newest: Island) -> Home {
+  proved require index < mine.palaces.size and newest.palaces.size <= @island.palaces.size
+  spec began_as = start.plan(mine.id(index))
+  spec itself = place_of(newest, mine.id(index))
+
+  // A join has the work of both.
+  claim if result is :joins(place, joined) {
+    place < newest.palaces.size
+      and @is_vacant(place)
+      and keeps_work(began_as, mine.palaces[index], joined)
+  }
+
+  claim if result is :joins(place, joined) {
+    is_a_copy = is_recent_copy(start, newest.identity(place), mine.identity(index))
+    (place == itself and keeps_work(began_as, @island.palaces[place], joined))
+      or (is_a_copy and keeps_work(Plan(), @island.palaces[place], joined))
+  }
+
+  // A palace with nothing new goes to its own place, and changes nothing there.
+  claim if itself is some(place)
+      and @is_vacant(place)
+      and keeps_work(began_as, mine.palaces[index], @island.palaces[place]) {
+    identical(result, Home.joins(place, @island.palaces[place]))
+  }
+
+  identity = mine.identity(index)
+  (palace, at_the_start) = (mine.palaces[index], start.plan(identity.id))
+  if place_of(newest, identity.id) is some(place) and @is_vacant(place) {
+    if join([copy at_the_start], palace, @island.palaces[place]) is some(joined) {
+      return :joins(place, joined)
+    }
+  }
+
+  copies = indexes(newest).filter(place => {
+    is_recent_copy(start, newest.identity(place), identity) and @is_vacant(place)
+  })
+
+  for place in same_plan_first(copies, @island, palace.plan()) {
+    if join_copy(at_the_start, palace, @island.palaces[place]) is some(joined) {
+      return :joins(place, joined)
+    }
+  }
+
+  :further
 }
 
 // A copy that's been kept since the start may be this same work, as a third tab saved it. If the
@@ -192,42 +230,44 @@ fn is_recent_copy(start: Outline, theirs: Identity, mine: Identity) -> Bool {
     and (original == mine.id or (original == mine.copy_of and not start.has(mine.id)))
 }
 
-// Where a palace goes, and what will then stand there. It may join `itself` or one of its `copies`.
-fn find_home(
-  start: Plan,
-  mine: Palace,
-  island: Island,
-  itself: Size?,
-  copies: [Size],
-) -> (Size, Palace) {
-  proved require if itself is some(place) { place < island.palaces.size }
-  proved require every place in copies { place < island.palaces.size }
+// A copy with the very same plan is the likeliest to be this work, saved already. Joining another
+// in its place could leave the work in the save twice.
+fn same_plan_first(copies: [Size], island: Island, plan: Plan) -> List<Size> {
+  copies.sorted_by(place => if island.palaces[place].plan() == plan { 0 } else { 1 })
+}
 
-  claim keeps_work(start, mine, result.1)
-  claim if result.0 == island.palaces.size {
-    identical(result.1, mine)
-  } else {
-    (result.0 == itself and keeps_work(start, island.palaces[result.0], result.1))
-      or (copies.has(result.0) and keeps_work(Plan(), island.palaces[result.0], result.1))
+// A copy that has all this palace's frescoes may have been rebuilt since. Any other may have parted
+// from it before the start, so all that stands in it counts as a move.
+fn join_copy(start: Plan, mine: Palace, theirs: Palace) -> Palace? {
+  claim if result is some(joined) {
+    keeps_work(start, mine, joined) and keeps_work(Plan(), theirs, joined)
   }
 
-  claim if itself is some(place) and keeps_work(start, mine, island.palaces[place]) {
-    result.0 == place and identical(result.1, island.palaces[place])
-  }
+  has_it_all = not mine.frescoes.is_empty() and join([copy start], mine, theirs) == theirs
+  if has_it_all { theirs } else { join([copy start, Plan()], mine, theirs) }
+}
 
-  (own_start, either_start) = ([copy start], [copy start, Plan()])
-  if itself is some(home) {
-    if join(own_start, mine, island.palaces[home]) is some(joined) { return (home, joined) }
-  }
+// A palace that the save lacks is still itself, and one that it has is now there twice.
+fn further_identity(mine: Identity, newest: Island, work: Work, place: Size) -> Identity {
+  if place_of(newest, mine.id) is none { return mine }
+  Identity { id: PalaceId { added_by: work, place }, copy_of: mine.id }
+}
 
-  for home in copies.sorted_by(place => island.palaces[place].plan() != mine.plan()) {
-    // One that has all this palace's frescoes may have been rebuilt since. Any other may have
-    // parted from it before the start, so all that stands in it counts as a move.
-    theirs = island.palaces[home]
-    has_it_all = not mine.frescoes.is_empty() and join(own_start, mine, theirs) == theirs
-    if has_it_all { return (home, theirs) }
-    if join(either_start, mine, theirs) is some(joined) { return (home, joined) }
-  }
+// The page follows the palace that the player has built in, if that's gone to another place and
+// brought something new there. It doesn't follow a copy that only has an idle tab's fresco.
+fn moves_the_work_in_hand(start: Outline, mine: Island, newest: Island, merged: Merged) -> Bool {
+  home = merged.homes[mine.shown]
+  has_built = start.plans.get(mine.id(mine.shown)) != mine.palaces[mine.shown].plan()
+  has_built and home != mine.shown and newest.palaces.get(home) != merged.island.palaces[home]
+}
 
-  (island.palaces.size, mine)
+// If both tabs have made a visit, the other's comes first.
+fn has_the_only_visit(start: Outline, mine: Island, newest: Island) -> Bool {
+  mine.shown != start.shown and newest.shown == start.shown
+}
+
+fn indexes(island: Island) -> List<Size> { List.filled_by(island.palaces.size, index => index) }
+
+fn place_of(island: Island, id: PalaceId) -> Size? {
+  indexes(island).first_where(index => island.id(index) == id)
 }
