@@ -5,6 +5,7 @@ import widgets/toasts
 import ./draft_bar { DraftBar }
 import ./drafts
 import ./herald { Herald }
+import ./kept_drafts
 import ./keys
 import ./masthead { Masthead }
 import ./palaces
@@ -14,11 +15,14 @@ import ./workbench { Workbench }
 
 // Every handler and task saves the palaces through one function, and only after looking for a newer
 // save. The only other write is of the drafts, to this tab's own storage.
-claim never uses Storage.set except [palaces.save, drafts.keep]
-claim before palaces.save() { palaces.catch_up returned _ or palaces.take_up returned _ }
+claim never uses Storage.set except [palaces.save, kept_drafts.keep]
+
+claim before palaces.save() {
+  palaces.look_for_a_newer_save returned _ or palaces.take_up returned _
+}
 
 // A page that Back or Forward has woken may have older drafts than the storage, so it looks first.
-claim before drafts.keep() { Storage.get(area: :session) returned _ }
+claim before kept_drafts.keep() { Storage.get(area: :session) returned _ }
 
 // The rulebook can only judge the code while the code doesn't lean on it. The exception is for
 // Plan's claim about doors, which is tested whenever a save is read.

@@ -3,7 +3,7 @@ import json
 import router
 import storage
 import widgets/toasts
-import ./drafts
+import ./kept_drafts
 import ./rules/island { Island, palace_name }
 import ./rules/ledger { Found, Ledger }
 import ./rules/merging { Relocations }
@@ -61,7 +61,7 @@ fn hear_a_save() {
 }
 
 // Takes up any save that the slot hasn't told of, as it doesn't once one of its own has failed.
-pub fn catch_up() -> Relocations {
+pub fn look_for_a_newer_save() -> Relocations {
   text = stored_text()
   if text == @known_text { return Relocations {} }
   take_up(found_in(text))
@@ -77,14 +77,14 @@ fn take_up(take found: Found) -> Relocations {
     )
   }
 
-  if not moved.is_empty() { drafts.follow(moved) }
+  if not moved.is_empty() { kept_drafts.follow(moved) }
   moved
 }
 
 // Changes the palace on show, and returns its place, which a merge may just have changed.
 pub fn apply(change: Change) -> ignorable Size {
   (shown_before, earned_before) = (@shown, copy @earned)
-  index = catch_up().place_of(shown_before)
+  index = look_for_a_newer_save().place_of(shown_before)
   @held.apply(index, change)
   save()
 
@@ -99,13 +99,13 @@ pub fn apply(change: Change) -> ignorable Size {
 }
 
 pub fn visit(index: Size) {
-  home = catch_up().place_of(index)
+  home = look_for_a_newer_save().place_of(index)
   @held.visit(home)
   save()
 }
 
 pub fn found_palace() {
-  _ = catch_up()
+  _ = look_for_a_newer_save()
   @held.found_palace()
   save()
 }

@@ -54,7 +54,7 @@ pub fn Portfolio.close(edit self, index: Size) {
 
 // Takes up each draft that another page of this tab has opened, changed or closed since `known` was
 // kept, and returns their palaces. Any other stays, since it may have steps that couldn't be kept.
-pub fn Portfolio.catch_up(edit self, known: Kept, newest: Kept) -> List<Size> {
+pub fn Portfolio.adopt_changes(edit self, known: Kept, newest: Kept) -> List<Size> {
   claim every index: Size {
     draft = newest.drafts.get(index)
     if draft == known.drafts.get(index) {
