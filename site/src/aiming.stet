@@ -26,7 +26,7 @@ fn is_in_reach(spot: Spot) -> Bool {
 // With no aim in reach, a step starts beside the court. The picture takes the focus, so that Enter
 // goes to it.
 pub fn step(east: Int, up: Int) {
-  Window.focus("moving")
+  viewport.focus_picture()
   spot = match builder.aim {
     some(aim) if is_in_reach(aim.spot) =>
       Spot.find(aim.spot.column + east, aim.spot.story + up) else return

@@ -6,6 +6,7 @@ import ./rules/draft { DraftRefusal }
 import ./rules/palace { Palace }
 import ./rules/plan { Refusal, Step }
 import ./tools { Aim, Tool }
+import ./viewport
 import ./words { draft_refusal_reason, refusal_reason }
 
 // What would come of using the tool now.
@@ -14,9 +15,10 @@ pub type Prospect = nothing | refused(reason: Text) | changed(Palace)
 pub var tool = Tool.look
 pub var aim: Aim? = none
 
-// The latest click, which is forgotten once the tool or its target changes.
-type Click { step: Step, was_refused: Bool }
-var click: Click? = none
+// What the page shows at the aim. It previews a step until that's been taken or refused, and then
+// goes by the outcome until the tool or its target changes.
+type Feedback = preview | no_preview_of(Step) | refusal_of(Step)
+var feedback = Feedback.preview
 
 pub live intent = intent_at(@aim)
 pub live prospect = foresee()
@@ -26,41 +28,43 @@ fn intent_at(target: Aim?) -> Step? { @tool.step_at(drafts.pictured.plan(), try 
 
 fn foresee() -> Prospect {
   step = @intent else return :nothing
-
-  // After a click, the page shows what it did and not what a second one would do.
-  if @click?.was_refused == false { return :nothing }
-  has_clicked = @click is not none
+  if @feedback is :no_preview_of(_) { return :nothing }
+  was_tried = @feedback is :refusal_of(_)
   Prospect.changed(drafts.pictured_after(step)) catch failure {
     match failure {
-      Refusal(refusal) if is_worth_saying(refusal, has_clicked) => :refused(refusal_reason(refusal))
-      DraftRefusal(refusal) if has_clicked => :refused(draft_refusal_reason(refusal))
+      Refusal(refusal) if is_worth_saying(refusal, was_tried) => :refused(refusal_reason(refusal))
+      DraftRefusal(refusal) if was_tried => :refused(draft_refusal_reason(refusal))
       else => :nothing
     }
   }
 }
 
 // A pointer that's only passing over the sky shouldn't be scolded.
-table is_worth_saying(refusal: Refusal, has_clicked: Bool) -> Bool {
+table is_worth_saying(refusal: Refusal, was_tried: Bool) -> Bool {
   :already_built | _ => false
   :too_heavy or :holds_others or :has_fresco or :no_doors_left | _ => true
-  _              | _ => has_clicked
+  _              | _ => was_tried
 }
 
 pub fn choose(chosen: Tool) {
   @tool = chosen
-  @click = none
+  @feedback = :preview
 }
 
 pub fn take_aim(target: Aim?) {
   @aim = target
-  if @intent != @click?.step { @click = none }
+  if @feedback is :no_preview_of(step) | :refusal_of(step) and @intent != step {
+    @feedback = :preview
+  }
 }
 
 pub fn use_tool() {
   mirrors.forget_refusal()
   step = @intent else return
-  @click = Click { step, was_refused: false }
-  take_step(step) catch _ { @click = Click { step, was_refused: true } }
+
+  // The page shows what the tool did, and not what using it again would do.
+  @feedback = :no_preview_of(step)
+  take_step(step) catch _ { @feedback = :refusal_of(step) }
 }
 
 fn take_step(step: Step) {
@@ -71,23 +75,23 @@ fn take_step(step: Step) {
 
 // A finger or the keys leave the aim where it was, and a preview there would look like the very
 // piece that's just gone.
-pub fn show_what_was_done() {
-  @click = @intent.map(step => Click { step, was_refused: false })
+pub fn hide_preview() {
+  @feedback = if @intent is some(step) { :no_preview_of(step) } else { :preview }
 }
 
 pub fn open_draft() {
   drafts.open()
-  Window.focus("moving")
+  viewport.focus_picture()
 }
 
 pub fn undo() {
   drafts.undo()
-  show_what_was_done()
+  hide_preview()
 }
 
 pub fn redo() {
   drafts.redo()
-  show_what_was_done()
+  hide_preview()
 }
 
 pub fn build_draft() {
@@ -105,8 +109,8 @@ pub action discard_draft() {
 // The button that had the focus has gone.
 fn leave_draft() {
   if drafts.is_open { return }
-  show_what_was_done()
-  Window.focus("moving")
+  hide_preview()
+  viewport.focus_picture()
 }
 
 pub fn begin_new_palace() {
@@ -114,5 +118,5 @@ pub fn begin_new_palace() {
   choose(:hall)
 
   // If the focus stayed on the menu's button, the arrows would open that again.
-  Window.focus("moving")
+  viewport.focus_picture()
 }

@@ -7,6 +7,7 @@ import ./palaces
 import ./rules/draft { DraftRefusal }
 import ./rules/mirroring { MirrorRefusal, as_mirror_refusal, mirroring_move }
 import ./rules/spot { Wing }
+import ./viewport
 import ./words { mirror_refusal_reason }
 
 pub data Refused { copied: Wing, refusal: MirrorRefusal }
@@ -28,14 +29,14 @@ pub action mirror(copied: Wing) {
   forget_refusal()
 
   // If the focus stayed on the menu's button, the arrows would open that again.
-  Window.focus("moving")
+  viewport.focus_picture()
   await copy_wing(copied) catch MirrorRefusal(refusal) { @refused = Refused { copied, refusal } }
 }
 
 fn copy_wing(copied: Wing) {
   if drafts.is_open {
     drafts.mirror(copied)
-    return builder.show_what_was_done()
+    return builder.hide_preview()
   }
 
   (index, move) = (palaces.shown, mirroring_move(palaces.palace, copied))
@@ -49,7 +50,7 @@ fn copy_wing(copied: Wing) {
     return report_late(as_mirror_refusal(refusal), copied)
   }
 
-  builder.show_what_was_done()
+  builder.hide_preview()
 }
 
 fn is_sure(copied: Wing) -> Bool {

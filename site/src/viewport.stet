@@ -36,6 +36,9 @@ pub live frame = Frame {
   camera: @placement,
 }
 
+// The keys go to the upper of the picture's two canvases, which stage.stet draws.
+pub fn focus_picture() { Window.focus("moving") }
+
 pub fn resize(new_width: Int, new_height: Int, new_ratio: F64) {
   @width = F64(max(new_width, 1))
   @height = F64(max(new_height, 1))
