@@ -202,7 +202,8 @@ fn Merged.find_home(self, start: Outline, mine: Island, index: Size, newest: Isl
   }
 
   identity = mine.identity(index)
-  (palace, at_the_start) = (mine.palaces[index], start.plan(identity.id))
+  palace = mine.palaces[index]
+  at_the_start = start.plan(identity.id)
   if place_of(newest, identity.id) is some(place) and @is_vacant(place) {
     if join([copy at_the_start], palace, @island.palaces[place]) is some(joined) {
       return :joins(place, joined)
