@@ -30,7 +30,7 @@ pub action mirror(copied: Wing) {
 
   // If the focus stayed on the menu's button, the arrows would open that again.
   viewport.focus_picture()
-  await copy_wing(copied) catch MirrorRefusal(refusal) { @refused = Refused { copied, refusal } }
+  await copy_wing(copied) catch refusal { @refused = Refused { copied, refusal } }
 }
 
 fn copy_wing(copied: Wing) {
@@ -44,9 +44,8 @@ fn copy_wing(copied: Wing) {
 
   // Another tab may have put another palace on show meanwhile.
   if palaces.shown != index { return report_late(:changed_meanwhile, copied) }
-
-  // The masons only judge a tool's step, so this move can only be refused as a draft is.
-  palaces.apply(move) catch DraftRefusal(refusal) {
+  palaces.apply(move) catch failure {
+    DraftRefusal(refusal) = failure else panic("the masons only refuse a tool's step")
     return report_late(as_mirror_refusal(refusal), copied)
   }
 
