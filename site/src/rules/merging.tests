@@ -63,6 +63,18 @@ test "a third tab's work joins the further palace that has the rest of it" {
   expect wings(newest) == [[:hall], [:porch, :hall]] and newest.palaces[2].frescoes.size == 2
 }
 
+test "work that's already saved as a copy isn't saved again in an earlier copy that it could join" {
+  (other, mine) = (built(court, [:porch, :well], beats: 0), built(court, [:porch, :hall], beats: 0))
+  var newest = built(court, [:hall])
+  for tab in [other, mine] {
+    newest = merge(Outline(court), tab, newest, their_work).island
+  }
+
+  newest.apply(2, :step(:take_down(Spot(12, 0))))
+  expect wings(newest) == [[:hall], [:porch], [:porch, :hall]]
+  expect merge(Outline(court), mine, newest, my_work).island.palaces == newest.palaces
+}
+
 test "a palace that a tab founded keeps its name, unless another has taken it" {
   porch = built(court, [:porch])
   (start, hall) = (Outline(court), built(court, [:hall]))
